@@ -1,0 +1,43 @@
+// Rules and positions that the tests share.
+import ./grid { Grid }
+import ./position { Position, parse_fen }
+import ./rules { Powers, Rules, parse_rules }
+
+pub const international_json: [u8] = embed "../rules/international.json"
+const orthogonal_json: [u8] = embed "../rules/orthogonal.json"
+
+pub type Variant = international | brazilian | russian | english | orthogonal | mirrored_casual
+
+pub fn Variant.rules(self) -> Rules {
+  match self {
+    :international => parse_rules(international_json) catch e { panic("{e.reason}") }
+    :orthogonal => parse_rules(orthogonal_json) catch e { panic("{e.reason}") }
+    :brazilian => {
+      rules = Rules { ..international(), board: Grid { rows: 8, columns: 8, squares: :dark_left } }
+      Rules { ..rules, start: position_of(rules, "W:W21-32:B1-12") }
+    }
+    :russian => Rules { ..Variant.brazilian.rules(), capturing: :compulsory, crowning: :at_once }
+    :english => {
+      rules = Variant.brazilian.rules()
+      Rules {
+        ..rules,
+        men: Powers { ..rules.men, capture: [:diagonally_forward] },
+        kings: Powers { ..rules.kings, range: :short },
+        capturing: :compulsory,
+        crowning: :ends_the_move,
+      }
+    }
+    :mirrored_casual => Rules {
+      ..international(),
+      board: Grid { rows: 10, columns: 10, squares: :dark_right },
+      capturing: :optional,
+      crowning: :ends_the_move,
+    }
+  }
+}
+
+pub fn international() -> Rules { Variant.international.rules() }
+
+pub fn position_of(rules: Rules, fen: Str) -> Position {
+  parse_fen(rules.board, fen) else panic("a test's position is FEN")
+}
