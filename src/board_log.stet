@@ -1,0 +1,96 @@
+// Reads a board's log, whose format is in README.md.
+import ./position { parse_fen }
+import ./recording { Action, Mark, Recording }
+import ./rules { Rules }
+
+pub table Problem | message: Str {
+  not_utf8        | "the line isn't UTF-8"
+  bad_time        | "expected a time, such as 14:05:09.25 or 312.5"
+  bad_word        | "expected lift, place, game or position after the time"
+  bad_square      | "expected the number of a square on this board"
+  bad_position    | "expected a position on this board, such as W:W31-50:B1-20"
+  late_position   | "a position has to come before the game's first lift or placement"
+  out_of_order    | "the time is earlier than the one before it"
+}
+
+pub data BadLine { line: Int, problem: Problem }
+
+// Returns a recording for each `game` line, and one for any changes before the first of those.
+pub fn parse_log(rules: Rules, log: [u8]) -> List<Recording> {
+  var recordings = List<Recording>(), clock = LogClock {}, line = 0
+  for bytes in (log.strip_prefix("\u{feff}") else log).split('\n') {
+    line += 1
+    if bytes.trim().is_empty() or bytes.trim().starts_with("#") { continue }
+    add_line(rules, edit recordings, edit clock, line, bytes) catch problem {
+      fail BadLine { line, problem }
+    }
+  }
+
+  recordings
+}
+
+fn add_line(
+  rules: Rules,
+  edit recordings: List<Recording>,
+  edit clock: LogClock,
+  line: Int,
+  bytes: [u8],
+) {
+  words = (bytes.utf8() else fail Problem.not_utf8).words().list()
+  time = clock.read(words[0])
+  verb = words.get(1) else fail Problem.bad_word
+  rest = words[2..].join(" ")
+  if verb == "game" {
+    return recordings.push(Recording.new(rest, time, rules.start))
+  }
+
+  if recordings.is_empty() { recordings.push(Recording.new("", none, rules.start)) }
+  edit current = recordings[recordings.size - 1]
+  if verb == "position" {
+    if not current.changes.is_empty() { fail Problem.late_position }
+    start = parse_fen(rules.board, rest) else fail Problem.bad_position
+    current = Recording.new(current.title, time, start)
+    return
+  }
+
+  action = Action.from_name(verb) else fail Problem.bad_word
+  square = rules.board.parse_square(rest) else fail Problem.bad_square
+  current.add(Mark { line, stamp: words[0] }, time, action, square)
+}
+
+// Turns a log's times into ones that keep rising past midnight.
+type LogClock { latest: Duration = 0s, past_days: Duration = 0s }
+
+fn LogClock.read(edit self, stamp: Str) -> Duration {
+  var time = @past_days + (parse_time(stamp) else fail Problem.bad_time)
+  if stamp.has(':') and @latest - time > 12h {
+    @past_days += 24h
+    time += 24h
+  }
+
+  if time < @latest { fail Problem.out_of_order }
+  @latest = time
+  time
+}
+
+// Reads H:MM:SS or a count of seconds. Either may have a fraction, of which six places are kept.
+fn parse_time(stamp: Str) -> Duration? {
+  (whole, fraction) = stamp.cut('.')
+  places = fraction else "0"
+  if places.is_empty() or not places.bytes.all(byte => byte.is_digit()) { return none }
+  micros = try places.first_bytes(6).pad_end(6, '0').parse_digits(10)
+
+  seconds = match whole.split(':').list() {
+    [count] => i128(try count.parse_digits(10))
+    [hours, minutes, rest] =>
+      i128(try hours.parse_digits(10)) * 3600 + try sixtieths(minutes) * 60 + try sixtieths(rest)
+    else => return none
+  }
+
+  Duration.checked_from_micros(try Int.of(seconds * 1_000_000 + i128(micros)))
+}
+
+fn sixtieths(digits: Str) -> Int? {
+  number = try digits.parse_digits(10)
+  if digits.size == 2 and number < 60 { Int(number) } else { none }
+}

@@ -1,0 +1,42 @@
+import ./samples { international }
+
+fn read_log(log: Str) -> List<Recording> { parse_log(international(), log) }
+
+test "each game line begins a recording" {
+  games = read_log(
+    "\u{feff}# board 4\r\n1 lift 32\r\n\n9 game  Diop - Ndiaye\n9 position B:W28:B19\n"
+      + "12.5 lift 19\n13\tplace 23"
+  )
+
+  expect games.map(game => (game.title, game.clock_start)) == [("", none), ("Diop - Ndiaye", 9s)]
+  expect games[1].start.fen() == "B:W28:B19"
+  expect games[1].changes.map(change => (change.mark.line, change.time, change.board.numbers()))
+    == [(6, 12.5s, "28"), (7, 13s, "23, 28")]
+  expect read_log("").is_empty()
+}
+
+test "times keep rising past midnight" {
+  games = read_log("23:59:59.5 lift 32\n00:00:00.25 place 28\n0:00:01.1234567 lift 19")
+  expect games[0].changes.map(change => change.time - 24h) == [-500ms, 250ms, 1_123_456us]
+}
+
+test "a line that can't be read is refused, by its number" {
+  (text, problem) = each(
+    ("lift 32", Problem.bad_time),
+    ("1:60:00 lift 32", Problem.bad_time),
+    ("7. lift 32", Problem.bad_time),
+    ("9999999999999999 lift 32", Problem.bad_time),
+    ("7", Problem.bad_word),
+    ("7 drop 32", Problem.bad_word),
+    ("7 lift 51", Problem.bad_square),
+    ("7 lift 31 32", Problem.bad_square),
+    ("7 position W:W1:B2", Problem.late_position),
+    ("4 game", Problem.out_of_order),
+    ("0:00:04.9 place 28", Problem.out_of_order),
+  )
+
+  expect read_log("5 lift 32\n{text}") fails BadLine { line: 2, problem }
+}
+
+expect read_log("1 position W:W51:B2") fails BadLine { line: 1, problem: :bad_position }
+expect parse_log(international(), [255]) fails BadLine { line: 1, problem: :not_utf8 }

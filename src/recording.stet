@@ -1,0 +1,39 @@
+// What the sensors saw, from a known starting position onward.
+import ./position { Position }
+import ./squares { Square, Squares }
+
+pub type Action = lift | place
+
+// Where something is in the log: its line, and its time as it's written there.
+pub data Mark { line: Int, stamp: Text }
+
+pub data Change {
+  mark: Mark,
+  time: Duration,
+  action: Action,
+  square: Square,
+  board: Squares,  // The squares that are occupied afterward.
+}
+
+pub type Recording {
+  pub readonly title: Text,
+  pub readonly clock_start: Duration?,
+  pub readonly start: Position,
+  pub readonly changes: List<Change> = [],
+}
+
+pub fn Recording.new(title: Str, clock_start: Duration?, start: Position) -> Recording {
+  Recording { title, clock_start, start }
+}
+
+pub fn Recording.add(edit self, take mark: Mark, time: Duration, action: Action, square: Square) {
+  require (@changes.last()?.time else @clock_start else time) <= time
+
+  before = @board_before(@changes.size)
+  board = if action is :lift { before.removing(square) } else { before.adding(square) }
+  @changes.push(Change { mark, time, action, square, board })
+}
+
+pub fn Recording.board_before(self, at: Int) -> Squares {
+  if at == 0 { @start.occupied() } else { @changes[at - 1].board }
+}
