@@ -1,6 +1,8 @@
-// Rules and positions that the tests share.
+// Rules, positions and logs that the tests share.
+import ./board_log { parse_log }
 import ./grid { Grid }
 import ./position { Position, parse_fen }
+import ./recording { Recording }
 import ./rules { Powers, Rules, parse_rules }
 
 pub const international_json: [u8] = embed "../rules/international.json"
@@ -40,4 +42,27 @@ pub fn international() -> Rules { Variant.international.rules() }
 
 pub fn position_of(rules: Rules, fen: Str) -> Position {
   parse_fen(rules.board, fen) else panic("a test's position is FEN")
+}
+
+// Writes a log from a shorthand. "-32 +28" lifts from 32 and places on 28, a second apart, and "9s"
+// waits that much longer. A word with a colon is the starting position.
+pub fn log_of(shorthand: Str) -> Text {
+  var log = "0 game\n", now = 0
+  for word in shorthand.words() {
+    if word.has(':') {
+      log += "0 position {word}\n"
+    } else if word.strip_suffix("s") is some(seconds) {
+      now += seconds.to_int() else panic("a wait is a number of seconds")
+    } else {
+      now += 1
+      log += "{now} {if word.starts_with("-") { "lift" } else { "place" }} {word[1..]}\n"
+    }
+  }
+
+  log
+}
+
+pub fn recording_of(rules: Rules, log: Str) -> Recording {
+  recordings = parse_log(rules, log) catch e { panic("line {e.line} of a test's log is wrong") }
+  recordings[0]
 }

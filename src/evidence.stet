@@ -1,0 +1,39 @@
+// What the sensors say about a move or a position.
+import ./moves { Move }
+import ./position { Position }
+import ./squares { Squares }
+
+// Whether the occupied squares show that this move has been made. Captured pieces may be cleared
+// later, except by a capture that ends where it began, which has nothing else to tell it from a
+// piece that was straightened.
+pub fn shows_made(board: Squares, move: Move) -> Bool {
+  if move.from != move.to { return board.has(move.to) and not board.has(move.from) }
+  board.has(move.to) and move.is_capture() and move.captured.intersection(board).is_empty()
+}
+
+// Whether the piece, and all that it captured, are back where they were before this move.
+pub fn shows_undone(board: Squares, move: Move) -> Bool {
+  is_back = board.has(move.from) and (move.to == move.from or not board.has(move.to))
+  is_back and move.captured.difference(board).is_empty()
+}
+
+// A position as it should look on the table, where captured pieces may not be cleared yet.
+pub data Table { position: Position, uncleared: Squares }
+
+pub fn Table.new(position: Position) -> Table { Table { position, uncleared: Squares.empty() } }
+
+// `board` is the squares that are occupied once the move is made.
+pub fn Table.after(self, move: Move, board: Squares) -> Table {
+  uncleared = @uncleared.union(move.captured).intersection(board).removing(move.to)
+  Table { position: move.applied_to(@position), uncleared }
+}
+
+// Squares that should have a piece, and are empty.
+pub fn Table.missing(self, board: Squares) -> Squares { @position.occupied().difference(board) }
+
+// Squares that should be empty, and aren't.
+pub fn Table.strays(self, board: Squares) -> Squares {
+  board.difference(@position.occupied()).difference(@uncleared)
+}
+
+pub fn Table.mismatches(self, board: Squares) -> Squares { @missing(board).union(@strays(board)) }

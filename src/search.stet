@@ -1,0 +1,191 @@
+// Finds the moves that best explain a recording.
+//
+// A change can't be judged when it happens: a piece that's put down may be sliding on, and one
+// that's lifted may be captured or only straightened. So the search keeps many guesses at the game
+// so far. After each change, a guess pays for every square where it disagrees with the sensors. A
+// right guess pays only while hands are on the board, and a wrong one goes on paying, so it's the
+// later changes that decide. The cheapest guess at the end wins.
+import ./evidence { Table, shows_made, shows_undone }
+import ./moves { Move, legal_moves }
+import ./position { Position }
+import ./recording { Recording }
+import ./rules { Rules }
+import ./squares { Square, Squares, most_squares }
+
+// The costs only matter against each other.
+const mismatch_cost = 2         // For each square that's wrong, after each change.
+const untidy_move_cost = 3      // For each square that's wrong as a move is made.
+const overlap_cost = 3          // For a move that was sensed arriving before it was sensed leaving.
+const final_mismatch_cost = 25  // For each square that's still wrong at the end.
+const final_uncleared_cost = 1  // For each captured piece that's still there at the end.
+const stop_cost = 60            // For giving up on the game,
+const ignored_change_cost = 8   // and then for each change that's ignored.
+
+// A guess is dropped once it's this far behind, or this many others are ahead.
+const cost_margin = 200
+const most_guesses = 64
+
+// `landed` and `seen` index the recording's changes. The first is when the piece arrived, and the
+// second is when the board showed the move.
+pub data Ply { move: Move, landed: Int, seen: Int }
+
+// One game, as the search read it. It followed the changes before `stop`, and ignored the rest.
+pub data Reading { start: Position, plies: List<Ply>, stop: Int }
+
+type Entry = played(Ply) | stopped(at: Int)
+
+// Guesses share the entries that they have in common.
+type History { entry: Entry, earlier: Frozen<History>? }
+
+type Trail { cost: Int, history: Frozen<History>? }
+
+fn Trail.then(self, take entry: Entry, cost: Int) -> Trail {
+  Trail { cost: @cost + cost, history: Frozen.of(History { entry, earlier: @history }) }
+}
+
+type Guess {
+  table: Table,
+  trail: Trail,
+  landed: Int,  // When the last piece arrived. The next has to arrive later.
+  replies: Frozen<List<Move>>,
+  at_risk: Squares,  // What the replies could capture, which may be lifted before the move is made.
+}
+
+fn Guess.new(rules: Rules, table: Table, take trail: Trail, landed: Int) -> Guess {
+  replies = legal_moves(rules, table.position)
+  var at_risk = Squares.empty()
+  for reply in replies { at_risk = at_risk.union(reply.captured) }
+  Guess { table, trail, landed, replies: Frozen.of(replies), at_risk }
+}
+
+fn Guess.uncleared_cost(self, board: Squares) -> Int {
+  @table.uncleared.intersection(board).count() * final_uncleared_cost
+}
+
+// A reply that's under way can look the same, by lifting the piece and passing over its old square.
+fn Guess.is_taken_back(self, board: Squares) -> Bool {
+  history = @trail.history else return false
+  :played(ply) = history.entry else return false
+  shows_undone(board, ply.move) and @replies.all(reply => board.has(reply.from))
+}
+
+// A way for a guess to go on. It only becomes a Guess if it's worth working out the replies.
+type Branch { table: Table, trail: Trail, landed: Int }
+
+type Search {
+  rules: read Rules,
+  recording: read Recording,
+  at: Int = 0,  // The change that's being explained.
+  placed_at: List<Int> = List.filled(most_squares + 1, -1),
+  lifted_at: List<Int> = List.filled(most_squares + 1, -1),
+  guesses: List<Guess>,
+  stopped: Trail? = none,  // The cheapest guess that has given up.
+}
+
+pub fn read_game(rules: Rules, recording: Recording) -> Reading {
+  first = Guess.new(rules, Table.new(recording.start), Trail { cost: 0, history: none }, -1)
+  var search = Search { rules, recording, guesses: [first] }
+  for _ in recording.changes { search.advance() }
+  reading_of(recording, search.best_trail())
+}
+
+fn Search.advance(edit self) {
+  change = @recording.changes[@at]
+  if change.action is :place {
+    @placed_at[change.square] = @at
+  } else {
+    @lifted_at[change.square] = @at
+  }
+
+  stopped = @cheapest_stop()
+  var guesses = @with_branches(@guesses.filter(guess => not guess.is_taken_back(change.board)))
+  for edit guess in guesses {
+    wrong = guess.table.mismatches(change.board).difference(guess.at_risk)
+    guess.trail.cost += wrong.count() * mismatch_cost
+  }
+
+  guesses.sort_by(guess => guess.trail.cost)
+  guesses.truncate(most_guesses)
+  least = min(stopped.cost, guesses.first()?.trail.cost else stopped.cost)
+  guesses.retain(guess => guess.trail.cost <= least + cost_margin)
+  @guesses = guesses
+  @stopped = stopped
+  @at += 1
+}
+
+// Returns the cheapest way to ignore the current change.
+fn Search.cheapest_stop(self) -> Trail {
+  board = @recording.board_before(@at)
+  var trails = List<Trail>()
+  if @stopped is some(stopped) { trails.push(stopped) }
+  if @guesses.min_by(guess => guess.trail.cost + guess.uncleared_cost(board)) is some(best) {
+    trails.push(best.trail.then(:stopped(@at), stop_cost + best.uncleared_cost(board)))
+  }
+
+  cheapest = trails.min_by(trail => trail.cost) else panic("a search always has a guess or a stop")
+  Trail { ..cheapest, cost: cheapest.cost + ignored_change_cost }
+}
+
+// Adds all that could follow from these guesses now, and keeps the cheapest for each table.
+fn Search.with_branches(self, take guesses: List<Guess>) -> List<Guess> {
+  var pending = guesses.flat_map(guess => @branches(guess))
+  var cheapest = Map<Table, Guess>()
+  for guess in take guesses { cheapest[guess.table] = guess }
+  while pending.pop() is some(branch) {
+    if cheapest.get(branch.table) is some(rival) and rival.trail.cost <= branch.trail.cost {
+      continue
+    }
+
+    guess = Guess.new(@rules, branch.table, branch.trail, branch.landed)
+    pending.append(@branches(guess))
+    cheapest[guess.table] = guess
+  }
+
+  cheapest.values()
+}
+
+fn Search.branches(self, guess: Guess) -> List<Branch> {
+  board = @recording.changes[@at].board
+  guess.replies.filter_map(move => {
+    if not shows_made(board, move) or @placed_at[move.to] <= guess.landed { return none }
+    table = guess.table.after(move, board)
+    landed = @landing(move.from, move.to)
+    var cost = table.mismatches(board).count() * untidy_move_cost
+    if landed != @placed_at[move.to] { cost += overlap_cost }
+    Branch {
+      table,
+      trail: guess.trail.then(:played(Ply { move, landed, seen: @at }), cost),
+      landed,
+    }
+  })
+}
+
+// A piece that slides may be sensed on its new square before it has left the old one.
+fn Search.landing(self, from: Square, to: Square) -> Int { max(@placed_at[to], @lifted_at[from]) }
+
+fn Search.best_trail(self) -> Trail {
+  board = @recording.board_before(@at)
+  var trails = @guesses.map(guess => {
+    owed = guess.table.mismatches(board).count() * final_mismatch_cost + guess.uncleared_cost(board)
+    Trail { ..guess.trail, cost: guess.trail.cost + owed }
+  })
+
+  if @stopped is some(stopped) { trails.push(stopped) }
+  trails.min_by(trail => trail.cost) else panic("a search always has a guess or a stop")
+}
+
+fn reading_of(recording: Recording, trail: Trail) -> Reading {
+  var reading = Reading { start: recording.start, plies: [], stop: recording.changes.size }
+  var rest = trail.history
+  while rest is some(history) {
+    match history.entry {
+      :played(ply) => reading.plies.push(ply)
+      :stopped(at) => reading.stop = at
+    }
+
+    rest = history.earlier
+  }
+
+  reading.plies.reverse()
+  reading
+}

@@ -1,0 +1,54 @@
+import ./samples { international, log_of, recording_of }
+
+fn reading(shorthand: Str) -> Reading {
+  read_game(international(), recording_of(international(), log_of(shorthand)))
+}
+
+fn moves_from(shorthand: Str) -> Text {
+  reading(shorthand).plies.map(ply => ply.move.notation()).join(" ")
+}
+
+test "lifting a piece and putting it back is no move" {
+  expect moves_from(each("", "-32", "-32 +32", "-32 -19 +32 +19", "-32 +28 -28 +32")) == ""
+  expect moves_from("-32 +28 -28 +32 -33 +29") == "33-29"
+  expect moves_from("-32 +28 -28 +28 -19 +19 -18 +23") == "32-28 18-23"
+}
+
+test "a move that's taken back and made again lands the second time" {
+  expect reading("-32 +28 -28 +32 -32 +28").plies.map(ply => ply.landed) == [5]
+}
+
+test "a slide ends where the piece comes to rest" {
+  expect moves_from("-32 +27 -27 +28 -19 +23") == "32-28 19-23"
+  expect moves_from("W:WK46:B15 +41 -46 +37 -41 +32 -37 -15 +20") == "46-32 15-20"
+}
+
+test "a player may pick up a piece before the other has put one down" {
+  expect moves_from("-32 -19 +28 +23") == "32-28 19-23"
+}
+
+test "a captured piece is cleared before, during or after the move" {
+  capture = each("-23 -28 +19", "-28 -23 +19", "-28 +19 -23", "-28 +19 -23 +23 -23", "-28 +19")
+  expect moves_from("-32 +28 -19 +23 {capture}") == "32-28 19-23 28x19"
+}
+
+test "a recapture lands on a square that's only just been cleared" {
+  exchange = each("-28 +19 -14 -23 +23 -19", "-28 +19 -23 +23 -19 -14 -23 +23")
+  plies = reading("-32 +28 -19 +23 {exchange}").plies
+  expect plies.map(ply => ply.move.notation()) == ["32-28", "19-23", "28x19", "14x23"]
+  expect plies[3].landed == if exchange.ends_with("-19") { 8 } else { 11 }
+}
+
+test "a capture that ends where it began needs its pieces cleared" {
+  circle = "W:W38:B5,22,23,32,33"
+  expect moves_from("{circle} -38 +38") == ""
+  expect moves_from("{circle} -38 +38 -22 -23 -32 -33 +22 +23 +32 +33") == ""
+  expect reading("{circle} -38 +38 -5 +10 -22 -33 -23 -32").plies.map(ply => ply.move.to)
+    == [38, 10]
+}
+
+test "the search stops where the changes make no sense" {
+  sweep = List.filled_by(15, n => "-{n + 1}").join(" ")
+  game = reading("-32 +28 -19 +23 {sweep}")
+  expect game.plies.size == 2 and 4 <= game.stop < 12
+}
