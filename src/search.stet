@@ -13,16 +13,21 @@ import ./rules { Rules }
 import ./squares { Square, Squares, most_squares }
 
 // The costs only matter against each other.
-const mismatch_cost = 2         // For each square that's wrong, after each change.
-const untidy_move_cost = 3      // For each square that's wrong as a move is made.
-const overlap_cost = 3          // For a move that was sensed arriving before it was sensed leaving.
-const final_mismatch_cost = 25  // For each square that's still wrong at the end.
+const mismatch_cost = 2  // For each square that's wrong, after each change.
+const resting_mismatch_cost = 8  // And this as well, if the board then stays that way for a `rest`.
+const taken_back_cost = 10  // After each change, once the last move has been seen undone.
+const move_cost = 4  // For each move, so that noise isn't read as moves that cancel out.
+const untidy_move_cost = 6  // And for each square that's wrong as it's made.
+const overlap_cost = 3  // For a move that was sensed arriving before it was sensed leaving.
+const final_mismatch_cost = 35  // For each square that's still wrong at the end.
 const final_uncleared_cost = 1  // For each captured piece that's still there at the end.
-const stop_cost = 60            // For giving up on the game,
-const ignored_change_cost = 8   // and then for each change that's ignored.
+const stop_cost = 90  // For giving up on the game.
+const ignored_squares = 4  // From then on, each change costs as if this many squares were wrong.
+
+const rest = 2s
 
 // A guess is dropped once it's this far behind, or this many others are ahead.
-const cost_margin = 200
+const cost_margin = 300
 const most_guesses = 64
 
 // `landed` and `seen` index the recording's changes. The first is when the piece arrived, and the
@@ -49,6 +54,7 @@ type Guess {
   landed: Int,  // When the last piece arrived. The next has to arrive later.
   replies: Frozen<List<Move>>,
   at_risk: Squares,  // What the replies could capture, which may be lifted before the move is made.
+  was_taken_back: Bool = false,
 }
 
 fn Guess.new(rules: Rules, table: Table, take trail: Trail, landed: Int) -> Guess {
@@ -62,11 +68,19 @@ fn Guess.uncleared_cost(self, board: Squares) -> Int {
   @table.uncleared.intersection(board).count() * final_uncleared_cost
 }
 
-// A reply that's under way can look the same, by lifting the piece and passing over its old square.
-fn Guess.is_taken_back(self, board: Squares) -> Bool {
-  history = @trail.history else return false
-  :played(ply) = history.entry else return false
-  shows_undone(board, ply.move) and @replies.all(reply => board.has(reply.from))
+// Charges the guess for the board as it is after a change.
+fn Guess.charge(edit self, board: Squares, is_at_rest: Bool) {
+  // While hands are moving, a piece that's missing may be a capture that was cleared early.
+  wrong = @table.mismatches(board)
+  @trail.cost += wrong.difference(@at_risk).count() * mismatch_cost
+  if is_at_rest { @trail.cost += wrong.count() * resting_mismatch_cost }
+
+  // This isn't fatal, since a reply can pass over the piece's old square while it's lifted.
+  if @trail.history?.entry is some(:played(ply)) and shows_undone(board, ply.move) {
+    @was_taken_back = true
+  }
+
+  if @was_taken_back { @trail.cost += taken_back_cost }
 }
 
 // A way for a guess to go on. It only becomes a Guess if it's worth working out the replies.
@@ -97,12 +111,12 @@ fn Search.advance(edit self) {
     @lifted_at[change.square] = @at
   }
 
-  stopped = @cheapest_stop()
-  var guesses = @with_branches(@guesses.filter(guess => not guess.is_taken_back(change.board)))
-  for edit guess in guesses {
-    wrong = guess.table.mismatches(change.board).difference(guess.at_risk)
-    guess.trail.cost += wrong.count() * mismatch_cost
-  }
+  is_at_rest = @recording.changes.get(@at + 1) is some(next) and next.time - change.time >= rest
+  var stopped = @cheapest_stop()
+  stopped.cost += ignored_squares
+    * (mismatch_cost + if is_at_rest { resting_mismatch_cost } else { 0 })
+  var guesses = @with_branches(replace(edit @guesses, []))
+  for edit guess in guesses { guess.charge(change.board, is_at_rest) }
 
   guesses.sort_by(guess => guess.trail.cost)
   guesses.truncate(most_guesses)
@@ -113,7 +127,7 @@ fn Search.advance(edit self) {
   @at += 1
 }
 
-// Returns the cheapest way to ignore the current change.
+// Returns the cheapest way to have given up before the current change.
 fn Search.cheapest_stop(self) -> Trail {
   board = @recording.board_before(@at)
   var trails = List<Trail>()
@@ -122,8 +136,7 @@ fn Search.cheapest_stop(self) -> Trail {
     trails.push(best.trail.then(:stopped(@at), stop_cost + best.uncleared_cost(board)))
   }
 
-  cheapest = trails.min_by(trail => trail.cost) else panic("a search always has a guess or a stop")
-  Trail { ..cheapest, cost: cheapest.cost + ignored_change_cost }
+  trails.min_by(trail => trail.cost) else panic("a search always has a guess or a stop")
 }
 
 // Adds all that could follow from these guesses now, and keeps the cheapest for each table.
@@ -150,7 +163,7 @@ fn Search.branches(self, guess: Guess) -> List<Branch> {
     if not shows_made(board, move) or @placed_at[move.to] <= guess.landed { return none }
     table = guess.table.after(move, board)
     landed = @landing(move.from, move.to)
-    var cost = table.mismatches(board).count() * untidy_move_cost
+    var cost = move_cost + table.mismatches(board).count() * untidy_move_cost
     if landed != @placed_at[move.to] { cost += overlap_cost }
     Branch {
       table,
@@ -176,14 +189,14 @@ fn Search.best_trail(self) -> Trail {
 
 fn reading_of(recording: Recording, trail: Trail) -> Reading {
   var reading = Reading { start: recording.start, plies: [], stop: recording.changes.size }
-  var rest = trail.history
-  while rest is some(history) {
+  var remaining = trail.history
+  while remaining is some(history) {
     match history.entry {
       :played(ply) => reading.plies.push(ply)
       :stopped(at) => reading.stop = at
     }
 
-    rest = history.earlier
+    remaining = history.earlier
   }
 
   reading.plies.reverse()

@@ -1,4 +1,5 @@
-import ./samples { international, log_of, recording_of }
+import ./hands { Played, play_game }
+import ./samples { Variant, international, log_of, recording_of }
 
 fn reading(shorthand: Str) -> Reading {
   read_game(international(), recording_of(international(), log_of(shorthand)))
@@ -21,6 +22,11 @@ test "a move that's taken back and made again lands the second time" {
 test "a slide ends where the piece comes to rest" {
   expect moves_from("-32 +27 -27 +28 -19 +23") == "32-28 19-23"
   expect moves_from("W:WK46:B15 +41 -46 +37 -41 +32 -37 -15 +20") == "46-32 15-20"
+}
+
+test "a king slides onto the square that a piece has left, as that piece is straightened" {
+  game = reading("B:WK48:B30 -30 +35 -35 +30 -48 +35")
+  expect game.plies.map(ply => (ply.move.notation(), ply.landed)) == [("30-35", 1), ("48-30", 4)]
 }
 
 test "a player may pick up a piece before the other has put one down" {
@@ -51,4 +57,27 @@ test "the search stops where the changes make no sense" {
   sweep = List.filled_by(15, n => "-{n + 1}").join(" ")
   game = reading("-32 +28 -19 +23 {sweep}")
   expect game.plies.size == 2 and 4 <= game.stop < 12
+}
+
+test "moves that return to an earlier position aren't lost" {
+  wait = each("", "5s")
+  expect moves_from("W:WK46:BK1 -46 +41 {wait} -1 +6 {wait} -41 +46 {wait} -6 +1")
+    == "46-41 1-6 41-46 6-1"
+}
+
+test "random games are recovered through untidy hands" {
+  set_time_limit(120s)
+  (rules, untidiness, seed) = (each(Variant.all).rules(), each(0.0, 0.3, 0.6), each(0..12))
+  hands = play_game(rules, seed, untidiness, 200)
+  recording = recording_of(rules, hands.log)
+  game = read_game(rules, recording)
+  expect game.stop == recording.changes.size and game.plies.size == hands.played.size
+
+  var now = 0s
+  for at, ply in game.plies {
+    Played { move, thinking } = hands.played[at]
+    now += thinking
+    expect (ply.move.from, ply.move.to, ply.move.captured) == (move.from, move.to, move.captured)
+    expect recording.changes[ply.landed].time == now
+  }
 }

@@ -1,0 +1,145 @@
+// Plays random games with untidy hands, and writes down what a board would sense.
+import random
+import ./moves { Move, legal_moves }
+import ./position { Position }
+import ./rules { Rules }
+import ./squares { Square, Squares }
+
+pub data Played { move: Move, thinking: Duration }
+
+pub type Hands {
+  rules: Rules,
+  rng: random.Rng,
+  untidiness: F64,  // The chance of each bad habit, at each opportunity.
+  position: Position,
+  pub readonly log: Text = "0 game\n",
+  pub readonly played: List<Played> = [],
+  now: Duration = 0s,
+  last_landing: Duration = 0s,
+  board: Squares,
+  straightening: Square? = none,  // A piece that another hand is holding above its square.
+  to_clear: List<Square> = [],
+  just_captured: Squares = Squares.empty(),  // In the last two moves.
+}
+
+pub fn play_game(rules: Rules, seed: Int, untidiness: F64, most_plies: Int) -> Hands {
+  (position, board) = (rules.start, rules.start.occupied())
+  var hands = Hands { rules, rng: random.new(seed), untidiness, position, board }
+  for _ in 0..most_plies {
+    hands.play(hands.rng.choice(legal_moves(rules, hands.position)) else break)
+  }
+
+  hands.put_back()
+  hands.clear(hands.board)
+  hands
+}
+
+fn Hands.feels_like_it(edit self) -> Bool { @rng.chance(@untidiness) }
+
+fn Hands.toggle(edit self, square: Square) {
+  @now += Duration.from_ms(@rng.between(20, 250))
+  is_lift = @board.has(square)
+  @board = if is_lift { @board.removing(square) } else { @board.adding(square) }
+  @log += "{@now.float_seconds().to_fixed(3)} {if is_lift { "lift" } else { "place" }} {square}\n"
+}
+
+fn Hands.put_back(edit self) {
+  if @straightening.take() is some(square) { @toggle(square) }
+}
+
+// Clears those of the captured pieces that are on these squares.
+fn Hands.clear(edit self, squares: Squares) {
+  for square in @to_clear.filter(square => squares.has(square)) { @toggle(square) }
+  @to_clear.retain(square => not squares.has(square))
+}
+
+// What the other hands do meanwhile, away from the squares that the move needs.
+fn Hands.fidget(edit self, in_use: Squares) {
+  if @rng.chance(0.7) { @put_back() }
+  if not @feels_like_it() and @to_clear.pop() is some(square) { @toggle(square) }
+  if @straightening is none and @feels_like_it() {
+    @straightening = @rng.choice(@position.occupied().difference(in_use).list())
+    if @straightening is some(square) { @toggle(square) }
+  }
+}
+
+// Passes the piece in hand over an empty square near this one.
+fn Hands.brush_near(edit self, square: Square, in_use: Squares) {
+  (row, column) = @rules.board.locate(square)
+  near = @rules.board.square_at(row + @rng.between(-1, 1), column + @rng.between(-1, 1)) else return
+  if @board.union(@position.occupied()).union(in_use).has(near) { return }
+  @toggle(near)
+  @toggle(near)
+}
+
+// Picks up a piece, perhaps tries it somewhere, and puts it back.
+fn Hands.hesitate(edit self) {
+  move = @rng.choice(legal_moves(@rules, @position)) else return
+  @put_back()
+  @toggle(move.from)
+  if not @board.has(move.to) and move.to != move.from and @feels_like_it() {
+    @toggle(move.to)
+    @toggle(move.to)
+  }
+
+  @toggle(move.from)
+}
+
+fn Hands.play(edit self, move: Move) {
+  overdue = Squares.of(@to_clear)
+  path = Squares.of([move.from] + move.stops + [move.to])
+  in_use = path.union(move.captured)
+  @now += Duration.from_ms(@rng.below(30_000))
+  if @feels_like_it() { @hesitate() }
+  if @straightening is some(square) and in_use.has(square) { @put_back() }
+
+  var captured = move.captured.list()
+  @rng.shuffle(edit captured)
+  while @feels_like_it() and captured.pop() is some(square) { @toggle(square) }
+
+  @carry(move, edit captured, path)
+  @played.push(Played { move, thinking: @now - @last_landing })
+  @last_landing = @now
+  @just_captured = overdue.union(move.captured)
+  @position = move.applied_to(@position)
+
+  @put_back()
+  @clear(overdue)
+  @to_clear.append(captured)
+  if move.from == move.to { @clear(@board) }
+  while @feels_like_it() { @fidget(Squares.empty()) }
+}
+
+// Takes the piece from its square to its destination, clearing some of its captures on the way.
+fn Hands.carry(edit self, move: Move, edit captured: List<Square>, path: Squares) {
+  in_use = path.union(move.captured)
+  @fidget(in_use)
+
+  // On a square that's just been cleared, this could be the captured piece going back.
+  if not move.is_capture() and not @just_captured.has(move.to) and @feels_like_it() {
+    @toggle(move.to)  // A slide that's sensed on both squares at once.
+    return @toggle(move.from)
+  }
+
+  @toggle(move.from)
+  @clear(path)
+
+  // Where captured pieces leave at once, the route may cross their squares.
+  for square in captured.filter(square => path.has(square)) { @toggle(square) }
+  captured.retain(square => not path.has(square))
+
+  touches_down = @rng.chance(0.5)
+  for stop in move.stops {
+    if touches_down {
+      @toggle(stop)
+      @toggle(stop)
+    }
+
+    if @rng.chance(0.3) and captured.pop() is some(square) { @toggle(square) }
+  }
+
+  // A brush could pass for a stop on another route, which nobody could see through.
+  while move.stops.is_empty() and @feels_like_it() { @brush_near(move.to, in_use) }
+  @fidget(in_use)
+  @toggle(move.to)
+}
