@@ -1,29 +1,47 @@
-// sensorboard --rules FILE
+// sensorboard --rules FILE [LOG]
 import cli
 import io
 import system
+import ./board_log { parse_log }
+import ./games { Game, recover_games }
+import ./report { report }
 import ./rules { parse_rules }
 
-// Recovers draughts games from a sensor board's log.
+// Recovers draughts games from a sensor board's log, or from standard input if none is named.
 data Options {
   rules: cli.File,  // the event's settings file
+  log: cli.File?,
 }
 
-Options is cli.Cli { rules as "-r --rules FILE" }
+Options is cli.Cli { rules as "-r --rules FILE", log as "LOG" }
 
 type BadInput { message: Text }
 
-fn run(options: Options) {
-  settings = io.read(options.rules.path()) catch e { fail BadInput { message: e.unquoted() } }
-  _ = parse_rules(settings) catch e {
+fn read_input(file: Path?) -> List<u8> {
+  io.reader_or_stdin(file).read_all() catch e { fail BadInput { message: e.unquoted() } }
+}
+
+fn load_games(options: Options) -> List<Game> {
+  (settings, log) = (read_input(options.rules.path()), read_input(options.log?.path()))
+  rules = parse_rules(settings) catch e {
     fail BadInput { message: "{options.rules.text()}: {e.reason}" }
   }
+
+  recordings = parse_log(rules, log) catch e {
+    fail BadInput { message: "line {e.line} of the log: {e.problem.message}" }
+  }
+
+  recordings.flat_map(recording => recover_games(rules, recording))
 }
 
 fn main() -> u8 {
   options = cli.read<Options>("sensorboard") catch e { return cli.report(e) }
-  run(options) catch e {
+  games = load_games(options) catch e {
     return io.report(2, "sensorboard: {system.unquoted_line(e.message)}")
+  }
+
+  io.with_stdout(add => add(report(games))) catch e {
+    return io.report(3, "sensorboard: the output is incomplete: {e}")
   }
 
   0

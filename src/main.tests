@@ -1,6 +1,6 @@
 // These tests run the real main on a simulated machine.
-import server/scenarios { CommandResult, run_command, write_file }
-import ./samples { international_json }
+import server/scenarios { CommandResult, run_command, start_command, write_file }
+import ./samples { international_json, log_of }
 
 fn with_tool(scene: fn()) {
   scenarios.run(main, autostart: false, () => {
@@ -19,4 +19,74 @@ test "settings that can't be used are refused" with scenarios {
 
 fn refused(message: Str) -> CommandResult {
   CommandResult { exit_code: 2, stderr: "sensorboard: {message}\n" }
+}
+
+fn run_on(log: Str) -> CommandResult { run_command("--rules rules.json", input: log) }
+
+test "a game's moves and thinking times are printed" with scenarios {
+  with_tool(() => {
+    log = log_of("3s -32 +28 60s -19 +23 -28 +19 -14 -23 +23 -19")
+      .replace("game", "game Diop - Ndiaye")
+    write_file("board.log", log)
+    expect run_command("-r rules.json board.log") == run_on(log)
+    expect run_on(log) == CommandResult {
+      stdout: """
+        Game 1: Diop - Ndiaye
+
+        Move  Side   Thinking  Played
+           1  White    0:05.0  32-28
+           1  Black    1:02.0  19-23
+           2  White    0:02.0  28x19 takes 23
+           2  Black    0:03.0  14x23 takes 19
+
+        Thinking time: White 0:07.0, Black 1:05.0
+        Final position: W:W31,33,34,35,36,37,38,39,40,41,42,43,44,45,46,47,48,49,50:B1,2,3,4,5,6,7,8,9,10,11,12,13,15,16,17,18,20,23
+
+        """,
+    }
+  })
+}
+
+test "a log with several games" with scenarios {
+  with_tool(() => {
+    log = "1 lift 32\n2 place 32\n3 game \u{1b}[2J\n4 position B:W28:B23\n5 lift 23\n6 place 32\n"
+    expect run_on(log) == CommandResult {
+      stdout: """
+        Game 1
+
+        No moves.
+
+        Game 2: \u{fffd}[2J
+        Starting position: B:W28:B23
+
+        Move  Side   Thinking  Played
+           1  Black    0:02.0  23x32 takes 28
+
+        Thinking time: White 0:00.0, Black 0:02.0
+        Final position: W:W:B32
+        White has no move left.
+
+        """,
+    }
+
+    expect run_on("1 lift 32\n2 place 28").stdout.contains("White   unknown  32-28")
+    expect run_on("") == CommandResult { stdout: "The log has no games.\n" }
+  })
+}
+
+test "a log that can't be read is refused" with scenarios {
+  with_tool(() => {
+    expect run_on("1 lift 32\n2 place 51")
+      == refused("line 2 of the log: expected the number of a square on this board")
+    expect run_command("--rules rules.json x") == refused("x: no such file or folder")
+  })
+}
+
+test "a reader that goes away ends the tool with 141" with scenarios {
+  with_tool(() => {
+    write_file("board.log", log_of("-32 +28"))
+    process = start_command("--rules rules.json board.log")
+    process.close_output()
+    expect process.wait_for_exit(1m) == 141
+  })
 }

@@ -3,4 +3,5 @@
 set -eu
 project=$(dirname "$0")/..
 
-"$PROGRAM" --rules "$project/rules/international.json"
+printf '1 lift 32\n2 place 28\n' | "$PROGRAM" --rules "$project/rules/international.json" > out
+grep -q 32-28 out

@@ -1,0 +1,41 @@
+// The record of a game. Only this module can add to one, and everything that's printed as a move
+// comes from it.
+import ./evidence { shows_made }
+import ./moves { Move, legal_moves }
+import ./position { Position }
+import ./rules { Rules }
+import ./squares { Squares }
+
+pub data Turn {
+  before: Position,
+  move: Move,
+  after: Position,
+  began: Duration?,  // This is none for the first move of a game whose start wasn't logged.
+  ended: Duration,
+}
+
+pub fn Turn.thinking(self) -> Duration? { @ended - try @began }
+
+pub type Scoresheet {
+  pub readonly rules: Rules,
+  pub readonly start: Position,
+  pub readonly turns: List<Turn> = [],
+  clock_start: Duration?,
+}
+
+pub fn Scoresheet.new(rules: Rules, start: Position, clock_start: Duration?) -> Scoresheet {
+  Scoresheet { rules, start, clock_start }
+}
+
+pub fn Scoresheet.position(self) -> Position { @turns.last()?.after else @start }
+
+fn Scoresheet.clock(self) -> Duration? { @turns.last()?.ended else @clock_start }
+
+// `board` is the squares that were occupied when the move was seen.
+pub fn Scoresheet.add_move(edit self, take move: Move, board: Squares, ended: Duration) {
+  require legal_moves(@rules, @position()).has(move) and shows_made(board, move)
+  require (@clock() else ended) <= ended
+
+  before = @position()
+  @turns.push(Turn { before, after: move.applied_to(before), move, began: @clock(), ended })
+}
