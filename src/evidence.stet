@@ -1,6 +1,7 @@
 // What the sensors say about a move or a position.
 import ./moves { Move }
 import ./position { Position }
+import ./recording { Recording }
 import ./squares { Squares }
 
 // Whether the occupied squares show that this move has been made. Captured pieces may be cleared
@@ -15,6 +16,22 @@ pub fn shows_made(board: Squares, move: Move) -> Bool {
 pub fn shows_undone(board: Squares, move: Move) -> Bool {
   is_back = board.has(move.from) and (move.to == move.from or not board.has(move.to))
   is_back and move.captured.difference(board).is_empty()
+}
+
+// Whether this is a multiple capture, and the piece was set down at each of its stops in turn,
+// between leaving its square and landing at the change `landed`.
+pub fn is_traced(recording: Recording, move: Move, landed: Int) -> Bool {
+  if move.stops.is_empty() { return false }
+  var unseen = copy move.stops
+  for change in reverse recording.changes[..landed] {
+    if change.square == unseen.last() {
+      if change.action is :place { _ = unseen.pop() }
+    } else if change.square == move.from {
+      break
+    }
+  }
+
+  unseen.is_empty()
 }
 
 // A position as it should look on the table, where captured pieces may not be cleared yet.

@@ -90,3 +90,13 @@ test "a reader that goes away ends the tool with 141" with scenarios {
     expect process.wait_for_exit(1m) == 141
   })
 }
+
+test "both routes are printed when both fit" with scenarios {
+  with_tool(() => {
+    expect run_on(log_of("W:W38:B5,22,23,32,33 -38 +38 -22 -33 -32 -23")).stdout.contains("""
+         1  White    0:02.0  38x29x18x27x38 takes 22, 23, 32, 33
+                         or  38x27x18x29x38 takes 22, 23, 32, 33
+
+      """)
+  })
+}

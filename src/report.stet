@@ -31,7 +31,8 @@ fn move_list(sheet: Scoresheet) -> Text {
   numbers = move_numbers(sheet)
   for at, turn in sheet.turns {
     thinking = turn.thinking().map(time => clock_text(time)) else "unknown"
-    rows.push(["{numbers[at]}", turn.before.to_move.title, thinking, move_text(turn.move)])
+    rows.push(["{numbers[at]}", turn.before.to_move.title, thinking, move_text(turn.routes[0])])
+    for route in turn.routes[1..] { rows.push(["", "", "or", move_text(route)]) }
   }
 
   unicode.format_table(rows, [:right, :left, :right])

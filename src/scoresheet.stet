@@ -8,7 +8,7 @@ import ./squares { Squares }
 
 pub data Turn {
   before: Position,
-  move: Move,
+  routes: List<Move>,  // Each one that fits the evidence. The game goes on from the first.
   after: Position,
   began: Duration?,  // This is none for the first move of a game whose start wasn't logged.
   ended: Duration,
@@ -32,10 +32,11 @@ pub fn Scoresheet.position(self) -> Position { @turns.last()?.after else @start 
 fn Scoresheet.clock(self) -> Duration? { @turns.last()?.ended else @clock_start }
 
 // `board` is the squares that were occupied when the move was seen.
-pub fn Scoresheet.add_move(edit self, take move: Move, board: Squares, ended: Duration) {
-  require legal_moves(@rules, @position()).has(move) and shows_made(board, move)
+pub fn Scoresheet.add_move(edit self, take routes: List<Move>, board: Squares, ended: Duration) {
+  require not routes.is_empty()
+  require routes.all(move => legal_moves(@rules, @position()).has(move) and shows_made(board, move))
   require (@clock() else ended) <= ended
 
   before = @position()
-  @turns.push(Turn { before, after: move.applied_to(before), move, began: @clock(), ended })
+  @turns.push(Turn { before, after: routes[0].applied_to(before), routes, began: @clock(), ended })
 }

@@ -5,7 +5,7 @@
 // so far. After each change, a guess pays for every square where it disagrees with the sensors. A
 // right guess pays only while hands are on the board, and a wrong one goes on paying, so it's the
 // later changes that decide. The cheapest guess at the end wins.
-import ./evidence { Table, shows_made, shows_undone }
+import ./evidence { Table, is_traced, shows_made, shows_undone }
 import ./moves { Move, legal_moves }
 import ./position { Position }
 import ./recording { Recording }
@@ -19,6 +19,7 @@ const taken_back_cost = 10  // After each change, once the last move has been se
 const move_cost = 4  // For each move, so that noise isn't read as moves that cancel out.
 const untidy_move_cost = 6  // And for each square that's wrong as it's made.
 const overlap_cost = 3  // For a move that was sensed arriving before it was sensed leaving.
+const traced_bonus = 8  // Taken off for a capture whose piece was set down at every stop.
 const final_mismatch_cost = 35  // For each square that's still wrong at the end.
 const final_uncleared_cost = 1  // For each captured piece that's still there at the end.
 const stop_cost = 90  // For giving up on the game.
@@ -165,6 +166,7 @@ fn Search.branches(self, guess: Guess) -> List<Branch> {
     landed = @landing(move.from, move.to)
     var cost = move_cost + table.mismatches(board).count() * untidy_move_cost
     if landed != @placed_at[move.to] { cost += overlap_cost }
+    if is_traced(@recording, move, landed) { cost -= traced_bonus }
     Branch {
       table,
       trail: guess.trail.then(:played(Ply { move, landed, seen: @at }), cost),

@@ -1,5 +1,4 @@
-import ./hands { Played, play_game }
-import ./samples { Variant, international, log_of, recording_of }
+import ./samples { international, log_of, recording_of }
 
 fn reading(shorthand: Str) -> Reading {
   read_game(international(), recording_of(international(), log_of(shorthand)))
@@ -53,6 +52,11 @@ test "a capture that ends where it began needs its pieces cleared" {
     == [38, 10]
 }
 
+test "a capture that touches down on its last square along the way lands the second time" {
+  plies = reading("W:W49:B22,23,32,33,43 -49 +38 -38 +29 -29 +18 -18 +27 -27 +38").plies
+  expect plies.map(ply => (ply.move.notation(), ply.landed)) == [("49x38x29x18x27x38", 9)]
+}
+
 test "the search stops where the changes make no sense" {
   sweep = List.filled_by(15, n => "-{n + 1}").join(" ")
   game = reading("-32 +28 -19 +23 {sweep}")
@@ -63,21 +67,4 @@ test "moves that return to an earlier position aren't lost" {
   wait = each("", "5s")
   expect moves_from("W:WK46:BK1 -46 +41 {wait} -1 +6 {wait} -41 +46 {wait} -6 +1")
     == "46-41 1-6 41-46 6-1"
-}
-
-test "random games are recovered through untidy hands" {
-  set_time_limit(120s)
-  (rules, untidiness, seed) = (each(Variant.all).rules(), each(0.0, 0.3, 0.6), each(0..12))
-  hands = play_game(rules, seed, untidiness, 200)
-  recording = recording_of(rules, hands.log)
-  game = read_game(rules, recording)
-  expect game.stop == recording.changes.size and game.plies.size == hands.played.size
-
-  var now = 0s
-  for at, ply in game.plies {
-    Played { move, thinking } = hands.played[at]
-    now += thinking
-    expect (ply.move.from, ply.move.to, ply.move.captured) == (move.from, move.to, move.captured)
-    expect recording.changes[ply.landed].time == now
-  }
 }

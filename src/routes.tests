@@ -1,0 +1,53 @@
+import ./samples { Variant, log_of, recording_of }
+import ./search { read_game }
+
+// Returns the routes that fit the first move.
+fn routes(shorthand: Str, variant: Variant = :international) -> Text {
+  rules = variant.rules()
+  recording = recording_of(rules, log_of(shorthand))
+  reading = read_game(rules, recording)
+  found = fitting_routes(rules, recording, reading, 0, recording.start)
+  found.map(route => route.notation()).sorted().join(" ")
+}
+
+// White's man can take four pieces by going around in either direction.
+const circle = "W:W38:B5,22,23,32,33"
+
+test "both ways around are shown, whatever order the pieces are cleared in" {
+  cleared = each("-32 -22 -23 -33", "-33 -23 -22 -32", "-22 -33 -32 -23")
+  expect routes("{circle} -38 +38 {cleared}") == "38x27x18x29x38 38x29x18x27x38"
+}
+
+test "a piece that's set down at every stop shows its route" {
+  cleared = "-22 -23 -32 -33"
+  expect routes("{circle} -38 +29 -29 +18 -18 +27 -27 +38 {cleared}") == "38x29x18x27x38"
+  expect routes("{circle} -38 +27 -27 +18 -18 +29 -29 +38 {cleared}") == "38x27x18x29x38"
+}
+
+test "some of the stops, or a route that was only tried out, rule nothing out" {
+  touches = each("+29 -29", "+29 -29 +18 -18 +27 -27 +38 -38")
+  expect routes("{circle} -38 {touches} -22 -23 -32 -33 +38") == "38x27x18x29x38 38x29x18x27x38"
+}
+
+test "a king could have landed on any square between two pieces" {
+  line = "W:WK46:B1,37,19"
+  expect routes("{line} -46 +14 -37 -19") == "46x23x14 46x28x14 46x32x14"
+  expect routes("{line} -46 +28 -28 +14 -37 -19") == "46x28x14"
+  expect routes("{line} -46 +32 -32 +28 -28 +14 -37 -19") == "46x28x14 46x32x14"
+}
+
+// The man on 22 goes to 6 by the left, over 17 and 9, or by the right, over 18 and 10.
+const fork = "W:W22,29:B4,9,10,17,18"
+
+test "routes that take different pieces are told apart by what's cleared" {
+  expect routes("{fork} -22 +6", :english) == "22x13x6 22x15x6"
+  expect routes("{fork} -22 +6 -10", :english) == "22x15x6"
+  expect routes("{fork} -22 +6 -17 -9", :english) == "22x13x6"
+  expect routes("{fork} -22 +6 -4 +8 -18 -10", :english) == "22x15x6"
+  expect routes("{fork} -22 +6 -10 +10 -17 +17", :english) == "22x13x6 22x15x6"
+}
+
+test "or else by the moves that follow" {
+  expect routes("{fork} -22 +6 -4 +8", :english) == "22x13x6 22x15x6"
+  expect routes("{fork} -22 +6 -18 +23", :english) == "22x13x6"
+}
