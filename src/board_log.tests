@@ -10,7 +10,7 @@ test "each game line begins a recording" {
 
   expect games.map(game => (game.title, game.clock_start)) == [("", none), ("Diop - Ndiaye", 9s)]
   expect games[1].start.fen() == "B:W28:B19"
-  expect games[1].changes.map(change => (change.mark.line, change.time, change.board.numbers()))
+  expect games[1].changes.map(change => (change.mark.line, change.time, change.board.text()))
     == [(6, 12.5s, "28"), (7, 13s, "23, 28")]
   expect read_log("").is_empty()
 }

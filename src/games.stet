@@ -1,11 +1,12 @@
 // Turns a recording into the games that are reported.
+import ./attention { Note, find_notes }
 import ./recording { Recording }
 import ./routes { fitting_routes }
 import ./rules { Rules }
 import ./scoresheet { Scoresheet }
 import ./search { read_game }
 
-pub data Game { title: Text, sheet: Scoresheet }
+pub data Game { title: Text, sheet: Scoresheet, notes: List<Note> }
 
 pub fn recover_games(rules: Rules, recording: Recording) -> List<Game> {
   reading = read_game(rules, recording)
@@ -15,5 +16,5 @@ pub fn recover_games(rules: Rules, recording: Recording) -> List<Game> {
     sheet.add_move(routes, recording.changes[ply.seen].board, recording.changes[ply.landed].time)
   }
 
-  [Game { title: recording.title, sheet }]
+  [Game { title: recording.title, notes: find_notes(recording, reading, sheet), sheet }]
 }

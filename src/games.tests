@@ -7,6 +7,7 @@ test "random games are recovered through untidy hands" {
   hands = play_game(rules, seed, untidiness, 200)
   games = recover_games(rules, recording_of(rules, hands.log))
   expect games.size == 1 and games[0].sheet.turns.size == hands.played.size
+  expect games[0].notes.is_empty()
   for at, turn in games[0].sheet.turns {
     Played { move, thinking } = hands.played[at]
     expect turn.routes.has(move) and turn.after == move.applied_to(turn.before)

@@ -44,5 +44,5 @@ fn main() -> u8 {
     return io.report(3, "sensorboard: the output is incomplete: {e}")
   }
 
-  0
+  if games.any(game => not game.notes.is_empty()) { 1 } else { 0 }
 }

@@ -100,3 +100,29 @@ test "both routes are printed when both fit" with scenarios {
       """)
   })
 }
+
+test "a position that needs an arbiter is drawn, and the exit code is 1" with scenarios {
+  with_tool(() => {
+    result = run_on(log_of("W:W32,K46:BK5,23 -32 +28 -23"))
+    expect result.exit_code == 1
+    expect result.stdout.cut_text("For the arbiter\n\n").1 == """
+      Move 1, Black to play (line 5, at 3)
+        The moves stop here, and the board doesn't end in this position.
+        Not explained: lift 23.
+        Left empty: 23.
+        Black has to capture: 23x32.
+          1    .   .   .   .   B
+          6  .   .   .   .   .
+         11    .   .   .   .   .
+         16  .   .   .   .   .
+         21    .   .   b   .   .
+         26  .   .   w   .   .
+         31    .   .   .   .   .
+         36  .   .   .   .   .
+         41    .   .   .   .   .
+         46  W   .   .   .   .
+        B:W28,K46:BK5,23
+
+      """
+  })
+}

@@ -1,9 +1,12 @@
 // Writes out the recovered games.
 import printf
 import unicode
+import ./attention { LooseEnd, Note }
+import ./diagram { diagram }
 import ./games { Game }
 import ./moves { Move, legal_moves }
-import ./position { Side }
+import ./position { Position, Side }
+import ./rules { Rules }
 import ./scoresheet { Scoresheet }
 
 pub fn report(games: [Game]) -> Text {
@@ -23,6 +26,9 @@ fn game_text(number: Int, game: Game) -> Text {
     "{move_list(sheet)}\n{summary(sheet)}"
   }
 
+  if not game.notes.is_empty() { text += "\nFor the arbiter\n" }
+  numbers = move_numbers(sheet)
+  for note in game.notes { text += "\n{note_text(sheet, numbers[note.turn], note)}" }
   text
 }
 
@@ -50,11 +56,7 @@ fn move_numbers(sheet: Scoresheet) -> List<Int> {
 }
 
 fn move_text(move: Move) -> Text {
-  if move.is_capture() {
-    "{move.notation()} takes {move.captured.numbers()}"
-  } else {
-    move.notation()
-  }
+  if move.is_capture() { "{move.notation()} takes {move.captured}" } else { move.notation() }
 }
 
 fn summary(sheet: Scoresheet) -> Text {
@@ -74,6 +76,65 @@ fn summary(sheet: Scoresheet) -> Text {
   }
 
   text
+}
+
+fn note_text(sheet: Scoresheet, move_number: Int, note: Note) -> Text {
+  (position, mark) = (sheet.position_after(note.turn), note.change.mark)
+  heading =
+    "Move {move_number}, {position.to_move.title} to play (line {mark.line}, at {mark.stamp})"
+  lines = concern_lines(note)
+    + forced_captures(sheet.rules, position)
+    + diagram(sheet.rules.board, position)
+    + [position.fen()]
+  "{heading}\n{lines.map(line => "  {line}\n").join("")}"
+}
+
+fn concern_lines(note: Note) -> List<Text> {
+  square = note.change.square
+  match note.concern {
+    :unsure_capture => [
+      "The routes that fit leave different positions. The list goes on from the first.",
+    ]
+    :impossible_change if note.change.action is :lift => [
+      "A lift was sensed from {square}, which was empty. The board may have missed a change.",
+    ]
+    :impossible_change => [
+      "A placement was sensed on {square}, which was occupied. The board may have missed a change.",
+    ]
+    :loose_end(end) => loose_end_lines(end)
+  }
+}
+
+// Longer lists of changes or squares are left to the log.
+const most_listed = 8
+
+fn loose_end_lines(end: LooseEnd) -> List<Text> {
+  var lines: List<Text> = ["The moves stop here, and the board doesn't end in this position."]
+  if end.changes is [first, ..] {
+    listed =
+      end.changes.first_items(most_listed).map(change => "{change.action.name} {change.square}")
+    span = clock_text(end.changes[end.changes.size - 1].time - first.time)
+    more = if end.changes.size > most_listed {
+      ", ... ({end.changes.size} changes in {span})"
+    } else {
+      ""
+    }
+
+    lines.push("Not explained: {listed.join(", ")}{more}.")
+  }
+
+  if end.missing.count() + end.strays.count() <= most_listed {
+    if not end.missing.is_empty() { lines.push("Left empty: {end.missing}.") }
+    if not end.strays.is_empty() { lines.push("Left occupied: {end.strays}.") }
+  }
+
+  lines
+}
+
+fn forced_captures(rules: Rules, position: Position) -> List<Text> {
+  moves = legal_moves(rules, position)
+  if moves.is_empty() or not moves.all(move => move.is_capture()) { return [] }
+  ["{position.to_move.title} has to capture: {moves.map(move => move.notation()).join(" or ")}."]
 }
 
 // Minutes and seconds, to the nearest tenth.

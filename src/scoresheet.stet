@@ -27,7 +27,12 @@ pub fn Scoresheet.new(rules: Rules, start: Position, clock_start: Duration?) -> 
   Scoresheet { rules, start, clock_start }
 }
 
-pub fn Scoresheet.position(self) -> Position { @turns.last()?.after else @start }
+pub fn Scoresheet.position(self) -> Position { @position_after(@turns.size) }
+
+// Returns the position once this many turns have been played.
+pub fn Scoresheet.position_after(self, turns: Int) -> Position {
+  if turns == 0 { @start } else { @turns[turns - 1].after }
+}
 
 fn Scoresheet.clock(self) -> Duration? { @turns.last()?.ended else @clock_start }
 

@@ -57,7 +57,9 @@ pub fn Squares.list(self) -> List<Square> {
   members
 }
 
-pub fn Squares.numbers(self) -> Text { @list().map(square => "{square}").join(", ") }
+pub Squares is Shown {
+  fn text(self) -> Text { @list().map(square => "{square}").join(", ") }
+}
 
 test "it behaves as a set" (left: List<Square>, right: List<Square>, square: Square) {
   (a, b) = (Squares.of(left), Squares.of(right))

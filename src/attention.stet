@@ -1,0 +1,89 @@
+// Goes back over a recovered game, to find what an arbiter should look at.
+import ./evidence { Table }
+import ./recording { Change, Recording }
+import ./scoresheet { Scoresheet }
+import ./search { Reading }
+import ./squares { Squares }
+
+pub type Concern =
+  | unsure_capture     // Routes that leave different positions fit the evidence.
+  | impossible_change  // A lift from an empty square, or a placement on an occupied one.
+  | loose_end(LooseEnd)
+
+// How a game ends when the board doesn't match its last position.
+pub data LooseEnd { changes: List<Change>, missing: Squares, strays: Squares }
+
+// `change` is where it begins in the log, and `turn` is how many turns had been played by then.
+pub data Note { change: Change, turn: Int, concern: Concern }
+
+type Audit {
+  recording: read Recording,
+  reading: read Reading,
+  sheet: read Scoresheet,
+  tables: List<Table>,  // Before each turn, and after the last.
+}
+
+// Returns the notes in the order of the log.
+pub fn find_notes(recording: Recording, reading: Reading, sheet: Scoresheet) -> List<Note> {
+  var tables: List<Table> = [Table.new(reading.start)]
+  for at, ply in reading.plies {
+    tables.push(tables[at].after(ply.move, recording.changes[ply.landed].board))
+  }
+
+  audit = Audit { recording, reading, sheet, tables }
+  var notes = audit.unsure_captures() + audit.impossible_changes()
+  if audit.loose_end() is some(note) { notes.push(note) }
+  notes.sorted_by(note => note.change.mark.line)
+}
+
+fn Audit.unsure_captures(self) -> List<Note> {
+  var notes = List<Note>()
+  for at, turn in @sheet.turns {
+    if turn.routes.any(route => route.applied_to(turn.before) != turn.after) {
+      change = @recording.changes[@reading.plies[at].landed]
+      notes.push(Note { change, turn: at, concern: :unsure_capture })
+    }
+  }
+
+  notes
+}
+
+fn Audit.impossible_changes(self) -> List<Note> {
+  var notes = List<Note>()
+  for at, change in @recording.changes[..@settled()] {
+    if change.board == @recording.board_before(at) {
+      turn = @reading.plies.partition_point(ply => ply.landed < at)
+      notes.push(Note { change, turn, concern: :impossible_change })
+    }
+  }
+
+  notes
+}
+
+fn Audit.last_table(self) -> Table { @tables[@tables.size - 1] }
+
+// Returns the change after which the board never matches the game's last position again.
+fn Audit.settled(self) -> Int {
+  after_last_move = @reading.plies.last().map(ply => ply.landed + 1) else 0
+  for at in reverse after_last_move..@reading.stop {
+    if @last_table().mismatches(@recording.changes[at].board).is_empty() { return at + 1 }
+  }
+
+  after_last_move
+}
+
+// A game needs no note if it ends with its last position on the board, or is only packed away.
+fn Audit.loose_end(self) -> Note? {
+  (settled, end) = (@settled(), @recording.changes.size)
+  (table, changes) = (@last_table(), @recording.changes[settled..end])
+  board = @recording.board_before(end)
+  is_packed_away = board.is_empty() and changes.all(change => change.action is :lift)
+  if table.mismatches(@recording.board_before(settled)).is_empty()
+      and (changes.is_empty() or is_packed_away) {
+    return none
+  }
+
+  loose_end = LooseEnd { changes, missing: table.missing(board), strays: table.strays(board) }
+  change = @recording.changes[min(settled, end - 1)]
+  Note { change, turn: @sheet.turns.size, concern: :loose_end(loose_end) }
+}

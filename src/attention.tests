@@ -1,0 +1,38 @@
+import ./games { recover_games }
+import ./samples { Variant, log_of, recording_of }
+
+// Describes each note by its concern, its turn and its first change.
+fn notes(shorthand: Str, variant: Variant = :international) -> List<Text> {
+  rules = variant.rules()
+  games = recover_games(rules, recording_of(rules, log_of(shorthand)))
+  games[0].notes.map(note => {
+    concern: Text = match note.concern {
+      :loose_end(end) => "loose_end [{end.missing}] [{end.strays}]"
+      else => "{note.concern}"
+    }
+
+    "{concern} after {note.turn}: {note.change.action.name} {note.change.square}"
+  })
+}
+
+test "a game that ends tidily needs no note" {
+  ending = each("", "-28 +28", "-19 +23 -28 +19", "-19 +23 -28 +19 -23")
+  expect notes("-32 +28 {ending}") == []
+  expect notes("W:W32,33:B1,2 -32 +28 9s -1 -28 -33 -2") == []
+}
+
+test "a log that ends with the board out of place" {
+  expect notes("-32 +28 -19") == ["loose_end [19] [] after 1: lift 19"]
+  expect notes("-32 +28 +25") == ["loose_end [] [25] after 1: place 25"]
+  expect notes("-32 -1 +28") == ["loose_end [1] [] after 1: place 28"]
+}
+
+test "a change that the board can't have seen" {
+  expect notes("-32 +28 +28 -25 -19 +23")
+    == ["impossible_change after 1: place 28", "impossible_change after 1: lift 25"]
+}
+
+test "routes need an arbiter only if they leave different positions" {
+  expect notes("W:WK46:B1,37,19 -46 +14 -37 -19") == []
+  expect notes("W:W22,29:B4,9,10,17,18 -22 +6", :english) == ["unsure_capture after 0: place 6"]
+}
