@@ -1,5 +1,6 @@
 // Goes back over a recovered game, to find what an arbiter should look at.
 import ./evidence { Table }
+import ./oddities { Oddity, find_oddities }
 import ./recording { Change, Recording }
 import ./scoresheet { Scoresheet }
 import ./search { Reading }
@@ -8,6 +9,7 @@ import ./squares { Squares }
 pub type Concern =
   | unsure_capture     // Routes that leave different positions fit the evidence.
   | impossible_change  // A lift from an empty square, or a placement on an occupied one.
+  | oddity(Oddity)
   | loose_end(LooseEnd)
 
 // How a game ends when the board doesn't match its last position.
@@ -31,7 +33,7 @@ pub fn find_notes(recording: Recording, reading: Reading, sheet: Scoresheet) -> 
   }
 
   audit = Audit { recording, reading, sheet, tables }
-  var notes = audit.unsure_captures() + audit.impossible_changes()
+  var notes = audit.unsure_captures() + audit.impossible_changes() + audit.oddities()
   if audit.loose_end() is some(note) { notes.push(note) }
   notes.sorted_by(note => note.change.mark.line)
 }
@@ -58,6 +60,12 @@ fn Audit.impossible_changes(self) -> List<Note> {
   }
 
   notes
+}
+
+fn Audit.oddities(self) -> List<Note> {
+  find_oddities(@recording, @reading.plies, @tables, @settled()).map(oddity => {
+    Note { change: @recording.changes[oddity.since], turn: oddity.turn, concern: :oddity(oddity) }
+  })
 }
 
 fn Audit.last_table(self) -> Table { @tables[@tables.size - 1] }

@@ -8,6 +8,7 @@ fn notes(shorthand: Str, variant: Variant = :international) -> List<Text> {
   games[0].notes.map(note => {
     concern: Text = match note.concern {
       :loose_end(end) => "loose_end [{end.missing}] [{end.strays}]"
+      :oddity(oddity) => "{oddity.kind} {oddity.square} for {oddity.time}, {oddity.moves} moves"
       else => "{note.concern}"
     }
 
@@ -35,4 +36,30 @@ test "a change that the board can't have seen" {
 test "routes need an arbiter only if they leave different positions" {
   expect notes("W:WK46:B1,37,19 -46 +14 -37 -19") == []
   expect notes("W:W22,29:B4,9,10,17,18 -22 +6", :english) == ["unsure_capture after 0: place 6"]
+}
+
+test "a move that stood for a while and was taken back" {
+  expect notes("-32 +28 3s -28 +32 -33 +29") == []
+  expect notes("-32 +28 20s -28 +32 -33 +29") == ["stray 28 for 21s, 0 moves after 0: place 28"]
+  expect notes("-32 +28 20s -28 +32") == ["stray 28 for 21s, 0 moves after 0: place 28"]
+}
+
+test "a move that was played in place of a capture, and then corrected" {
+  expect notes("-32 +28 -19 +23 -31 +27 30s -27 +31 -28 +19 -23")
+    == ["stray 27 for 31s, 0 moves after 2: place 27"]
+}
+
+test "a player may pause in the middle of a capture" {
+  expect notes("W:W28:B1,23,14 -28 +19 20s -19 +10 -23 -14") == []
+}
+
+test "a captured piece that stays while the game goes on" {
+  game = "W:W28,46:B1,23 -28 +19 -1 +6 -46 +41"
+  expect notes("{game} -23 -6 +11") == []
+  expect notes("{game} -6 +11 -23") == ["uncleared 23 for 7s, 3 moves after 1: place 19"]
+  expect notes("{game} -6 +11") == ["uncleared 23 for 6s, 3 moves after 1: place 19"]
+}
+
+test "a piece that's off the board while the game goes on" {
+  expect notes("-32 +28 -1 -19 +23 -28 +19 -23 +1") == ["missing 1 for 6s, 2 moves after 1: lift 1"]
 }

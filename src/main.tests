@@ -126,3 +126,18 @@ test "a position that needs an arbiter is drawn, and the exit code is 1" with sc
       """
   })
 }
+
+test "each kind of note is put in words" with scenarios {
+  (shorthand, words) = each(
+    ("-32 +28 +28", "A placement was sensed on 28, which was occupied."),
+    ("-25", "A lift was sensed from 25, which was empty."),
+    ("-32 +28 20s -28 +32", "A piece stood on 28 for 0:21.0, which no move explains."),
+    ("-1 -32 +28 -20 +25 +1", "The piece on 1 was off the board for 0:05.0, through 2 moves."),
+    (
+      "W:W28,46:B1,23 -28 +19 -1 +6 -46 +41 -6 +11",
+      "The captured piece on 23 stayed on the board for 0:06.0, through 3 moves.",
+    ),
+  )
+
+  with_tool(() => { expect run_on(log_of(shorthand)).stdout.contains(words) })
+}

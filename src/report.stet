@@ -5,6 +5,7 @@ import ./attention { LooseEnd, Note }
 import ./diagram { diagram }
 import ./games { Game }
 import ./moves { Move, legal_moves }
+import ./oddities { Oddity }
 import ./position { Position, Side }
 import ./rules { Rules }
 import ./scoresheet { Scoresheet }
@@ -101,7 +102,21 @@ fn concern_lines(note: Note) -> List<Text> {
     :impossible_change => [
       "A placement was sensed on {square}, which was occupied. The board may have missed a change.",
     ]
+    :oddity(oddity) => [oddity_text(oddity)]
     :loose_end(end) => loose_end_lines(end)
+  }
+}
+
+fn oddity_text(oddity: Oddity) -> Text {
+  var span = "for {clock_text(oddity.time)}"
+  if oddity.moves > 0 {
+    span += ", through {oddity.moves.with_noun("move", "moves")}"
+  }
+
+  match oddity.kind {
+    :stray => "A piece stood on {oddity.square} {span}, which no move explains."
+    :missing => "The piece on {oddity.square} was off the board {span}."
+    :uncleared => "The captured piece on {oddity.square} stayed on the board {span}."
   }
 }
 

@@ -1,0 +1,78 @@
+// Finds squares that disagreed with the game for longer than untidy hands would explain.
+import ./evidence { Table }
+import ./recording { Recording }
+import ./search { Ply }
+import ./squares { Square, Squares }
+
+// Each kind is worth a note once it has lasted through this many moves.
+pub table Kind | notable_moves: Int {
+  stray        | 2
+  missing      | 2
+  uncleared    | 3
+}
+
+// A piece that stands this long where it doesn't belong has probably been let go of.
+const longest_pause = 5s
+
+// It began at the change `since`, once `turn` turns had been played.
+pub data Oddity {
+  kind: Kind,
+  square: Square,
+  since: Int,
+  turn: Int,
+  moves: Int = 0,
+  time: Duration = 0s,
+}
+
+fn squares_of(kind: Kind, table: Table, board: Squares) -> Squares {
+  match kind {
+    :stray => table.strays(board)
+    :missing => table.missing(board)
+    :uncleared => table.uncleared.intersection(board)
+  }
+}
+
+// Looks at the changes before `end`. `tables` has the table before each ply, and after the last.
+pub fn find_oddities(
+  recording: Recording,
+  plies: [Ply],
+  tables: [Table],
+  end: Int,
+) -> List<Oddity> {
+  var open = List<Oddity>(), found = List<Oddity>(), turn = 0
+  for at in 0..end {
+    change = recording.changes[at]
+    is_landing = plies.get(turn)?.landed == at
+    if is_landing { turn += 1 }
+
+    var still_open = List<Oddity>()
+    for edit oddity in open {
+      oddity.time = change.time - recording.changes[oddity.since].time
+      if squares_of(oddity.kind, tables[turn], change.board).has(oddity.square) {
+        if is_landing { oddity.moves += 1 }
+        still_open.push(oddity)
+      } else if oddity.outlasted_moves() or oddity.was_let_go(plies, change.board) {
+        found.push(oddity)
+      }
+    }
+
+    open = still_open
+    for kind in Kind.all {
+      known = Squares.of(open.filter(oddity => oddity.kind == kind).map(oddity => oddity.square))
+      for square in squares_of(kind, tables[turn], change.board).difference(known).list() {
+        open.push(Oddity { kind, square, since: at, turn })
+      }
+    }
+  }
+
+  found + open.filter(oddity => oddity.outlasted_moves())
+}
+
+fn Oddity.outlasted_moves(self) -> Bool { @moves >= @kind.notable_moves }
+
+// Whether a stray piece stood for a while and was then taken away. A player may pause at the stops
+// of a capture.
+fn Oddity.was_let_go(self, plies: [Ply], board: Squares) -> Bool {
+  is_stop = plies.get(@turn) is some(ply) and ply.move.stops.has(@square)
+  @kind is :stray and @time >= longest_pause and not board.has(@square) and not is_stop
+}
