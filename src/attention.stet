@@ -5,10 +5,12 @@ import ./recording { Change, Recording }
 import ./scoresheet { Scoresheet }
 import ./search { Reading }
 import ./squares { Squares }
+import ./steps { Irregularity }
 
 pub type Concern =
   | unsure_capture     // Routes that leave different positions fit the evidence.
   | impossible_change  // A lift from an empty square, or a placement on an occupied one.
+  | irregular(Irregularity)
   | oddity(Oddity)
   | loose_end(LooseEnd)
 
@@ -29,20 +31,23 @@ type Audit {
 pub fn find_notes(recording: Recording, reading: Reading, sheet: Scoresheet) -> List<Note> {
   var tables: List<Table> = [Table.new(reading.start)]
   for at, ply in reading.plies {
-    tables.push(tables[at].after(ply.move, recording.changes[ply.landed].board))
+    tables.push(tables[at].after(ply.step, recording.changes[ply.landed].board))
   }
 
   audit = Audit { recording, reading, sheet, tables }
-  var notes = audit.unsure_captures() + audit.impossible_changes() + audit.oddities()
+  var notes = audit.doubtful_turns() + audit.impossible_changes() + audit.oddities()
   if audit.loose_end() is some(note) { notes.push(note) }
   notes.sorted_by(note => note.change.mark.line)
 }
 
-fn Audit.unsure_captures(self) -> List<Note> {
+fn Audit.doubtful_turns(self) -> List<Note> {
   var notes = List<Note>()
   for at, turn in @sheet.turns {
-    if turn.routes.any(route => route.applied_to(turn.before) != turn.after) {
-      change = @recording.changes[@reading.plies[at].landed]
+    ply = @reading.plies[at]
+    change = @recording.changes[ply.landed]
+    if ply.step is :irregular(irregularity) {
+      notes.push(Note { change, turn: at, concern: :irregular(irregularity) })
+    } else if turn.routes.any(route => route.applied_to(turn.before) != turn.after) {
       notes.push(Note { change, turn: at, concern: :unsure_capture })
     }
   }

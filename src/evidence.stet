@@ -3,6 +3,7 @@ import ./moves { Move }
 import ./position { Position }
 import ./recording { Recording }
 import ./squares { Squares }
+import ./steps { Step }
 
 // Whether the occupied squares show that this move has been made. Captured pieces may be cleared
 // later, except by a capture that ends where it began, which has nothing else to tell it from a
@@ -39,10 +40,12 @@ pub data Table { position: Position, uncleared: Squares }
 
 pub fn Table.new(position: Position) -> Table { Table { position, uncleared: Squares.empty() } }
 
-// `board` is the squares that are occupied once the move is made.
-pub fn Table.after(self, move: Move, board: Squares) -> Table {
-  uncleared = @uncleared.union(move.captured).intersection(board).removing(move.to)
-  Table { position: move.applied_to(@position), uncleared }
+// `board` is the squares that are occupied once the step is taken.
+pub fn Table.after(self, step: Step, board: Squares) -> Table {
+  position = step.applied_to(@position)
+  captured = if step is :legal(move) { move.captured } else { Squares.empty() }
+  uncleared = @uncleared.union(captured).intersection(board).difference(position.occupied())
+  Table { position, uncleared }
 }
 
 // Squares that should have a piece, and are empty.

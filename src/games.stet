@@ -1,7 +1,7 @@
 // Turns a recording into the games that are reported.
 import ./attention { Note, find_notes }
 import ./recording { Recording }
-import ./routes { fitting_routes }
+import ./routes { Choice }
 import ./rules { Rules }
 import ./scoresheet { Scoresheet }
 import ./search { read_game }
@@ -12,8 +12,15 @@ pub fn recover_games(rules: Rules, recording: Recording) -> List<Game> {
   reading = read_game(rules, recording)
   var sheet = Scoresheet.new(rules, reading.start, recording.clock_start)
   for index, ply in reading.plies {
-    routes = fitting_routes(rules, recording, reading, index, sheet.position())
-    sheet.add_move(routes, recording.changes[ply.seen].board, recording.changes[ply.landed].time)
+    ended = recording.changes[ply.landed].time
+    match ply.step {
+      :legal(move) => {
+        choice = Choice { rules, recording, reading, index, before: sheet.position(), move }
+        routes = choice.fitting_routes()
+        sheet.add_move(routes, recording.changes[ply.seen].board, ended)
+      }
+      :irregular(irregularity) => sheet.add_irregularity(irregularity, ended)
+    }
   }
 
   [Game { title: recording.title, notes: find_notes(recording, reading, sheet), sheet }]

@@ -130,6 +130,14 @@ test "a position that needs an arbiter is drawn, and the exit code is 1" with sc
 test "each kind of note is put in words" with scenarios {
   (shorthand, words) = each(
     ("-32 +28 +28", "A placement was sensed on 28, which was occupied."),
+    ("-32 +28 -19 +23 -31 +27", "White's piece went from 31 to 27, which isn't legal."),
+    ("-19 +23", "Black's piece went from 19 to 23, out of turn."),
+    (
+      "W:W28:B14,22,23 -28 +17 -22",
+      "White's piece went from 28 to 17 and took 22, which isn't legal.",
+    ),
+    ("W:W28:B5,23 -28 +22", "   1  White    0:02.0  (irregular, leaving B:W22:B5,23)\n"),
+    ("W:W46:B1,5 -5 9s -46 +41 9s -1 +6 9s -41 +36 9s", "Taken off the board with no move: 5."),
     ("-25", "A lift was sensed from 25, which was empty."),
     ("-32 +28 20s -28 +32", "A piece stood on 28 for 0:21.0, which no move explains."),
     ("-1 -32 +28 -20 +25 +1", "The piece on 1 was off the board for 0:05.0, through 2 moves."),

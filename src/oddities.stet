@@ -73,6 +73,6 @@ fn Oddity.outlasted_moves(self) -> Bool { @moves >= @kind.notable_moves }
 // Whether a stray piece stood for a while and was then taken away. A player may pause at the stops
 // of a capture.
 fn Oddity.was_let_go(self, plies: [Ply], board: Squares) -> Bool {
-  is_stop = plies.get(@turn) is some(ply) and ply.move.stops.has(@square)
+  is_stop = plies.get(@turn)?.step is some(:legal(move)) and move.stops.has(@square)
   @kind is :stray and @time >= longest_pause and not board.has(@square) and not is_stop
 }

@@ -38,8 +38,10 @@ fn move_list(sheet: Scoresheet) -> Text {
   numbers = move_numbers(sheet)
   for at, turn in sheet.turns {
     thinking = turn.thinking().map(time => clock_text(time)) else "unknown"
-    rows.push(["{numbers[at]}", turn.before.to_move.title, thinking, move_text(turn.routes[0])])
-    for route in turn.routes[1..] { rows.push(["", "", "or", move_text(route)]) }
+    played = turn.routes.first().map(route => move_text(route))
+      else "(irregular, leaving {turn.after.fen()})"
+    rows.push(["{numbers[at]}", turn.side.title, thinking, played])
+    for index in 1..turn.routes.size { rows.push(["", "", "or", move_text(turn.routes[index])]) }
   }
 
   unicode.format_table(rows, [:right, :left, :right])
@@ -47,9 +49,10 @@ fn move_list(sheet: Scoresheet) -> Text {
 
 // Returns the number of each turn, and then of the one that would come next.
 fn move_numbers(sheet: Scoresheet) -> List<Int> {
+  first_mover = sheet.rules.start.to_move
   var numbers: List<Int> = [1], number = 1
   for turn in sheet.turns {
-    if turn.after.to_move == sheet.rules.start.to_move { number += 1 }
+    if turn.side != first_mover and turn.after.to_move == first_mover { number += 1 }
     numbers.push(number)
   }
 
@@ -64,7 +67,7 @@ fn summary(sheet: Scoresheet) -> Text {
   totals = Side.all.map(side => {
     var total = 0s
     for turn in sheet.turns {
-      if turn.before.to_move == side and turn.thinking() is some(time) { total += time }
+      if turn.side == side and turn.thinking() is some(time) { total += time }
     }
 
     "{side.title} {clock_text(total)}"
@@ -83,14 +86,14 @@ fn note_text(sheet: Scoresheet, move_number: Int, note: Note) -> Text {
   (position, mark) = (sheet.position_after(note.turn), note.change.mark)
   heading =
     "Move {move_number}, {position.to_move.title} to play (line {mark.line}, at {mark.stamp})"
-  lines = concern_lines(note)
+  lines = concern_lines(note, position)
     + forced_captures(sheet.rules, position)
     + diagram(sheet.rules.board, position)
     + [position.fen()]
   "{heading}\n{lines.map(line => "  {line}\n").join("")}"
 }
 
-fn concern_lines(note: Note) -> List<Text> {
+fn concern_lines(note: Note, position: Position) -> List<Text> {
   square = note.change.square
   match note.concern {
     :unsure_capture => [
@@ -102,9 +105,18 @@ fn concern_lines(note: Note) -> List<Text> {
     :impossible_change => [
       "A placement was sensed on {square}, which was occupied. The board may have missed a change.",
     ]
+    :irregular(:illegal_move(move)) => [illegal_move_text(move, position)]
+    :irregular(:removal(squares)) => ["Taken off the board with no move: {squares}. Play went on."]
     :oddity(oddity) => [oddity_text(oddity)]
     :loose_end(end) => loose_end_lines(end)
   }
+}
+
+// This avoids a move's notation, which is kept for legal ones.
+fn illegal_move_text(move: Move, position: Position) -> Text {
+  var text = "{move.piece.side.title}'s piece went from {move.from} to {move.to}"
+  if move.is_capture() { text += " and took {move.captured}" }
+  text + if move.piece.side == position.to_move { ", which isn't legal." } else { ", out of turn." }
 }
 
 fn oddity_text(oddity: Oddity) -> Text {

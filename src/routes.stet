@@ -4,60 +4,55 @@ import ./moves { Move, legal_moves }
 import ./position { Position }
 import ./recording { Recording }
 import ./rules { Rules }
-import ./search { Ply, Reading }
+import ./search { Reading }
 import ./squares { Squares }
 
-// Returns the routes that fit the ply at `index`, beginning with the one that the search followed.
-pub fn fitting_routes(
-  rules: Rules,
-  recording: Recording,
-  reading: Reading,
+// The move that the search chose for the ply at `index`, and what's known around it.
+pub data Choice {
+  rules: read Rules,
+  recording: read Recording,
+  reading: read Reading,
   index: Int,
   before: Position,
-) -> List<Move> {
-  ply = reading.plies[index]
-  others = legal_moves(rules, before).filter(route => {
-    route != ply.move
-      and fits_at_the_time(recording, ply, route)
-      and fits_what_followed(rules, recording, reading, index, before, route)
+  move: read Move,
+}
+
+// Returns the routes that fit, beginning with the one that the search chose.
+pub fn Choice.fitting_routes(self) -> List<Move> {
+  others = legal_moves(@rules, @before).filter(route => {
+    route != @move and @fits_at_the_time(route) and @fits_what_followed(route)
   })
 
-  [ply.move] + others
+  [@move] + others
 }
 
 // Only a piece that was set down at every stop of one route rules another route out.
-fn fits_at_the_time(recording: Recording, ply: Ply, route: Move) -> Bool {
-  has_same_ends(route, ply.move)
-    and shows_made(recording.changes[ply.seen].board, route)
-    and (is_traced(recording, route, ply.landed) or not is_traced(recording, ply.move, ply.landed))
+fn Choice.fits_at_the_time(self, route: Move) -> Bool {
+  ply = @reading.plies[@index]
+  has_same_ends(route, @move)
+    and shows_made(@recording.changes[ply.seen].board, route)
+    and (is_traced(@recording, route, ply.landed) or not is_traced(@recording, @move, ply.landed))
 }
 
 fn has_same_ends(a: Move, b: Move) -> Bool { a.from == b.from and a.to == b.to }
 
 // A route that leaves another position is ruled out if a piece that it spares gets cleared, or if
 // the later moves couldn't have been played from there.
-fn fits_what_followed(
-  rules: Rules,
-  recording: Recording,
-  reading: Reading,
-  index: Int,
-  before: Position,
-  route: Move,
-) -> Bool {
-  var followed = reading.plies[index].move.applied_to(before)
-  var rivals: List<Position> = [route.applied_to(before)], at = index
+fn Choice.fits_what_followed(self, route: Move) -> Bool {
+  var followed = @move.applied_to(@before), rivals: List<Position> = [route.applied_to(@before)]
+  var at = @index
   while not rivals.is_empty() and not rivals.has(followed) {
-    next = reading.plies.get(at + 1) else {
-      board = recording.board_before(reading.stop)
-      return rivals.any(rival => spares_only(rival, followed, board))
-    }
+    next = @reading.plies.get(at + 1) else return rivals.any(
+      rival => spares_only(rival, followed, @recording.board_before(@reading.stop))
+    )
 
     // A piece has to be off the board at both moves, or it may only have been straightened.
     board =
-      recording.changes[reading.plies[at].seen].board.union(recording.board_before(next.landed))
+      @recording.changes[@reading.plies[at].seen].board.union(@recording.board_before(next.landed))
     rivals.retain(rival => spares_only(rival, followed, board))
-    rivals = positions_after(rules, rivals, next.move)
-    followed = next.move.applied_to(followed)
+    :legal(reply) = next.step else break
+    rivals = positions_after(@rules, rivals, reply)
+    followed = reply.applied_to(followed)
     at += 1
   }
 

@@ -6,7 +6,9 @@ fn routes(shorthand: Str, variant: Variant = :international) -> Text {
   rules = variant.rules()
   recording = recording_of(rules, log_of(shorthand))
   reading = read_game(rules, recording)
-  found = fitting_routes(rules, recording, reading, 0, recording.start)
+  :legal(move) = reading.plies[0].step else return "irregular"
+  found =
+    Choice { rules, recording, reading, index: 0, before: recording.start, move }.fitting_routes()
   found.map(route => route.notation()).sorted().join(" ")
 }
 

@@ -6,11 +6,12 @@
 // right guess pays only while hands are on the board, and a wrong one goes on paying, so it's the
 // later changes that decide. The cheapest guess at the end wins.
 import ./evidence { Table, is_traced, shows_made, shows_undone }
-import ./moves { Move, legal_moves }
-import ./position { Position }
+import ./moves { Move, crowned, legal_moves }
+import ./position { Position, Side }
 import ./recording { Recording }
 import ./rules { Rules }
 import ./squares { Square, Squares, most_squares }
+import ./steps { Step }
 
 // The costs only matter against each other.
 const mismatch_cost = 2  // For each square that's wrong, after each change.
@@ -22,6 +23,8 @@ const overlap_cost = 3  // For a move that was sensed arriving before it was sen
 const traced_bonus = 8  // Taken off for a capture whose piece was set down at every stop.
 const final_mismatch_cost = 35  // For each square that's still wrong at the end.
 const final_uncleared_cost = 1  // For each captured piece that's still there at the end.
+const irregular_cost = 60  // For something that the rules don't allow.
+const out_of_turn_cost = 4  // And this as well, if it's a move by the wrong side.
 const stop_cost = 90  // For giving up on the game.
 const ignored_squares = 4  // From then on, each change costs as if this many squares were wrong.
 
@@ -33,7 +36,7 @@ const most_guesses = 64
 
 // `landed` and `seen` index the recording's changes. The first is when the piece arrived, and the
 // second is when the board showed the move.
-pub data Ply { move: Move, landed: Int, seen: Int }
+pub data Ply { step: Step, landed: Int, seen: Int }
 
 // One game, as the search read it. It followed the changes before `stop`, and ignored the rest.
 pub data Reading { start: Position, plies: List<Ply>, stop: Int }
@@ -77,7 +80,9 @@ fn Guess.charge(edit self, board: Squares, is_at_rest: Bool) {
   if is_at_rest { @trail.cost += wrong.count() * resting_mismatch_cost }
 
   // This isn't fatal, since a reply can pass over the piece's old square while it's lifted.
-  if @trail.history?.entry is some(:played(ply)) and shows_undone(board, ply.move) {
+  if @trail.history?.entry is some(:played(ply))
+      and ply.step is :legal(move)
+      and shows_undone(board, move) {
     @was_taken_back = true
   }
 
@@ -160,23 +165,54 @@ fn Search.with_branches(self, take guesses: List<Guess>) -> List<Guess> {
 
 fn Search.branches(self, guess: Guess) -> List<Branch> {
   board = @recording.changes[@at].board
-  guess.replies.filter_map(move => {
-    if not shows_made(board, move) or @placed_at[move.to] <= guess.landed { return none }
-    table = guess.table.after(move, board)
-    landed = @landing(move.from, move.to)
-    var cost = move_cost + table.mismatches(board).count() * untidy_move_cost
+  var branches = List<Branch>()
+  for move in guess.replies {
+    if not shows_made(board, move) or @placed_at[move.to] <= guess.landed { continue }
+    landed = @landing(move)
+    var cost = move_cost
     if landed != @placed_at[move.to] { cost += overlap_cost }
     if is_traced(@recording, move, landed) { cost -= traced_bonus }
-    Branch {
-      table,
-      trail: guess.trail.then(:played(Ply { move, landed, seen: @at }), cost),
-      landed,
+    branches.push(@branch(guess, :legal(move), landed, cost))
+  }
+
+  missing = guess.table.missing(board)
+  if missing.is_empty() { return branches }
+  arrivals = board.difference(guess.table.position.occupied())
+    .list()
+    .filter(square => @placed_at[square] > guess.landed)
+  match arrivals {
+    [] => branches.push(@branch(guess, :irregular(:removal(missing)), @at, irregular_cost))
+    [to] => for move in illegal_moves(@rules, guess.table.position, missing, to) {
+      is_in_turn = move.piece.side == guess.table.position.to_move
+      cost = irregular_cost + if is_in_turn { 0 } else { out_of_turn_cost }
+      branches.push(@branch(guess, :irregular(:illegal_move(move)), @landing(move), cost))
     }
+    else => {}
+  }
+
+  branches
+}
+
+fn Search.branch(self, guess: Guess, take step: Step, landed: Int, cost: Int) -> Branch {
+  board = @recording.changes[@at].board
+  table = guess.table.after(step, board)
+  untidiness = table.mismatches(board).count() * untidy_move_cost
+  trail = guess.trail.then(:played(Ply { step, landed, seen: @at }), cost + untidiness)
+  Branch { table, trail, landed }
+}
+
+// Returns the ways that one missing piece could have gone to `to`, by any route, and taken the
+// rest.
+fn illegal_moves(rules: Rules, position: Position, missing: Squares, to: Square) -> List<Move> {
+  Side.all.filter_map(side => {
+    [from] = missing.intersection(position.pieces_of(side)).list() else return none
+    piece = position.piece_on(from) else panic("a side's pieces are on the board")
+    crowned(rules, Move { from, stops: [], to, captured: missing.removing(from), piece })
   })
 }
 
 // A piece that slides may be sensed on its new square before it has left the old one.
-fn Search.landing(self, from: Square, to: Square) -> Int { max(@placed_at[to], @lifted_at[from]) }
+fn Search.landing(self, move: Move) -> Int { max(@placed_at[move.to], @lifted_at[move.from]) }
 
 fn Search.best_trail(self) -> Trail {
   board = @recording.board_before(@at)
@@ -202,5 +238,8 @@ fn reading_of(recording: Recording, trail: Trail) -> Reading {
   }
 
   reading.plies.reverse()
+
+  // Pieces that are taken off after the last move are the end of the game, and not a step in it.
+  while reading.plies.last() is some(last) and last.step.move() is none { _ = reading.plies.pop() }
   reading
 }
