@@ -15,7 +15,12 @@ pub type Concern =
   | loose_end(LooseEnd)
 
 // How a game ends when the board doesn't match its last position.
-pub data LooseEnd { changes: List<Change>, missing: Squares, strays: Squares }
+pub data LooseEnd {
+  changes: List<Change>,
+  missing: Squares,
+  strays: Squares,
+  is_set_up_again: Bool,
+}
 
 // `change` is where it begins in the log, and `turn` is how many turns had been played by then.
 pub data Note { change: Change, turn: Int, concern: Concern }
@@ -57,7 +62,8 @@ fn Audit.doubtful_turns(self) -> List<Note> {
 
 fn Audit.impossible_changes(self) -> List<Note> {
   var notes = List<Note>()
-  for at, change in @recording.changes[..@settled()] {
+  for at in @reading.first..@settled() {
+    change = @recording.changes[at]
     if change.board == @recording.board_before(at) {
       turn = @reading.plies.partition_point(ply => ply.landed < at)
       notes.push(Note { change, turn, concern: :impossible_change })
@@ -68,7 +74,7 @@ fn Audit.impossible_changes(self) -> List<Note> {
 }
 
 fn Audit.oddities(self) -> List<Note> {
-  find_oddities(@recording, @reading.plies, @tables, @settled()).map(oddity => {
+  find_oddities(@recording, @reading, @tables, @settled()).map(oddity => {
     Note { change: @recording.changes[oddity.since], turn: oddity.turn, concern: :oddity(oddity) }
   })
 }
@@ -77,7 +83,7 @@ fn Audit.last_table(self) -> Table { @tables[@tables.size - 1] }
 
 // Returns the change after which the board never matches the game's last position again.
 fn Audit.settled(self) -> Int {
-  after_last_move = @reading.plies.last().map(ply => ply.landed + 1) else 0
+  after_last_move = @reading.plies.last().map(ply => ply.landed + 1) else @reading.first
   for at in reverse after_last_move..@reading.stop {
     if @last_table().mismatches(@recording.changes[at].board).is_empty() { return at + 1 }
   }
@@ -87,7 +93,7 @@ fn Audit.settled(self) -> Int {
 
 // A game needs no note if it ends with its last position on the board, or is only packed away.
 fn Audit.loose_end(self) -> Note? {
-  (settled, end) = (@settled(), @recording.changes.size)
+  (settled, end) = (@settled(), @reading.end)
   (table, changes) = (@last_table(), @recording.changes[settled..end])
   board = @recording.board_before(end)
   is_packed_away = board.is_empty() and changes.all(change => change.action is :lift)
@@ -96,7 +102,13 @@ fn Audit.loose_end(self) -> Note? {
     return none
   }
 
-  loose_end = LooseEnd { changes, missing: table.missing(board), strays: table.strays(board) }
+  loose_end = LooseEnd {
+    changes,
+    missing: table.missing(board),
+    strays: table.strays(board),
+    is_set_up_again: board == @sheet.rules.start.occupied(),
+  }
+
   change = @recording.changes[min(settled, end - 1)]
   Note { change, turn: @sheet.turns.size, concern: :loose_end(loose_end) }
 }

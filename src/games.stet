@@ -4,13 +4,29 @@ import ./recording { Recording }
 import ./routes { Choice }
 import ./rules { Rules }
 import ./scoresheet { Scoresheet }
-import ./search { read_game }
+import ./search { Reading, read_games }
 
 pub data Game { title: Text, sheet: Scoresheet, notes: List<Note> }
 
 pub fn recover_games(rules: Rules, recording: Recording) -> List<Game> {
-  reading = read_game(rules, recording)
-  var sheet = Scoresheet.new(rules, reading.start, recording.clock_start)
+  read_games(rules, recording).filter_map(reading => {
+    // The log's `game` line only speaks of the first. Pieces that are set up again and left aren't
+    // a game.
+    is_first = reading.first == 0
+    sheet = write_up(rules, recording, reading, if is_first { recording.clock_start } else { none })
+    notes = find_notes(recording, reading, sheet)
+    if not is_first and sheet.turns.is_empty() and notes.is_empty() { return none }
+    Game { title: if is_first { recording.title } else { "" }, sheet, notes }
+  })
+}
+
+fn write_up(
+  rules: Rules,
+  recording: Recording,
+  reading: Reading,
+  clock_start: Duration?,
+) -> Scoresheet {
+  var sheet = Scoresheet.new(rules, reading.start, clock_start)
   for index, ply in reading.plies {
     ended = recording.changes[ply.landed].time
     match ply.step {
@@ -23,5 +39,5 @@ pub fn recover_games(rules: Rules, recording: Recording) -> List<Game> {
     }
   }
 
-  [Game { title: recording.title, notes: find_notes(recording, reading, sheet), sheet }]
+  sheet
 }

@@ -22,16 +22,39 @@ pub type Hands {
   just_captured: Squares = Squares.empty(),  // In the last two moves.
 }
 
-pub fn play_game(rules: Rules, seed: Int, untidiness: F64, most_plies: Int) -> Hands {
-  (position, board) = (rules.start, rules.start.occupied())
-  var hands = Hands { rules, rng: random.new(seed), untidiness, position, board }
+pub fn Hands.new(rules: Rules, seed: Int, untidiness: F64) -> Hands {
+  Hands {
+    rules,
+    rng: random.new(seed),
+    untidiness,
+    position: rules.start,
+    board: rules.start.occupied(),
+  }
+}
+
+pub fn Hands.play_game(edit self, most_plies: Int) {
   for _ in 0..most_plies {
-    hands.play(hands.rng.choice(legal_moves(rules, hands.position)) else break)
+    @play(@rng.choice(legal_moves(@rules, @position)) else break)
   }
 
-  hands.put_back()
-  hands.clear(hands.board)
-  hands
+  @put_back()
+  @clear(@board)
+}
+
+// Takes some or all of the pieces off, and fills the starting squares again.
+pub fn Hands.set_up_again(edit self) {
+  start = @rules.start.occupied()
+  @now += 20s
+  var off = (if @rng.chance(0.5) { @board } else { @board.difference(start) }).list()
+  @rng.shuffle(edit off)
+  for square in off { @toggle(square) }
+
+  var on = start.difference(@board).list()
+  @rng.shuffle(edit on)
+  for square in on { @toggle(square) }
+
+  @position = @rules.start
+  @played.clear()
 }
 
 fn Hands.feels_like_it(edit self) -> Bool { @rng.chance(@untidiness) }

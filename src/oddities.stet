@@ -1,7 +1,7 @@
 // Finds squares that disagreed with the game for longer than untidy hands would explain.
 import ./evidence { Table }
 import ./recording { Recording }
-import ./search { Ply }
+import ./search { Ply, Reading }
 import ./squares { Square, Squares }
 
 // Each kind is worth a note once it has lasted through this many moves.
@@ -35,12 +35,13 @@ fn squares_of(kind: Kind, table: Table, board: Squares) -> Squares {
 // Looks at the changes before `end`. `tables` has the table before each ply, and after the last.
 pub fn find_oddities(
   recording: Recording,
-  plies: [Ply],
+  reading: Reading,
   tables: [Table],
   end: Int,
 ) -> List<Oddity> {
   var open = List<Oddity>(), found = List<Oddity>(), turn = 0
-  for at in 0..end {
+  plies = reading.plies
+  for at in reading.first..end {
     change = recording.changes[at]
     is_landing = plies.get(turn)?.landed == at
     if is_landing { turn += 1 }

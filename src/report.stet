@@ -150,7 +150,9 @@ fn loose_end_lines(end: LooseEnd) -> List<Text> {
     lines.push("Not explained: {listed.join(", ")}{more}.")
   }
 
-  if end.missing.count() + end.strays.count() <= most_listed {
+  if end.is_set_up_again {
+    lines.push("Those changes end with the pieces set up for a new game.")
+  } else if end.missing.count() + end.strays.count() <= most_listed {
     if not end.missing.is_empty() { lines.push("Left empty: {end.missing}.") }
     if not end.strays.is_empty() { lines.push("Left occupied: {end.strays}.") }
   }

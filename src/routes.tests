@@ -1,11 +1,11 @@
 import ./samples { Variant, log_of, recording_of }
-import ./search { read_game }
+import ./search { read_games }
 
 // Returns the routes that fit the first move.
 fn routes(shorthand: Str, variant: Variant = :international) -> Text {
   rules = variant.rules()
   recording = recording_of(rules, log_of(shorthand))
-  reading = read_game(rules, recording)
+  reading = read_games(rules, recording)[0]
   :legal(move) = reading.plies[0].step else return "irregular"
   found =
     Choice { rules, recording, reading, index: 0, before: recording.start, move }.fitting_routes()

@@ -38,10 +38,11 @@ const most_guesses = 64
 // second is when the board showed the move.
 pub data Ply { step: Step, landed: Int, seen: Int }
 
-// One game, as the search read it. It followed the changes before `stop`, and ignored the rest.
-pub data Reading { start: Position, plies: List<Ply>, stop: Int }
+// One game, as the search read it. It followed the changes in `first..stop`, and ignored those in
+// `stop..end`.
+pub data Reading { start: Position, plies: List<Ply> = [], first: Int, stop: Int, end: Int }
 
-type Entry = played(Ply) | stopped(at: Int)
+type Entry = played(Ply) | stopped(at: Int) | set_up_again(first: Int)
 
 // Guesses share the entries that they have in common.
 type History { entry: Entry, earlier: Frozen<History>? }
@@ -102,11 +103,12 @@ type Search {
   stopped: Trail? = none,  // The cheapest guess that has given up.
 }
 
-pub fn read_game(rules: Rules, recording: Recording) -> Reading {
+// Returns a game, and one more for each time that the pieces are set up again.
+pub fn read_games(rules: Rules, recording: Recording) -> List<Reading> {
   first = Guess.new(rules, Table.new(recording.start), Trail { cost: 0, history: none }, -1)
   var search = Search { rules, recording, guesses: [first] }
   for _ in recording.changes { search.advance() }
-  reading_of(recording, search.best_trail())
+  readings_of(rules, recording, search.best_trail())
 }
 
 fn Search.advance(edit self) {
@@ -121,7 +123,13 @@ fn Search.advance(edit self) {
   var stopped = @cheapest_stop()
   stopped.cost += ignored_squares
     * (mismatch_cost + if is_at_rest { resting_mismatch_cost } else { 0 })
-  var guesses = @with_branches(replace(edit @guesses, []))
+  var pending = @guesses.flat_map(guess => @branches(guess))
+  if change.board == @rules.start.occupied() {
+    trail = stopped.then(:set_up_again(@at + 1), 0)
+    pending.push(Branch { table: Table.new(@rules.start), trail, landed: @at })
+  }
+
+  var guesses = @merge(replace(edit @guesses, []), pending)
   for edit guess in guesses { guess.charge(change.board, is_at_rest) }
 
   guesses.sort_by(guess => guess.trail.cost)
@@ -145,9 +153,8 @@ fn Search.cheapest_stop(self) -> Trail {
   trails.min_by(trail => trail.cost) else panic("a search always has a guess or a stop")
 }
 
-// Adds all that could follow from these guesses now, and keeps the cheapest for each table.
-fn Search.with_branches(self, take guesses: List<Guess>) -> List<Guess> {
-  var pending = guesses.flat_map(guess => @branches(guess))
+// Adds the branches, and any that follow from them at once, keeping the cheapest for each table.
+fn Search.merge(self, take guesses: List<Guess>, take pending: List<Branch>) -> List<Guess> {
   var cheapest = Map<Table, Guess>()
   for guess in take guesses { cheapest[guess.table] = guess }
   while pending.pop() is some(branch) {
@@ -225,21 +232,41 @@ fn Search.best_trail(self) -> Trail {
   trails.min_by(trail => trail.cost) else panic("a search always has a guess or a stop")
 }
 
-fn reading_of(recording: Recording, trail: Trail) -> Reading {
-  var reading = Reading { start: recording.start, plies: [], stop: recording.changes.size }
-  var remaining = trail.history
+// Returns the entries in the order that they happened.
+fn Trail.entries(self) -> List<Entry> {
+  var entries = List<Entry>(), remaining = @history
   while remaining is some(history) {
-    match history.entry {
-      :played(ply) => reading.plies.push(ply)
-      :stopped(at) => reading.stop = at
-    }
-
+    entries.push(history.entry)
     remaining = history.earlier
   }
 
-  reading.plies.reverse()
+  entries.reverse()
+  entries
+}
+
+fn readings_of(rules: Rules, recording: Recording, trail: Trail) -> List<Reading> {
+  end = recording.changes.size
+  var readings = List<Reading>()
+  var current = Reading { start: recording.start, first: 0, stop: end, end }
+  for entry in trail.entries() {
+    match entry {
+      :played(ply) => current.plies.push(ply)
+      :stopped(at) => current.stop = at
+      :set_up_again(first) => {
+        current.end = first
+        readings.push(replace(edit current, Reading { start: rules.start, first, stop: end, end }))
+      }
+    }
+  }
+
+  readings.push(current)
 
   // Pieces that are taken off after the last move are the end of the game, and not a step in it.
-  while reading.plies.last() is some(last) and last.step.move() is none { _ = reading.plies.pop() }
-  reading
+  for edit reading in readings {
+    while reading.plies.last() is some(last) and last.step.move() is none {
+      _ = reading.plies.pop()
+    }
+  }
+
+  readings
 }

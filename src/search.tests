@@ -1,7 +1,7 @@
 import ./samples { international, log_of, recording_of }
 
 fn reading(shorthand: Str) -> Reading {
-  read_game(international(), recording_of(international(), log_of(shorthand)))
+  read_games(international(), recording_of(international(), log_of(shorthand)))[0]
 }
 
 fn Ply.text(self) -> Text {
