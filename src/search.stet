@@ -80,14 +80,17 @@ fn Guess.charge(edit self, board: Squares, is_at_rest: Bool) {
   @trail.cost += wrong.difference(@at_risk).count() * mismatch_cost
   if is_at_rest { @trail.cost += wrong.count() * resting_mismatch_cost }
 
-  // This isn't fatal, since a reply can pass over the piece's old square while it's lifted.
-  if @trail.history?.entry is some(:played(ply))
-      and ply.step is :legal(move)
-      and shows_undone(board, move) {
-    @was_taken_back = true
-  }
-
+  // This isn't fatal, since a reply can brush the piece's old square while it's being straightened.
+  if @is_taken_back(board) { @was_taken_back = true }
   if @was_taken_back { @trail.cost += taken_back_cost }
+}
+
+// A reply that's capturing the piece can look the same, as it passes over the piece's old square.
+fn Guess.is_taken_back(self, board: Squares) -> Bool {
+  some(:played(ply)) = @trail.history?.entry else return false
+  :legal(move) = ply.step else return false
+  shows_undone(board, move)
+    and not @replies.any(reply => reply.captured.has(move.to) and not board.has(reply.from))
 }
 
 // A way for a guess to go on. It only becomes a Guess if it's worth working out the replies.

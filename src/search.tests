@@ -34,6 +34,12 @@ test "a king slides onto the square that a piece has left, as that piece is stra
   expect game.plies.map(ply => (ply.text(), ply.landed)) == [("30-35", 1), ("48-30", 4)]
 }
 
+test "a capture brushes the square that its victim came from" {
+  brushes = "+19 -19 ".repeat(6)
+  expect moves_from("B:W28:B19 -19 +23 9s -23 -28 {brushes} +19") == "19-23 28x19"
+  expect moves_from("B:W29:B19 -19 +23 9s -23 -29 {brushes} +18") == "19-23 29x18"
+}
+
 test "a player may pick up a piece before the other has put one down" {
   expect moves_from("-32 -19 +28 +23") == "32-28 19-23"
 }
