@@ -40,7 +40,7 @@ test "a game's moves and thinking times are printed" with scenarios {
            2  Black    0:03.0  14x23 takes 19
 
         Thinking time: White 0:07.0, Black 1:05.0
-        Final position: W:W31,33,34,35,36,37,38,39,40,41,42,43,44,45,46,47,48,49,50:B1,2,3,4,5,6,7,8,9,10,11,12,13,15,16,17,18,20,23
+        Final position: W:W31,33-50:B1-13,15-18,20,23
 
         """,
     }
@@ -121,7 +121,7 @@ test "a position that needs an arbiter is drawn, and the exit code is 1" with sc
          36  .   .   .   .   .
          41    .   .   .   .   .
          46  W   .   .   .   .
-        B:W28,K46:BK5,23
+        B:WK46,28:BK5,23
 
       """
   })

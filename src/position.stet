@@ -45,12 +45,22 @@ pub fn Position.put(edit self, square: Square, piece: Piece) {
 }
 
 pub fn Position.fen(self) -> Text {
-  lists = Side.all.map(side => {
-    pieces = @pieces_of(side).list().map(at => if @kings.has(at) { "K{at}" } else { "{at}" })
-    "{side.letter}{pieces.join(",")}"
-  })
+  "{@to_move.letter}:{@piece_list(:white)}:{@piece_list(:black)}"
+}
 
-  "{@to_move.letter}:{lists.join(":")}"
+// Three or more men on consecutive squares are written as a range.
+fn Position.piece_list(self, side: Side) -> Text {
+  men = @pieces_of(side).difference(@kings).list()
+  var items = @pieces_of(side).intersection(@kings).list().map(square => "K{square}"), at = 0
+  while at < men.size {
+    var length = 1
+    while men.get(at + length) is some(next) and next == men[at] + length { length += 1 }
+    if length < 3 { length = 1 }
+    items.push(if length == 1 { "{men[at]}" } else { "{men[at]}-{men[at + length - 1]}" })
+    at += length
+  }
+
+  "{side.letter}{items.join(",")}"
 }
 
 // Returns none if the text isn't FEN, names a square twice, or names one that the board lacks.
@@ -76,7 +86,7 @@ pub fn parse_fen(grid: Grid, text: Str) -> Position? {
 
 const large_grid = Grid { rows: 16, columns: 16, squares: :every_square }
 
-expect parse_fen(large_grid, "B:BK1-2:W7-9,K4")?.fen() == "B:WK4,7,8,9:BK1,K2"
+expect parse_fen(large_grid, "B:BK1-2:W7,8,9,K4,11-12")?.fen() == "B:WK4,7-9,11,12:BK1,K2"
 expect parse_fen(large_grid, each("", "W:W1", "X:W1:B2", "W:W1:W2", "W:W1:B1", "W:W3-2:B")) is none
 expect parse_fen(large_grid, each("W:W257:B", "W:W1,:B", "W:WKK1:B", "W:W1:B2:B3")) is none
 
