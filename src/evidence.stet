@@ -35,6 +35,19 @@ pub fn is_traced(recording: Recording, move: Move, landed: Int) -> Bool {
   unseen.is_empty()
 }
 
+// If the changes from `first` on only lift pieces and put them back, returns the one that puts back
+// the last of them.
+pub fn end_of_straightening(recording: Recording, first: Int) -> Int? {
+  before = recording.board_before(first)
+  for at in first..recording.changes.size {
+    board = recording.changes[at].board
+    if board == before { return at }
+    if not board.difference(before).is_empty() { break }
+  }
+
+  none
+}
+
 // A position as it should look on the table, where captured pieces may not be cleared yet.
 pub data Table { position: Position, uncleared: Squares }
 

@@ -33,6 +33,8 @@ fn write_up(
       :legal(move) => {
         choice = Choice { rules, recording, reading, index, before: sheet.position(), move }
         routes = choice.fitting_routes()
+
+        // allow(slow-guard): this is the check that keeps an illegal move out of the report.
         sheet.add_move(routes, recording.changes[ply.seen].board, ended)
       }
       :irregular(irregularity) => sheet.add_irregularity(irregularity, ended)

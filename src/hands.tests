@@ -1,5 +1,6 @@
 // Plays random games with untidy hands, and writes down what a board would sense.
 import random
+import ./grid { Offset }
 import ./moves { Move, legal_moves }
 import ./position { Position }
 import ./rules { Rules }
@@ -39,6 +40,21 @@ pub fn Hands.play_game(edit self, most_plies: Int) {
 
   @put_back()
   @clear(@board)
+}
+
+// Carries a man sideways to an empty square, which no variant with dark squares allows.
+pub fn Hands.cheat(edit self) -> Move? {
+  var choices = List<Move>()
+  for from in @position.pieces_of(@position.to_move).list() {
+    piece = try @position.piece_on(from)
+    to = @rules.board.neighbor(from, Offset { rows: 0, columns: 2 }) else continue
+    if piece.is_king or @board.has(to) { continue }
+    choices.push(Move { from, stops: [], to, captured: Squares.empty(), piece })
+  }
+
+  move = try @rng.choice(choices)
+  @play(move)
+  move
 }
 
 // Takes some or all of the pieces off, and fills the starting squares again.

@@ -5,7 +5,7 @@
 // so far. After each change, a guess pays for every square where it disagrees with the sensors. A
 // right guess pays only while hands are on the board, and a wrong one goes on paying, so it's the
 // later changes that decide. The cheapest guess at the end wins.
-import ./evidence { Table, is_traced, shows_made, shows_undone }
+import ./evidence { Table, end_of_straightening, is_traced, shows_made, shows_undone }
 import ./moves { Move, crowned, legal_moves }
 import ./position { Position, Side }
 import ./recording { Recording }
@@ -102,7 +102,7 @@ type Search {
   at: Int = 0,  // The change that's being explained.
   placed_at: List<Int> = List.filled(most_squares + 1, -1),
   lifted_at: List<Int> = List.filled(most_squares + 1, -1),
-  guesses: List<Guess>,
+  guesses: List<Guess>,    // The cheapest is first.
   stopped: Trail? = none,  // The cheapest guess that has given up.
 }
 
@@ -110,18 +110,38 @@ type Search {
 pub fn read_games(rules: Rules, recording: Recording) -> List<Reading> {
   first = Guess.new(rules, Table.new(recording.start), Trail { cost: 0, history: none }, -1)
   var search = Search { rules, recording, guesses: [first] }
-  for _ in recording.changes { search.advance() }
+  while search.at < recording.changes.size {
+    search.skip_straightening()
+    search.advance()
+  }
+
   readings_of(rules, recording, search.best_trail())
 }
 
-fn Search.advance(edit self) {
+fn Search.sense(edit self) {
   change = @recording.changes[@at]
   if change.action is :place {
     @placed_at[change.square] = @at
   } else {
     @lifted_at[change.square] = @at
   }
+}
 
+// If the board matches the best guess, pieces that are only lifted and put back aren't weighed at
+// all. So they can't become a move, however many they are and however long they're held.
+fn Search.skip_straightening(edit self) {
+  best = @guesses.first() else return
+  if not best.table.mismatches(@recording.board_before(@at)).is_empty() { return }
+  end = end_of_straightening(@recording, @at) else return
+  while @at < end {
+    @sense()
+    @at += 1
+  }
+}
+
+fn Search.advance(edit self) {
+  @sense()
+  change = @recording.changes[@at]
   is_at_rest = @recording.changes.get(@at + 1) is some(next) and next.time - change.time >= rest
   var stopped = @cheapest_stop()
   stopped.cost += ignored_squares

@@ -20,6 +20,11 @@ test "lifting a piece and putting it back is no move" {
   expect moves_from("-32 +28 -28 +28 -19 +19 -18 +23") == "32-28 18-23"
 }
 
+test "nor is lifting every piece, and holding them for a while" {
+  circle = "W:W38,K46:B22,23,32,33,K5"
+  expect moves_from("{circle} -32 -22 -5 -38 -23 9s -46 9s +38 +32 9s +5 9s +22 +23 +46") == ""
+}
+
 test "a move that's taken back and made again lands the second time" {
   expect reading("-32 +28 -28 +32 -32 +28").plies.map(ply => ply.landed) == [5]
 }
