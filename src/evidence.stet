@@ -1,8 +1,8 @@
 // What the sensors say about a move or a position.
-import ./moves { Move }
+import ./moves { Move, is_sound }
 import ./position { Position }
 import ./recording { Recording }
-import ./squares { Squares }
+import ./squares { Squares, a_part_overlaps }
 import ./steps { Step }
 
 // Whether the occupied squares show that this move has been made. Captured pieces may be cleared
@@ -11,6 +11,16 @@ import ./steps { Step }
 pub fn shows_made(board: Squares, move: Move) -> Bool {
   if move.from != move.to { return board.has(move.to) and not board.has(move.from) }
   board.has(move.to) and move.is_capture() and move.captured.intersection(board).is_empty()
+}
+
+pub proof fn a_move_changes_the_board(before: Position, board: Squares, move: Move) {
+  require is_sound(before, move) and shows_made(board, move)
+  claim board != before.occupied()
+
+  spec opponents = before.pieces_of(before.to_move.opponent())
+  prove before.occupied().has(move.from) by { cases before.to_move }
+  prove opponents.difference(before.occupied()).is_empty() by { cases before.to_move }
+  a_part_overlaps(move.captured, opponents, before.occupied())
 }
 
 // Whether the piece, and all that it captured, are back where they were before this move.

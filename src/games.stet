@@ -28,16 +28,16 @@ fn write_up(
 ) -> Scoresheet {
   var sheet = Scoresheet.new(rules, reading.start, clock_start)
   for index, ply in reading.plies {
-    ended = recording.changes[ply.landed].time
+    (board, ended) = (recording.changes[ply.seen].board, recording.changes[ply.landed].time)
     match ply.step {
       :legal(move) => {
         choice = Choice { rules, recording, reading, index, before: sheet.position(), move }
         routes = choice.fitting_routes()
 
         // allow(slow-guard): this is the check that keeps an illegal move out of the report.
-        sheet.add_move(routes, recording.changes[ply.seen].board, ended)
+        sheet.add_move(routes, board, ended)
       }
-      :irregular(irregularity) => sheet.add_irregularity(irregularity, ended)
+      :irregular(irregularity) => sheet.add_irregularity(irregularity, board, ended)
     }
   }
 

@@ -19,6 +19,28 @@ pub data Choice {
 
 // Returns the routes that fit, beginning with the one that the search chose.
 pub fn Choice.fitting_routes(self) -> List<Move> {
+  require 0 <= @index < @reading.plies.size
+  require 0
+    <= @reading.plies[@index].landed
+    <= @reading.plies[@index].seen
+    < @recording.changes.size
+  claim result.size > 0 and result[0] == @move
+  claim every route in legal_moves(@rules, @before) {
+    if @fits_at_the_time(route) and @fits_what_followed(route) { result.has(route) }
+  }
+
+  // Without a trace of the chosen route, no route that the sensors couldn't tell from it is hidden.
+  spec ply = @reading.plies[@index]
+  claim if shows_made(@recording.changes[ply.seen].board, @move)
+      and not is_traced(@recording, @move, ply.landed) {
+    every route in legal_moves(@rules, @before) {
+      if (route.from, route.to, route.captured, route.piece)
+          == (@move.from, @move.to, @move.captured, @move.piece) {
+        result.has(route)
+      }
+    }
+  }
+
   others = legal_moves(@rules, @before).filter(route => {
     route != @move and @fits_at_the_time(route) and @fits_what_followed(route)
   })
@@ -39,6 +61,8 @@ fn has_same_ends(a: Move, b: Move) -> Bool { a.from == b.from and a.to == b.to }
 // A route that leaves another position is ruled out if a piece that it spares gets cleared, or if
 // the later moves couldn't have been played from there.
 fn Choice.fits_what_followed(self, route: Move) -> Bool {
+  claim if route.applied_to(@before) == @move.applied_to(@before) { result }
+
   var followed = @move.applied_to(@before), rivals: List<Position> = [route.applied_to(@before)]
   var at = @index
   while not rivals.is_empty() and not rivals.has(followed) {

@@ -1,7 +1,7 @@
 // The record of a game. Only this module can add to one, and everything that's printed as a move
 // comes from it.
-import ./evidence { shows_made }
-import ./moves { Move, legal_moves }
+import ./evidence { a_move_changes_the_board, shows_made }
+import ./moves { Move, is_sound, legal_moves }
 import ./position { Position, Side }
 import ./rules { Rules }
 import ./squares { Squares }
@@ -12,11 +12,17 @@ pub data Turn {
   side: Side,
   routes: List<Move>,  // Each legal one that fits, or none for an irregularity.
   after: Position,
+  board: Squares,    // The squares that were occupied when it was seen.
   began: Duration?,  // This is none for the first move of a game whose start wasn't logged.
   ended: Duration,
 }
 
-pub fn Turn.thinking(self) -> Duration? { @ended - try @began }
+pub fn Turn.thinking(self) -> Duration? {
+  claim (result is none) == (@began is none)
+  claim if @began is some(began) and began <= @ended and result is some(time) { time >= 0s }
+
+  @ended - try @began
+}
 
 pub type Scoresheet {
   pub readonly rules: Rules,
@@ -24,6 +30,31 @@ pub type Scoresheet {
   pub readonly turns: List<Turn> = [],
   clock_start: Duration?,
 }
+  // Each turn starts from the position that the one before it left.
+  claim every at, turn in @turns {
+    turn.before == if at == 0 { @start } else { @turns[at - 1].after }
+  }
+  // Every route is legal there, and the sensors showed it as made.
+  claim every turn in @turns {
+    every route in turn.routes {
+      legal_moves(@rules, turn.before).has(route) and shows_made(turn.board, route)
+    }
+  }
+  // No move is recorded while every piece is where it was.
+  claim every turn in @turns {
+    if turn.routes.size > 0 { turn.board != turn.before.occupied() }
+  }
+  // The game goes on from the first route.
+  claim every turn in @turns {
+    if turn.routes.size > 0 { turn.after == turn.routes[0].applied_to(turn.before) }
+  }
+  // Each turn's time begins when the one before it ended, and doesn't run backward.
+  claim every at, turn in @turns {
+    if at > 0 { turn.began == @turns[at - 1].ended }
+  }
+  claim every turn in @turns {
+    if turn.began is some(began) { began <= turn.ended }
+  }
 
 pub fn Scoresheet.new(rules: Rules, start: Position, clock_start: Duration?) -> Scoresheet {
   Scoresheet { rules, start, clock_start }
@@ -38,25 +69,32 @@ pub fn Scoresheet.position_after(self, turns: Int) -> Position {
 
 fn Scoresheet.clock(self) -> Duration? { @turns.last()?.ended else @clock_start }
 
-// The game goes on from the first route. `board` is the squares that were occupied when the move
-// was seen.
 pub fn Scoresheet.add_move(edit self, take routes: List<Move>, board: Squares, ended: Duration) {
   require not routes.is_empty()
   require routes.all(move => legal_moves(@rules, @position()).has(move) and shows_made(board, move))
   require (@clock() else ended) <= ended
 
   before = @position()
+  spec legal = legal_moves(@rules, before)
+  prove legal.has(routes[0]) and is_sound(before, routes[0])
+  proof a_move_changes_the_board(before, board, routes[0])
   @turns.push(Turn {
     before,
     side: before.to_move,
     after: routes[0].applied_to(before),
     routes,
+    board,
     began: @clock(),
     ended,
   })
 }
 
-pub fn Scoresheet.add_irregularity(edit self, irregularity: Irregularity, ended: Duration) {
+pub fn Scoresheet.add_irregularity(
+  edit self,
+  irregularity: Irregularity,
+  board: Squares,
+  ended: Duration,
+) {
   require (@clock() else ended) <= ended
 
   (before, step) = (@position(), Step.irregular(irregularity))
@@ -65,6 +103,7 @@ pub fn Scoresheet.add_irregularity(edit self, irregularity: Irregularity, ended:
     before,
     side,
     routes: [],
+    board,
     after: step.applied_to(before),
     began: @clock(),
     ended,

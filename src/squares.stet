@@ -45,16 +45,50 @@ pub fn Squares.count(self) -> Int { @words.sum(word => word.count_ones()) }
 
 // Returns the members in rising order.
 pub fn Squares.list(self) -> List<Square> {
+  claim every square in result { @has(square) }
+
   var members = List<Square>()
   for index, word in @words {
+    invariant every square in members { @has(square) }
+
     var rest = word
     while rest != 0 {
+      invariant (rest & ~word) == 0 and every square in members { @has(square) }
+
       members.push(index * 64 + rest.trailing_zeros() + 1)
       rest &= rest - 1
     }
   }
 
   members
+}
+
+// A number that falls whenever a member is removed, to prove that a search ends.
+pub spec fn Squares.weight(self) -> Int {
+  claim result >= 0
+
+  Int(@words[0]) + Int(@words[1]) + Int(@words[2]) + Int(@words[3])
+}
+
+pub proof fn taking_one_more(all: Squares, taken: Squares, square: Square) {
+  require all.difference(taken).has(square)
+  claim all.difference(taken.adding(square)).weight() < all.difference(taken).weight() by {
+    cases word_of(square)
+  }
+
+  claim if taken.difference(all).is_empty() { taken.adding(square).difference(all).is_empty() }
+  claim not taken.adding(square).is_empty()
+}
+
+pub proof fn members_of_sets(a: Squares, b: Squares, square: Square, other: Square) {
+  claim a.difference(b).has(square) == (a.has(square) and not b.has(square))
+  claim a.adding(other).has(square) == (a.has(square) or square == other)
+  claim a.removing(other).has(square) == (a.has(square) and square != other)
+}
+
+pub proof fn a_part_overlaps(part: Squares, middle: Squares, whole: Squares) {
+  require part.difference(middle).is_empty() and middle.difference(whole).is_empty()
+  claim part.intersection(whole) == part
 }
 
 pub Squares is Shown {
