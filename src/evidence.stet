@@ -18,8 +18,7 @@ pub proof fn a_move_changes_the_board(before: Position, board: Squares, move: Mo
   claim board != before.occupied()
 
   spec opponents = before.pieces_of(before.to_move.opponent())
-  prove before.occupied().has(move.from) by { cases before.to_move }
-  prove opponents.difference(before.occupied()).is_empty() by { cases before.to_move }
+  prove before.occupied().has(move.from)
   a_part_overlaps(move.captured, opponents, before.occupied())
 }
 

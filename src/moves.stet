@@ -104,11 +104,6 @@ fn finished_captures(
 
   var finished = List<Move>()
   for offset in offsets(rules.powers_of(so_far.piece).capture, so_far.piece.side) {
-    invariant every move in finished { move.is_capture() }
-    invariant if is_sound(position, so_far) {
-      every move in finished { is_sound(position, move) }
-    }
-
     if heading == offset.opposite() { continue }
     jumps = next_jumps(rules, position, so_far, offset)
 

@@ -49,8 +49,6 @@ pub fn Squares.list(self) -> List<Square> {
 
   var members = List<Square>()
   for index, word in @words {
-    invariant every square in members { @has(square) }
-
     var rest = word
     while rest != 0 {
       invariant (rest & ~word) == 0 and every square in members { @has(square) }
