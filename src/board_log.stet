@@ -37,6 +37,7 @@ fn add_line(
   bytes: [u8],
 ) {
   words = (bytes.utf8() else fail Problem.not_utf8).words().list()
+  if words.get(1) == "game" { clock = LogClock {} }  // It may be on another day, or count from 0.
   time = clock.read(words[0])
   verb = words.get(1) else fail Problem.bad_word
   rest = words[2..].join(" ")

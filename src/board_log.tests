@@ -20,6 +20,11 @@ test "times keep rising past midnight" {
   expect games[0].changes.map(change => change.time - 24h) == [-500ms, 250ms, 1_123_456us]
 }
 
+test "each game has its own clock" {
+  games = read_log("18:00:00 game\n18:00:05 lift 32\n09:00:00 game\n0 game")
+  expect games.map(game => game.clock_start) == [18h, 9h, 0s]
+}
+
 test "a line that can't be read is refused, by its number" {
   (text, problem) = each(
     ("lift 32", Problem.bad_time),
@@ -31,7 +36,7 @@ test "a line that can't be read is refused, by its number" {
     ("7 lift 51", Problem.bad_square),
     ("7 lift 31 32", Problem.bad_square),
     ("7 position W:W1:B2", Problem.late_position),
-    ("4 game", Problem.out_of_order),
+    ("4 lift 31", Problem.out_of_order),
     ("0:00:04.9 place 28", Problem.out_of_order),
   )
 
