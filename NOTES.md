@@ -17,3 +17,28 @@
    which moves are recovered.
 5. When the board stops agreeing with the moves, the arbiter is told.
 6. No thinking time is negative, and no time is charged to both players.
+
+## Other rules that a user would notice
+- A move's thinking time runs from the last move's landing to its own. Clearing captures and
+  straightening afterward don't move a landing. With no `game` or `position` line, the first move's time
+  is unknown, and is left out of the total.
+- A capture that's begun has to be finished. A flying piece has to land where it can capture on, if it
+  can, and no piece turns straight back between jumps.
+- Crowning isn't sensed. A man is a king when the rules say so.
+- A capture that ends where it began only counts once all its pieces are off the board.
+- A move that's taken back isn't listed. If it stood through a great many other changes, it may be
+  listed, with a note.
+- Touching a piece and then moving another gets no note, as it can't be told from straightening.
+- A route is ruled out if the piece was set down at every stop of another and not at all of its own, if
+  a piece that it spares is cleared, or if the later moves couldn't follow it. The order of clearing
+  rules nothing out.
+- The arbiter gets a note for:
+  - an illegal move, a move out of turn, or a piece that leaves the board, after which play went on;
+  - routes that fit and leave different positions;
+  - a piece that stood 5 seconds where no move explains it, other than at a stop of a capture;
+  - a piece that's missing or stray through two moves, or captured and not cleared through three;
+  - a lift from an empty square, or a placement on an occupied one;
+  - a game that ends with the board out of place, unless the pieces were only lifted until none was left.
+- Pieces that are set up again begin a new game, even with no `game` line. The old game gets a note,
+  because the changes in between could hide moves, and the first of them can pass for a move or undo one.
+- A line of the log that can't be read refuses the whole log.

@@ -1,7 +1,38 @@
 #!/bin/sh
-# Tries the built program, $PROGRAM.
+# Tries the built program, $PROGRAM, on the README's example and on long logs.
 set -eu
 project=$(dirname "$0")/..
 
-printf '1 lift 32\n2 place 28\n' | "$PROGRAM" --rules "$project/rules/international.json" > out
-grep -q 32-28 out
+# Runs the program on a log, saves what it prints in `out`, and checks its exit code.
+recover() {
+  code=0
+  "$PROGRAM" --rules "$project/rules/international.json" "$2" > out || code=$?
+  [ "$code" = "$1" ] || { echo "$2: expected exit code $1, but got $code"; exit 1; }
+}
+
+expect_lines() {
+  found=$(grep -c -- "$2" out || true)
+  [ "$found" = "$1" ] || { echo "expected $1 lines with '$2', but got $found"; exit 1; }
+}
+
+recover 1 "$project/examples/round3.log"
+sed -n '/^```text$/,/^```$/p' "$project/README.md" | grep -v '^```' | diff - out
+
+# A whole tournament's games.
+for _ in $(seq 500); do cat "$project/examples/round3.log"; done > many.log
+recover 1 many.log
+expect_lines 500 '37x28 takes 32'
+
+# One game in which two kings go back and forth for 100,000 moves.
+awk 'BEGIN {
+  print "0 position W:WK46:BK1"
+  split("46 41 1 6 41 46 6 1", squares)
+  for (i = 0; i < 200000; i++) print i * 3, (i % 2 ? "place" : "lift"), squares[i % 8 + 1]
+}' > long.log
+recover 0 long.log
+expect_lines 25000 'White .* 46-41'
+
+# A board that has gone haywire.
+awk 'BEGIN { for (i = 0; i < 100000; i++) print i, (i % 3 ? "lift" : "place"), i * 7 % 50 + 1 }' > noise.log
+recover 1 noise.log
+expect_lines 1 'The moves stop here'
