@@ -138,6 +138,7 @@ test "each kind of note is put in words" with scenarios {
     ),
     ("W:W28:B5,23 -28 +22", "   1  White    0:02.0  (irregular, leaving B:W22:B5,23)\n"),
     ("W:W46:B1,5 -5 9s -46 +41 9s -1 +6 9s -41 +36 9s", "Taken off the board with no move: 5."),
+    ("W:WK46:B19,37 -46", " or one of 1 more."),
     ("-25", "A lift was sensed from 25, which was empty."),
     ("-32 +28 20s -28 +32", "A piece stood on 28 for 0:21.0, which no move explains."),
     ("-1 -32 +28 -20 +25 +1", "The piece on 1 was off the board for 0:05.0, through 2 moves."),

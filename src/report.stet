@@ -132,7 +132,7 @@ fn oddity_text(oddity: Oddity) -> Text {
   }
 }
 
-// Longer lists of changes or squares are left to the log.
+// A note lists at most this many changes, squares or compulsory captures.
 const most_listed = 8
 
 fn loose_end_lines(end: LooseEnd) -> List<Text> {
@@ -163,7 +163,9 @@ fn loose_end_lines(end: LooseEnd) -> List<Text> {
 fn forced_captures(rules: Rules, position: Position) -> List<Text> {
   moves = legal_moves(rules, position)
   if moves.is_empty() or not moves.all(move => move.is_capture()) { return [] }
-  ["{position.to_move.title} has to capture: {moves.map(move => move.notation()).join(" or ")}."]
+  var choices = moves.first_items(most_listed).map(move => move.notation())
+  if moves.size > most_listed { choices.push("one of {moves.size - most_listed} more") }
+  ["{position.to_move.title} has to capture: {choices.join(" or ")}."]
 }
 
 // Minutes and seconds, to the nearest tenth.
