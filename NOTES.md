@@ -1,13 +1,7 @@
 # Notes
 
 ## Open questions
-- **Which draughts?** The brief leaves the rules to the settings file. We take the federation to play
-  the international game, and let the file describe other boards, including ones that play along
-  rows and columns. No rule has a default.
-- **What does the board's log look like?** The brief gives no format, so README.md defines a plain
-  one. A real board's output will need converting to it.
-- **What follows an illegal move that the players let stand?** It's never printed as a move. The
-  arbiter is told, and the list resumes from a position that's printed in full.
+None.
 
 ## Rules that must always hold
 1. Every printed move is legal, under the supplied rules, from the position before it.
@@ -19,6 +13,9 @@
 6. No thinking time is negative, and no time is charged to both players.
 
 ## Other rules that a user would notice
+- The federation plays the international game, and the settings may describe others.
+- An illegal move that the players let stand is never printed as a move. The list resumes from a
+  position that's printed in full.
 - A move's thinking time runs from the last move's landing to its own. Clearing captures and
   straightening afterward don't move a landing. With no `game` or `position` line, the first move's time
   is unknown, and is left out of the total.
