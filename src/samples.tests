@@ -6,7 +6,7 @@ import ./recording { Recording }
 import ./rules { Powers, Rules, parse_rules }
 
 pub const international_json: [u8] = embed "../rules/international.json"
-const orthogonal_json: [u8] = embed "../rules/orthogonal.json"
+pub const orthogonal_json: [u8] = embed "../rules/orthogonal.json"
 
 pub type Variant = international | brazilian | russian | english | orthogonal | mirrored_casual
 
@@ -60,6 +60,16 @@ pub fn log_of(shorthand: Str) -> Text {
   }
 
   log
+}
+
+// The same, where each change begins with its time, as in "1.4-32 2+28".
+pub fn timed_log_of(shorthand: Str) -> Text {
+  shorthand.words()
+    .map(word => {
+      if word.has(':') { return "0 position {word}\n" }
+      "{word.replace("-", " lift ").replace("+", " place ")}\n"
+    })
+    .join("")
 }
 
 pub fn recording_of(rules: Rules, log: Str) -> Recording {
