@@ -1,5 +1,6 @@
 import ./hands { Hands, Played }
 import ./moves { legal_moves }
+import ./one_hand { OneHand, Pace }
 import ./samples { Variant, international, log_of, position_of, recording_of }
 import ./squares { Squares }
 
@@ -16,6 +17,25 @@ test "random games are recovered through untidy hands" {
     expect turn.routes.has(move) and turn.after == move.applied_to(turn.before)
     expect turn.thinking() == thinking
   }
+}
+
+// Expects just these moves and thinking times, and no note except that two routes fit.
+fn expect_recovered(rules: Rules, log: Str, played: [Played]) {
+  games = recover_games(rules, recording_of(rules, log))
+  expect games.size == 1 and games[0].sheet.turns.size == played.size
+  expect games[0].notes.all(note => note.concern is :unsure_capture)
+  for at, turn in games[0].sheet.turns {
+    expect turn.routes.has(played[at].move) and turn.thinking() == played[at].thinking
+  }
+}
+
+test "slid or carried, at any pace, the moves and thinking times are those that were played" {
+  set_time_limit(120s)
+  (rules, pace, seed) = (each(Variant.all).rules(), each(Pace.all), each(0..25))
+  var hand = OneHand.new(rules, seed, pace)
+  hand.play_game(16)
+  expect_recovered(rules, hand.carried, hand.played)
+  expect_recovered(rules, hand.slid, hand.played)
 }
 
 test "games that follow each other in one log are told apart" {

@@ -1,0 +1,103 @@
+// Plays random games among kings, in which one piece moves at a time. It writes down what a board
+// would sense, and also what it would have sensed if no piece had been slid.
+import random
+import ./hands { Played }
+import ./moves { Move, legal_moves }
+import ./position { Piece, Position, Side }
+import ./rules { Rules }
+import ./squares { Square }
+
+// The milliseconds between changes, and the most before a move. No piece stands for 5 seconds
+// partway through a move, which would call for a note.
+pub table Pace | least_gap: Int | most_gap: Int | most_thought: Int {
+  quick        | 100            | 500           | 800
+  calm         | 200            | 600           | 60_000
+  uneven       | 100            | 2400          | 4000
+  slow         | 2000           | 2400          | 30_000
+}
+
+// When a capture's pieces are taken off the board.
+type Clearing = as_it_reaches_them | once_it_is_past | after_it
+
+pub type OneHand {
+  rules: Rules,
+  rng: random.Rng,
+  pace: Pace,
+  position: Position,
+  pub readonly slid: Text,
+  pub readonly carried: Text,
+  pub readonly played: List<Played> = [],
+  now: Duration = 0s,
+  last_landing: Duration = 0s,
+}
+
+pub fn OneHand.new(rules: Rules, seed: Int, pace: Pace) -> OneHand {
+  var rng = random.new(seed), position = Position.empty(:white)
+  var squares = List.filled_by(256, n => "{n + 1}").filter_map(n => rules.board.parse_square(n))
+  rng.shuffle(edit squares)
+  for at, square in squares[..10] {
+    side = Side.all[at % 2]
+    is_king = at < 6 or rules.board.locate(square).0 == rules.far_row(side)
+    position.put(square, Piece { side, is_king })
+  }
+
+  log = "0 position {position.fen()}\n"
+  OneHand { rules, rng, pace, position, slid: log, carried: log }
+}
+
+pub fn OneHand.play_game(edit self, most_plies: Int) {
+  for _ in 0..most_plies {
+    move = @rng.choice(legal_moves(@rules, @position)) else break
+    @now += Duration.from_ms(@rng.below(@pace.most_thought))
+    @play(move)
+    @position = move.applied_to(@position)
+  }
+}
+
+fn OneHand.sense(edit self, verb: Str, square: Square, is_passing: Bool = false) {
+  @now += Duration.from_ms(@rng.between(@pace.least_gap, @pace.most_gap))
+  line = "{@now.float_seconds().to_fixed(3)} {verb} {square}\n"
+  @slid += line
+  if not is_passing { @carried += line }
+}
+
+fn OneHand.clear(edit self, edit uncleared: List<Square>, squares: [Square]) {
+  for square in uncleared.filter(square => squares.has(square)) { @sense("lift", square) }
+  uncleared.retain(square => not squares.has(square))
+}
+
+fn OneHand.play(edit self, move: Move) {
+  (captured, way) = (move.captured.list(), @squares_crossed(move))
+  clearing = Clearing.all[@rng.below(Clearing.all.size)]
+  is_slid = @rng.chance(0.7)
+  var uncleared = copy captured, standing = move.from, is_passing = false
+  @clear(edit uncleared, [move.to])
+  for at, square in way {
+    is_last = at == way.size - 1
+    if clearing is :as_it_reaches_them { @clear(edit uncleared, [square]) }
+    if not is_last and (uncleared.has(square) or not is_slid) { continue }
+    @sense("lift", standing, is_passing)
+    (standing, is_passing) = (square, not is_last)
+    @sense("place", standing, is_passing)
+    if clearing is :once_it_is_past and is_passing {
+      @clear(edit uncleared, way[max(at - 1, 0)..at])
+    }
+  }
+
+  @played.push(Played { move, thinking: @now - @last_landing })
+  @last_landing = @now
+  @clear(edit uncleared, captured)
+}
+
+fn OneHand.squares_crossed(self, move: Move) -> List<Square> {
+  var squares = List<Square>(), cell = @rules.board.locate(move.from)
+  for stop in move.stops + [move.to] {
+    goal = @rules.board.locate(stop)
+    while cell != goal {
+      cell = (cell.0 + (goal.0 - cell.0).sign(), cell.1 + (goal.1 - cell.1).sign())
+      squares.push(@rules.board.square_at(cell.0, cell.1) else panic("a move keeps to the board"))
+    }
+  }
+
+  squares
+}
