@@ -9,8 +9,10 @@ None.
 3. When two capture routes fit the evidence, both are shown.
 4. Sliding pieces, straightening them and clearing captures early, late or in any order don't change
    which moves are recovered.
-5. When the board stops agreeing with the moves, the arbiter is told.
-6. No thinking time is negative, and no time is charged to both players.
+5. With one piece moving at a time, sliding a piece gives the same moves and thinking times as carrying
+   it there and landing at the same moment.
+6. When the board stops agreeing with the moves, the arbiter is told.
+7. No thinking time is negative, and no time is charged to both players.
 
 ## Other rules that a user would notice
 - The federation plays the international game, and the settings may describe others.
@@ -19,6 +21,10 @@ None.
 - A move's thinking time runs from the last move's landing to its own. Clearing captures and
   straightening afterward don't move a landing. With no `game` or `position` line, the first move's time
   is unknown, and is left out of the total.
+- A piece that's set down, lifted and set down further along its line, with no other square changing in
+  between, is still making the same move, at any speed, if the longer move is legal and the later moves
+  can follow it. The move ends, and is timed, where the slide ends. Clearing that move's own captures as
+  the piece reaches or passes them doesn't end the slide.
 - A capture that's begun has to be finished. A flying piece has to land where it can capture on, if it
   can, and no piece turns straight back between jumps.
 - Crowning isn't sensed. A man is a king when the rules say so.

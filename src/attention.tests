@@ -53,6 +53,12 @@ test "a player may pause in the middle of a capture" {
   expect notes("W:W28:B1,23,14 -28 +19 20s -19 +10 -23 -14") == []
 }
 
+test "but not partway through a slide" {
+  (start, finish) = ("B:WK46,36:BK5,15 -5 +10 -10 +14", "-14 +19 -46 +5 -19")
+  expect notes("{start} 3s {finish}") == []
+  expect notes("{start} 4s {finish}") == ["stray 14 for 5s, 0 moves after 0: place 14"]
+}
+
 test "a captured piece that stays while the game goes on" {
   game = "W:W28,46:B1,23 -28 +19 -1 +6 -46 +41"
   expect notes("{game} -23 -6 +11") == []

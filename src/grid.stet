@@ -42,6 +42,17 @@ pub fn Grid.neighbor(self, square: Square, offset: Offset) -> Square? {
   @square_at(row + offset.rows, column + offset.columns)
 }
 
+// Returns the squares after `from`, through `toward` and on to the edge of the board. It's empty if
+// no row, column or diagonal joins those two.
+pub fn Grid.line(self, from: Square, toward: Square) -> List<Square> {
+  if from == toward { return [] }
+  (start, target) = (@locate(from), @locate(toward))
+  offset = Offset { rows: (target.0 - start.0).sign(), columns: (target.1 - start.1).sign() }
+  var squares = List<Square>()
+  while @neighbor(squares.last() else from, offset) is some(next) { squares.push(next) }
+  if squares.has(toward) { squares } else { [] }
+}
+
 // Reads a square's number. Returns none unless this board has that square.
 pub fn Grid.parse_square(self, text: Str) -> Square? {
   square = try Square.of(try text.parse_digits(10))
@@ -54,6 +65,8 @@ test "the international board" {
   expect grid.locate(1) == (0, 1) and grid.locate(46) == (9, 0)
   expect grid.neighbor(32, Offset { rows: -1, columns: 1 }) == 28
   expect grid.neighbor(36, Offset { rows: -1, columns: -1 }) is none
+  expect grid.line(28, 19) == [23, 19, 14, 10, 5]
+  expect grid.line(28, each(28, 29, 18, 24)) == []
   expect grid.parse_square("50") == 50
   expect grid.parse_square(each("0", "51", "-1", "", "a1")) is none
 }

@@ -5,11 +5,15 @@
 // so far. After each change, a guess pays for every square where it disagrees with the sensors. A
 // right guess pays only while hands are on the board, and a wrong one goes on paying, so it's the
 // later changes that decide. The cheapest guess at the end wins.
+//
+// No guess pays partway through a slide, however long and slow it is, just as none would if the
+// piece were carried.
 import ./evidence { Table, end_of_straightening, is_traced, shows_made, shows_undone }
 import ./moves { Move, crowned, legal_moves }
 import ./position { Position, Side }
 import ./recording { Recording }
 import ./rules { Rules }
+import ./slides { Touchdown, Track }
 import ./squares { Square, Squares, most_squares }
 import ./steps { Step }
 
@@ -21,6 +25,7 @@ const move_cost = 4  // For each move, so that noise isn't read as moves that ca
 const untidy_move_cost = 6  // And for each square that's wrong as it's made.
 const overlap_cost = 3  // For a move that was sensed arriving before it was sensed leaving.
 const traced_bonus = 8  // Taken off for a capture whose piece was set down at every stop.
+const cut_short_cost = 25  // For a step partway through a slide. It's less than a loose end costs.
 const final_mismatch_cost = 35  // For each square that's still wrong at the end.
 const final_uncleared_cost = 1  // For each captured piece that's still there at the end.
 const irregular_cost = 60  // For something that the rules don't allow.
@@ -102,6 +107,7 @@ type Search {
   at: Int = 0,  // The change that's being explained.
   placed_at: List<Int> = List.filled(most_squares + 1, -1),
   lifted_at: List<Int> = List.filled(most_squares + 1, -1),
+  slide_end: Int = 0,      // The change that ends the latest slide.
   guesses: List<Guess>,    // The cheapest is first.
   stopped: Trail? = none,  // The cheapest guess that has given up.
 }
@@ -142,10 +148,9 @@ fn Search.skip_straightening(edit self) {
 fn Search.advance(edit self) {
   @sense()
   change = @recording.changes[@at]
+  if not @is_mid_slide() and @end_of_slide() is some(end) { @slide_end = end }
   is_at_rest = @recording.changes.get(@at + 1) is some(next) and next.time - change.time >= rest
   var stopped = @cheapest_stop()
-  stopped.cost += ignored_squares
-    * (mismatch_cost + if is_at_rest { resting_mismatch_cost } else { 0 })
   var pending = @guesses.flat_map(guess => @branches(guess))
   if change.board == @rules.start.occupied() {
     trail = stopped.then(:set_up_again(@at + 1), 0)
@@ -153,7 +158,11 @@ fn Search.advance(edit self) {
   }
 
   var guesses = @merge(replace(edit @guesses, []), pending)
-  for edit guess in guesses { guess.charge(change.board, is_at_rest) }
+  if not @is_mid_slide() {
+    for edit guess in guesses { guess.charge(change.board, is_at_rest) }
+    stopped.cost += ignored_squares
+      * (mismatch_cost + if is_at_rest { resting_mismatch_cost } else { 0 })
+  }
 
   guesses.sort_by(guess => guess.trail.cost)
   guesses.truncate(most_guesses)
@@ -162,6 +171,49 @@ fn Search.advance(edit self) {
   @guesses = guesses
   @stopped = stopped
   @at += 1
+}
+
+fn Search.is_mid_slide(self) -> Bool { @at < @slide_end }
+
+// If a piece has just been set down and is then slid on, returns the change that ends the slide.
+fn Search.end_of_slide(self) -> Int? {
+  touchdown = try Touchdown.after(@recording, @at)
+  var tracks = @tracks_through(touchdown)
+
+  // Where no move leads, a piece can still be slid, to take a move back or to play an illegal one.
+  before = @recording.board_before(@at - 1)
+  if touchdown.left is some(from)
+      and not tracks.any(track => track.leads(from, touchdown.square))
+      and @guesses.first_where(guess => guess.table.strays(before).is_empty()) is some(best)
+      and best.table.missing(before).is_empty() {
+    tracks.push(Track.straight(@rules.board, from, touchdown.square))
+  }
+
+  tracks.filter_map(track => track.end_of_slide(@rules.board, @recording, touchdown)).max()
+}
+
+// Returns the moves that the piece could be making. It asks the cheapest guess that accounts for
+// the piece, and any within a move's cost of that, since a stale one would see slides in other
+// hands' work. An irregularity can be cheapest while a move is under way, so it looks past those.
+fn Search.tracks_through(self, touchdown: Touchdown) -> List<Track> {
+  var tracks = List<Track>(), least: Int? = none
+  for guess in @guesses {
+    if least is some(cost) and guess.trail.cost > cost + move_cost { break }
+
+    // A guess that has more strays than the cheapest has missed a move.
+    strays = guess.table.strays(touchdown.others)
+    if not strays.difference(@guesses[0].table.strays(touchdown.others)).is_empty() { continue }
+    found = guess.replies
+      .filter(move => touchdown.could_make(move))
+      .map(move => Track.of(@rules.board, move))
+      .filter(track => track.squares.has(touchdown.square))
+    accounts_for_it = not found.is_empty() or guess.table.position.occupied().has(touchdown.square)
+    tracks.append(found)
+    is_irregular = guess.trail.history?.entry is some(:played(Ply { step: :irregular(_), .. }))
+    if accounts_for_it and not is_irregular and least is none { least = guess.trail.cost }
+  }
+
+  tracks
 }
 
 // Returns the cheapest way to have given up before the current change.
@@ -227,7 +279,8 @@ fn Search.branch(self, guess: Guess, take step: Step, landed: Int, cost: Int) ->
   board = @recording.changes[@at].board
   table = guess.table.after(step, board)
   untidiness = table.mismatches(board).count() * untidy_move_cost
-  trail = guess.trail.then(:played(Ply { step, landed, seen: @at }), cost + untidiness)
+  cut_short = if @is_mid_slide() { cut_short_cost } else { 0 }
+  trail = guess.trail.then(:played(Ply { step, landed, seen: @at }), cost + untidiness + cut_short)
   Branch { table, trail, landed }
 }
 

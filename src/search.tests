@@ -34,6 +34,64 @@ test "a slide ends where the piece comes to rest" {
   expect moves_from("W:WK46:B15 +41 -46 +37 -41 +32 -37 -15 +20") == "46-32 15-20"
 }
 
+// White's king can take Black's anywhere on the long diagonal.
+const facing_kings = "B:WK46,36:BK5,15"
+
+test "a slide goes on after a pause, or after the piece is straightened on its way" {
+  delay = each("", "60s", "-10 +10", "9s -10 +10 9s")
+  capture = each("-46 +5 -19", "-19 -46 +5")
+  expect moves_from("{facing_kings} -5 +10 {delay} -10 +14 -14 +19 {capture}") == "5-19 46x5"
+}
+
+test "a slide may be sensed on two squares at once" {
+  slide = each("+10 -5 +14 -10 +19 -14", "-5 +10 +14 -10 +19 -14")
+  game = reading("{facing_kings} {slide} -19 -46 +5")
+  expect game.plies.map(ply => (ply.text(), ply.landed)) == [("5-19", 4), ("46x5", 8)]
+}
+
+test "a slide is followed while another piece is held up, or lies where it shouldn't" {
+  (before, after) = each(("-15", "+15"), ("+25", "-25"))
+  slide = "-5 +10 -10 +14 -14 +19 -19 +23"
+  expect moves_from("{facing_kings} {before} {slide} -23 -46 +5 {after}") == "5-23 46x5"
+}
+
+test "a slide that overshoots lands when it comes back" {
+  game = reading("{facing_kings} -5 +10 -10 +14 -14 +19 -19 +14 -46 +5 -14")
+  expect game.plies.map(ply => (ply.text(), ply.landed)) == [("5-14", 7), ("46x5", 9)]
+}
+
+test "a slide that's slid back is no move, however slowly" {
+  there_and_back = "-5 +10 -10 +14 -14 +19 -19 +23 -23 +19 -19 +14 -14 +10 -10 +5"
+  slowly = there_and_back.replace(" ", " 2s ")
+  expect moves_from("{facing_kings} {each(there_and_back[..], slowly[..])} -15 +20") == "15-20"
+}
+
+test "a slow slide that passes over a capture is one illegal move" {
+  slide = "-46 +41 -41 +37 -37 +32 -32 +28 -28 +23".replace(" ", " 2s ")
+  expect moves_from("W:WK46,35:B1,30 {slide} 9s -1 +6 9s -35 +24 -30 9s -6 +11")
+    == "(46-23) 1-6 35x24 6-11"
+}
+
+test "a piece stops short if the longer move isn't legal" {
+  expect moves_from("W:WK46,28:B1,2 -46 +41 -41 +37 -37 +32 20s -32 +23 -1 +6 -28 +22")
+    == "46-32 (32-23) 1-6 28-22"
+}
+
+test "or if the later moves couldn't follow the longer one" {
+  // The captor is sensed arriving before it has left.
+  expect moves_from("B:WK5,36:BK10,15 -10 +14 -14 +19 -5 -15 +20") == "10-14 5x19 15-20"
+
+  // The captured king is dragged off the board.
+  expect moves_from("B:W15,36:BK5,1 -5 +10 -10 +14 -14 +19 -19 -15 +4 -1 +6") == "5-10 15x4 1-6"
+}
+
+test "two pieces that pass each other on a line aren't one slide" {
+  rules = Rules { ..international(), capturing: :optional }
+  log = log_of("W:WK46:B1,K23 -46 +28 -23 +19 -28 {each("+14 -19", "-19 +14")}")
+  plies = read_games(rules, recording_of(rules, log))[0].plies
+  expect plies.map(ply => ply.text()) == ["46-28", "23-19", "28x14"]
+}
+
 test "a king slides onto the square that a piece has left, as that piece is straightened" {
   game = reading("B:WK48:B30 -30 +35 -35 +30 -48 +35")
   expect game.plies.map(ply => (ply.text(), ply.landed)) == [("30-35", 1), ("48-30", 4)]

@@ -32,6 +32,18 @@ awk 'BEGIN {
 recover 0 long.log
 expect_lines 25000 'White .* 46-41'
 
+# And for 20,000 moves, each slid over three squares.
+awk 'BEGIN {
+  print "0 position W:WK46:BK3"
+  split("46 41 37 32 28 3 9 14 20 25 28 32 37 41 46 25 20 14 9 3", squares)
+  for (move = 0; move < 20000; move++) for (step = 1; step < 5; step++) {
+    print ++now, "lift", squares[move % 4 * 5 + step]
+    print ++now, "place", squares[move % 4 * 5 + step + 1]
+  }
+}' > slid.log
+recover 0 slid.log
+expect_lines 5000 'White  *0:08.0  46-28'
+
 # A board that has gone haywire.
 awk 'BEGIN { for (i = 0; i < 100000; i++) print i, (i % 3 ? "lift" : "place"), i * 7 % 50 + 1 }' > noise.log
 recover 1 noise.log
