@@ -112,6 +112,11 @@ test "a captured piece is cleared before, during or after the move" {
   expect moves_from("-32 +28 -19 +23 {capture}") == "32-28 19-23 28x19"
 }
 
+test "a long capture's pieces may all be cleared first, however slowly" {
+  slowly = "-41 -32 -23 -14 -46 +10".replace(" ", " 2s ")
+  expect moves_from("W:WK46:B1,14,23,32,41 {slowly} 2s -1 +6") == "46x37x28x19x10 1-6"
+}
+
 test "a recapture lands on a square that's only just been cleared" {
   exchange = each("-28 +19 -14 -23 +23 -19", "-28 +19 -23 +23 -19 -14 -23 +23")
   plies = reading("-32 +28 -19 +23 {exchange}").plies
