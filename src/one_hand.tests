@@ -17,7 +17,7 @@ pub table Pace | least_gap: Int | most_gap: Int | most_thought: Int {
 }
 
 // When a capture's pieces are taken off the board.
-type Clearing = as_it_reaches_them | once_it_is_past | after_it
+type Clearing = before_it | as_it_reaches_them | once_it_is_past | after_it
 
 pub type OneHand {
   rules: Rules,
@@ -71,7 +71,7 @@ fn OneHand.play(edit self, move: Move) {
   clearing = Clearing.all[@rng.below(Clearing.all.size)]
   is_slid = @rng.chance(0.7)
   var uncleared = copy captured, standing = move.from, is_passing = false
-  @clear(edit uncleared, [move.to])
+  @clear(edit uncleared, if clearing is :before_it { captured[..] } else { [move.to] })
   for at, square in way {
     is_last = at == way.size - 1
     if clearing is :as_it_reaches_them { @clear(edit uncleared, [square]) }
