@@ -82,8 +82,13 @@ fn Guess.uncleared_cost(self, board: Squares) -> Int {
 fn Guess.charge(edit self, board: Squares, is_at_rest: Bool) {
   // While hands are moving, a piece that's missing may be a capture that was cleared early.
   wrong = @table.mismatches(board)
-  @trail.cost += wrong.difference(@at_risk).count() * mismatch_cost
-  if is_at_rest { @trail.cost += wrong.count() * resting_mismatch_cost }
+  unexplained = wrong.difference(@at_risk).count()
+  @trail.cost += unexplained * mismatch_cost
+
+  // At rest those do count, but as one, since a single move takes them all.
+  if is_at_rest {
+    @trail.cost += min(wrong.count(), unexplained + 1) * resting_mismatch_cost
+  }
 
   // This isn't fatal, since a reply can brush the piece's old square while it's being straightened.
   if @is_taken_back(board) { @was_taken_back = true }
