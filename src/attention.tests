@@ -59,6 +59,13 @@ test "but not partway through a slide" {
   expect notes("{start} 4s {finish}") == ["stray 14 for 5s, 0 moves after 0: place 14"]
 }
 
+test "nor where a captured piece has just been cleared" {
+  expect notes("W:W28:BK34,23 -28 +19 -23 -34 +29 -29 +23 9s -23 +18")
+    == ["stray 23 for 10s, 0 moves after 1: place 23"]
+  expect notes("W:WK32:B1,23 -23 -32 +28 -28 +23 9s -23 +19")
+    == ["stray 23 for 10s, 0 moves after 0: place 23"]
+}
+
 test "a captured piece that stays while the game goes on" {
   game = "W:W28,46:B1,23 -28 +19 -1 +6 -46 +41"
   expect notes("{game} -23 -6 +11") == []
