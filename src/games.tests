@@ -38,6 +38,18 @@ test "slid or carried, at any pace, the moves and thinking times are those that 
   expect_recovered(rules, hand.slid, hand.played)
 }
 
+test "each pause partway through a slide gets a note, and doesn't end the move" {
+  set_time_limit(120s)
+  (rules, seed) = (each(Variant.all).rules(), each(0..25))
+  var hand = OneHand.new(rules, seed, :calm, may_pause: true)
+  hand.play_game(16)
+  game = recover_games(rules, recording_of(rules, hand.slid))[0]
+  expect game.sheet.turns.map(turn => turn.thinking() else 0s)
+    == hand.played.map(played => played.thinking)
+  expect game.notes.filter(note => note.concern is :oddity(_)).map(note => note.change.square)
+    == hand.pauses
+}
+
 test "games that follow each other in one log are told apart" {
   set_time_limit(120s)
   (rules, seed) = (each(Variant.all).rules(), each(0..6))

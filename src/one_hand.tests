@@ -7,8 +7,8 @@ import ./position { Piece, Position, Side }
 import ./rules { Rules }
 import ./squares { Square }
 
-// The milliseconds between changes, and the most before a move. No piece stands for 5 seconds
-// partway through a move, which would call for a note.
+// The milliseconds between changes, and the most before a move. Two gaps are less than the 5
+// seconds that would call for a note.
 pub table Pace | least_gap: Int | most_gap: Int | most_thought: Int {
   quick        | 100            | 500           | 800
   calm         | 200            | 600           | 60_000
@@ -23,15 +23,18 @@ pub type OneHand {
   rules: Rules,
   rng: random.Rng,
   pace: Pace,
+  may_pause: Bool,
   position: Position,
   pub readonly slid: Text,
   pub readonly carried: Text,
   pub readonly played: List<Played> = [],
+  // Where a slide stood for 5 seconds, other than at a stop.
+  pub readonly pauses: List<Square> = [],
   now: Duration = 0s,
   last_landing: Duration = 0s,
 }
 
-pub fn OneHand.new(rules: Rules, seed: Int, pace: Pace) -> OneHand {
+pub fn OneHand.new(rules: Rules, seed: Int, pace: Pace, may_pause: Bool = false) -> OneHand {
   var rng = random.new(seed), position = Position.empty(:white)
   var squares = List.filled_by(256, n => "{n + 1}").filter_map(n => rules.board.parse_square(n))
   rng.shuffle(edit squares)
@@ -42,7 +45,7 @@ pub fn OneHand.new(rules: Rules, seed: Int, pace: Pace) -> OneHand {
   }
 
   log = "0 position {position.fen()}\n"
-  OneHand { rules, rng, pace, position, slid: log, carried: log }
+  OneHand { rules, rng, pace, may_pause, position, slid: log, carried: log }
 }
 
 pub fn OneHand.play_game(edit self, most_plies: Int) {
@@ -79,6 +82,11 @@ fn OneHand.play(edit self, move: Move) {
     @sense("lift", standing, is_passing)
     (standing, is_passing) = (square, not is_last)
     @sense("place", standing, is_passing)
+    if @may_pause and is_passing and @rng.chance(0.3) {
+      @now += 5s
+      if not move.stops.has(square) { @pauses.push(square) }
+    }
+
     if clearing is :once_it_is_past and is_passing {
       @clear(edit uncleared, way[max(at - 1, 0)..at])
     }
