@@ -74,7 +74,7 @@ fn Audit.impossible_changes(self) -> List<Note> {
 }
 
 fn Audit.oddities(self) -> List<Note> {
-  find_oddities(@recording, @reading, @tables, @settled()).map(oddity => {
+  find_oddities(@sheet.rules.board, @recording, @reading, @tables, @settled()).map(oddity => {
     Note { change: @recording.changes[oddity.since], turn: oddity.turn, concern: :oddity(oddity) }
   })
 }

@@ -66,6 +66,11 @@ test "nor where a captured piece has just been cleared" {
     == ["stray 23 for 10s, 0 moves after 0: place 23"]
 }
 
+test "a capture that's begun, put back and thought over is no pause" {
+  expect notes("W:W28:B1,23 -23 -28 +23 +28 20s -23 -28 +19") == []
+  expect notes("W:W38:B5,22,23,32,33 -38 +38 20s -38 -22 -23 -32 -33 +38") == []
+}
+
 test "a captured piece that stays while the game goes on" {
   game = "W:W28,46:B1,23 -28 +19 -1 +6 -46 +41"
   expect notes("{game} -23 -6 +11") == []

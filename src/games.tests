@@ -46,8 +46,12 @@ test "each pause partway through a slide gets a note, and doesn't end the move" 
   game = recover_games(rules, recording_of(rules, hand.slid))[0]
   expect game.sheet.turns.map(turn => turn.thinking() else 0s)
     == hand.played.map(played => played.thinking)
-  expect game.notes.filter(note => note.concern is :oddity(_)).map(note => note.change.square)
-    == hand.pauses
+
+  // A player may pause at a stop of the route that's listed first.
+  noted = game.notes.filter(note => note.concern is :oddity(_))
+  expect noted.map(note => (note.turn, note.change.square)) == hand.pauses.filter(
+    ((turn, square)) => not game.sheet.turns[turn].routes[0].stops.has(square)
+  )
 }
 
 test "games that follow each other in one log are told apart" {

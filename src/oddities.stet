@@ -1,7 +1,10 @@
 // Finds squares that disagreed with the game for longer than untidy hands would explain.
 import ./evidence { Table }
-import ./recording { Recording }
+import ./grid { Grid }
+import ./moves { Move }
+import ./recording { Change, Recording }
 import ./search { Ply, Reading }
+import ./slides { Track }
 import ./squares { Square, Squares }
 
 // Each kind is worth a note once it has lasted through this many moves.
@@ -24,9 +27,11 @@ pub data Oddity {
   time: Duration = 0s,
 }
 
-fn squares_of(kind: Kind, table: Table, board: Squares) -> Squares {
+// `passing` is where the next move's piece stands on its way. It's a stray even on a square that
+// the table has another piece on.
+fn squares_of(kind: Kind, table: Table, board: Squares, passing: Squares) -> Squares {
   match kind {
-    :stray => table.strays(board)
+    :stray => table.strays(board).union(passing)
     :missing => table.missing(board)
     :uncleared => table.uncleared.intersection(board)
   }
@@ -34,22 +39,28 @@ fn squares_of(kind: Kind, table: Table, board: Squares) -> Squares {
 
 // Looks at the changes before `end`. `tables` has the table before each ply, and after the last.
 pub fn find_oddities(
+  grid: Grid,
   recording: Recording,
   reading: Reading,
   tables: [Table],
   end: Int,
 ) -> List<Oddity> {
   var open = List<Oddity>(), found = List<Oddity>(), turn = 0
+  var passing = Squares.empty()
   plies = reading.plies
   for at in reading.first..end {
     change = recording.changes[at]
     is_landing = plies.get(turn)?.landed == at
     if is_landing { turn += 1 }
+    passing = match plies.get(turn)?.step {
+      some(:legal(move)) if not is_landing => passing_after(grid, move, change, passing)
+      else => Squares.empty()
+    }
 
     var still_open = List<Oddity>()
     for edit oddity in open {
       oddity.time = change.time - recording.changes[oddity.since].time
-      if squares_of(oddity.kind, tables[turn], change.board).has(oddity.square) {
+      if squares_of(oddity.kind, tables[turn], change.board, passing).has(oddity.square) {
         if is_landing { oddity.moves += 1 }
         still_open.push(oddity)
       } else if oddity.outlasted_moves() or oddity.was_let_go(plies, change.board) {
@@ -60,13 +71,24 @@ pub fn find_oddities(
     open = still_open
     for kind in Kind.all {
       known = Squares.of(open.filter(oddity => oddity.kind == kind).map(oddity => oddity.square))
-      for square in squares_of(kind, tables[turn], change.board).difference(known).list() {
+      for square in squares_of(kind, tables[turn], change.board, passing).difference(known).list() {
         open.push(Oddity { kind, square, since: at, turn })
       }
     }
   }
 
   found + open.filter(oddity => oddity.outlasted_moves())
+}
+
+// Where the move's piece stands on its way after this change, given where it stood before.
+fn passing_after(grid: Grid, move: Move, change: Change, before: Squares) -> Squares {
+  if change.board.has(move.from) { return Squares.empty() }
+  if change.action is :lift { return before.removing(change.square) }
+  if Track.of(grid, move).squares.has(change.square) {
+    before.adding(change.square)
+  } else {
+    before
+  }
 }
 
 fn Oddity.outlasted_moves(self) -> Bool { @moves >= @kind.notable_moves }

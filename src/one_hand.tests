@@ -28,8 +28,7 @@ pub type OneHand {
   pub readonly slid: Text,
   pub readonly carried: Text,
   pub readonly played: List<Played> = [],
-  // Where a slide stood for 5 seconds, other than at a stop.
-  pub readonly pauses: List<Square> = [],
+  pub readonly pauses: List<(Int, Square)> = [],  // The turn, and where its piece stood 5 seconds.
   now: Duration = 0s,
   last_landing: Duration = 0s,
 }
@@ -84,7 +83,7 @@ fn OneHand.play(edit self, move: Move) {
     @sense("place", standing, is_passing)
     if @may_pause and is_passing and @rng.chance(0.3) {
       @now += 5s
-      if not move.stops.has(square) { @pauses.push(square) }
+      @pauses.push((@played.size, square))
     }
 
     if clearing is :once_it_is_past and is_passing {
