@@ -38,7 +38,8 @@ None.
 - The arbiter gets a note for:
   - an illegal move, a move out of turn, or a piece that leaves the board, after which play went on;
   - routes that fit and leave different positions;
-  - a piece that stood 5 seconds where no move explains it, other than at a stop of a capture;
+  - a piece that stood 5 seconds where no move explains it, other than at a stop of a capture's
+    first route, or on the square that it started from;
   - a piece that's missing or stray through two moves, or captured and not cleared through three;
   - a lift from an empty square, or a placement on an occupied one;
   - a game that ends with the board out of place, unless the pieces were only lifted until none was left.
