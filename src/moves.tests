@@ -1,7 +1,8 @@
 import random
 import ./grid { Grid }
 import ./position { Side }
-import ./rules { Capturing, Crowning, Direction, Powers, Removal }
+import ./rulebook { Route, Rulebook }
+import ./rules { Capturing, Crowning, Powers, Removal }
 import ./samples { Variant, international, position_of }
 
 // Counts the lines of play of this length. As in the published counts, routes with the same ends
@@ -83,94 +84,27 @@ test "a king doesn't turn straight back between jumps" {
   expect moves_in(:orthogonal, "W:WK4:B2,7") == "4x1 4x8"
 }
 
-// A slow model of the rules, for a board that plays on every square. It tries every pair of cells,
-// and asks whether the rules allow a step or a jump between them.
-type Cell = (Int, Int)
-data Model { rules: Rules, pieces: Map<Cell, Piece>, dead: List<Cell> = [] }
-
-fn Model.number(self, cell: Cell) -> Int { cell.0 * @rules.board.columns + cell.1 + 1 }
-
-fn cells(rules: Rules) -> List<Cell> {
-  columns = rules.board.columns
-  List.filled_by(rules.board.rows * columns, at => (at / columns, at % columns))
-}
-
-// Returns the cells between `a` and an empty `b`, if they're in line in one of these directions.
-fn Model.between(self, a: Cell, b: Cell, side: Side, allowed: [Direction]) -> List<Cell>? {
-  (down, across) = (b.0 - a.0, b.1 - a.1)
-  is_ahead = (down < 0) == (side is :white)
-  direction: Direction = if down == 0 {
-    :sideways
-  } else if across == 0 {
-    if is_ahead { :forward } else { :backward }
-  } else if down.abs() == across.abs() {
-    if is_ahead { :diagonally_forward } else { :diagonally_backward }
-  } else {
-    return none
-  }
-
-  if a == b or not allowed.has(direction) or @pieces.has(b) { return none }
-  length = max(down.abs(), across.abs())
-  List.filled_by(length - 1, n => (a.0 + (n + 1) * down.sign(), a.1 + (n + 1) * across.sign()))
-}
-
-// Returns the rest of each route from here, and how many pieces it takes in all.
-fn Model.routes(self, at: Cell, piece: Piece, last_way: Cell) -> List<(Text, Int)> {
-  powers = if piece.is_king { @rules.kings } else { @rules.men }
-  var by_victim = Map<Cell, List<(Text, Int)>>()
-  for landing in cells(@rules) {
-    crossed = @between(at, landing, piece.side, powers.capture) else continue
-    [victim] = crossed.filter(cell => @pieces.has(cell)) else continue
-    way = ((landing.0 - at.0).sign(), (landing.1 - at.1).sign())
-    if @pieces[victim].side == piece.side or @dead.has(victim) { continue }
-    if (powers.range is :short and crossed.size > 1) or (-way.0, -way.1) == last_way { continue }
-
-    var next = Model { ..self, dead: @dead + [victim] }
-    if @rules.captured_pieces_leave is :at_once { _ = next.pieces.swap_remove(victim) }
-    arrives = not piece.is_king
-      and landing.0 == if piece.side is :white { 0 } else { @rules.board.rows - 1 }
-    onward = Piece { ..piece, is_king: piece.is_king or (arrives and @rules.crowning is :at_once) }
-    var rests = next.routes(landing, onward, way)
-    if rests.is_empty() or (arrives and @rules.crowning is :ends_the_move) {
-      rests = [("", next.dead.size)]
-    }
-
-    for (rest, count) in rests {
-      by_victim.get_or_insert(victim, []).push(("x{@number(landing)}{rest}", count))
-    }
-  }
-
-  by_victim.values().flat_map(routes => {
-    longer = routes.filter(route => route.1 > @dead.size + 1)
-    if longer.is_empty() { routes } else { longer }
+// Expects the model's moves, each taking the same pieces and leaving the same position.
+fn expect_the_models_moves(rules: Rules, position: Position) {
+  book = Rulebook.new(rules)
+  found = legal_moves(rules, position).map(move => {
+    path = ([move.from] + move.stops + [move.to]).map(square => Int(square))
+    taken = move.captured.list().map(square => Int(square))
+    Route { path, taken, after: book.setup_of(move.applied_to(position)) }
   })
+
+  expect found.sorted_by(route => route.wording())
+    == book.moves(book.setup_of(position)).sorted_by(route => route.wording())
 }
 
-fn Model.moves(self, side: Side) -> List<Text> {
-  var steps = List<Text>(), captures = List<(Text, Int)>()
-  for at, piece in @pieces {
-    if piece.side != side { continue }
-    var lifted = copy self
-    _ = lifted.pieces.swap_remove(at)
-    for (rest, count) in lifted.routes(at, piece, (0, 0)) {
-      captures.push(("{@number(at)}{rest}", count))
-    }
-
-    powers = if piece.is_king { @rules.kings } else { @rules.men }
-    for to in cells(@rules) {
-      crossed = @between(at, to, side, powers.move) else continue
-      if crossed.all(cell => powers.range is :flying and not @pieces.has(cell)) {
-        steps.push("{@number(at)}-{@number(to)}")
-      }
-    }
+fn scattered(rules: Rules, to_move: Side, seed: Int) -> Position {
+  var rng = random.new(seed), position = Position.empty(to_move)
+  for square in 1..=Rulebook.new(rules).cells.size {
+    if rng.chance(0.7) { continue }
+    position.put(square, Piece { side: Side.all[rng.below(2)], is_king: rng.chance(0.4) })
   }
 
-  if @rules.capturing is :most_pieces {
-    captures = captures.filter(a => captures.all(b => b.1 <= a.1))
-  }
-
-  if @rules.capturing is not :optional and not captures.is_empty() { steps.clear() }
-  steps + captures.map(capture => capture.0)
+  position
 }
 
 test "the moves match the model's, under any rules" (
@@ -180,17 +114,17 @@ test "the moves match the model's, under any rules" (
   side: Side,
   seed: u32,
 ) {
-  var rng = random.new(seed), position = Position.empty(side), pieces = Map<Cell, Piece>()
-  board = Grid { rows: 6, columns: 5, squares: :every_square }
+  (board, start) = (Grid { rows: 6, columns: 5, squares: :every_square }, Position.empty(side))
   (capturing, captured_pieces_leave, crowning) = options
-  rules = Rules { board, start: position, men, kings, capturing, captured_pieces_leave, crowning }
-  for at, cell in cells(rules) {
-    if rng.chance(0.7) { continue }
-    piece = Piece { side: Side.all[rng.below(2)], is_king: rng.chance(0.4) }
-    position.put(at + 1, piece)
-    pieces[cell] = piece
-  }
+  rules = Rules { board, start, men, kings, capturing, captured_pieces_leave, crowning }
+  expect_the_models_moves(rules, scattered(rules, side, seed))
+}
 
-  expect legal_moves(rules, position).map(move => move.notation()).sorted()
-    == Model { rules, pieces }.moves(side).sorted()
+test "and in each kind of draughts, on its own board and on odd ones" {
+  usual = each(Variant.all).rules()
+  (rows, columns) = each((usual.board.rows, usual.board.columns), (7, 9), (8, 5), (3, 16))
+  rules = Rules { ..usual, board: Grid { ..usual.board, rows, columns } }
+  for seed in 0..100 {
+    expect_the_models_moves(rules, scattered(rules, Side.all[seed % 2], seed))
+  }
 }
