@@ -35,6 +35,9 @@ None.
 - A route is ruled out if the piece was set down at every stop of another and not at all of its own, if
   a piece that it spares is cleared, or if the later moves couldn't follow it. The order of clearing
   rules nothing out.
+  - Only stops since the last move count. Putting the piece back starts them over, and sliding it across
+    its own square doesn't. A route with no stops has none to show, so another's stops rule it out.
+  - If two pieces are lifted and one is set down, either may have made that later move.
 - The arbiter gets a note for:
   - an illegal move, a move out of turn, or a piece that leaves the board, after which play went on;
   - routes that fit and leave different positions;

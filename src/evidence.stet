@@ -1,8 +1,9 @@
 // What the sensors say about a move or a position.
+import ./grid { Grid }
 import ./moves { Move, is_sound }
 import ./position { Position }
-import ./recording { Recording }
-import ./squares { Squares, a_part_overlaps }
+import ./recording { Change, Recording }
+import ./squares { Square, Squares, a_part_overlaps }
 import ./steps { Step }
 
 // Whether the occupied squares show that this move has been made. Captured pieces may be cleared
@@ -28,20 +29,26 @@ pub fn shows_undone(board: Squares, move: Move) -> Bool {
   is_back and move.captured.difference(board).is_empty()
 }
 
-// Whether this is a multiple capture, and the piece was set down at each of its stops in turn,
-// between leaving its square and landing at the change `landed`.
-pub fn is_traced(recording: Recording, move: Move, landed: Int) -> Bool {
+// Whether this is a multiple capture, and the piece was set down at each of its stops in turn since
+// it left its square. `changes` are those between the last move's landing and this one's.
+pub fn is_traced(grid: Grid, changes: [Change], move: Move) -> Bool {
   if move.stops.is_empty() { return false }
-  var unseen = copy move.stops
-  for change in reverse recording.changes[..landed] {
-    if change.square == unseen.last() {
-      if change.action is :place { _ = unseen.pop() }
-    } else if change.square == move.from {
-      break
-    }
+  var end = changes.size, next = move.to
+  for stop in reverse move.stops {
+    at = changes[..end].find_last_where(change => change.places_on(stop)) else return false
+    if was_put_back(grid, changes[at + 1..end], move.from, stop, next) { return false }
+    (end, next) = (at, stop)
   }
 
-  unseen.is_empty()
+  not changes[end].board.has(move.from)
+}
+
+// Whether the piece went back to `home` between two stops, and didn't just slide across it.
+fn was_put_back(grid: Grid, leg: [Change], home: Square, stop: Square, next: Square) -> Bool {
+  leg.any(change => change.places_on(home))
+    and leg.any(
+      change => change.action is :place and not grid.is_between(stop, change.square, next)
+    )
 }
 
 // If the changes from `first` on only lift pieces and put them back, returns the one that puts back

@@ -53,6 +53,12 @@ pub fn Grid.line(self, from: Square, toward: Square) -> List<Square> {
   if squares.has(toward) { squares } else { [] }
 }
 
+// Whether a piece that goes straight from `from` to `to` passes over `middle`.
+pub fn Grid.is_between(self, from: Square, middle: Square, to: Square) -> Bool {
+  line = @line(from, to)
+  line.find(to) is some(end) and line[..end].has(middle)
+}
+
 // Reads a square's number. Returns none unless this board has that square.
 pub fn Grid.parse_square(self, text: Str) -> Square? {
   square = try Square.of(try text.parse_digits(10))
@@ -67,6 +73,7 @@ test "the international board" {
   expect grid.neighbor(36, Offset { rows: -1, columns: -1 }) is none
   expect grid.line(28, 19) == [23, 19, 14, 10, 5]
   expect grid.line(28, each(28, 29, 18, 24)) == []
+  expect grid.is_between(28, 19, 10) and not grid.is_between(28, each(28, 10, 5, 24), 10)
   expect grid.parse_square("50") == 50
   expect grid.parse_square(each("0", "51", "-1", "", "a1")) is none
 }

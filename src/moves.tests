@@ -93,8 +93,8 @@ fn expect_the_models_moves(rules: Rules, position: Position) {
     Route { path, taken, after: book.setup_of(move.applied_to(position)) }
   })
 
-  expect found.sorted_by(route => route.wording())
-    == book.moves(book.setup_of(position)).sorted_by(route => route.wording())
+  expect found.sorted_by(route => route.notation())
+    == book.moves(book.setup_of(position)).sorted_by(route => route.notation())
 }
 
 fn scattered(rules: Rules, to_move: Side, seed: Int) -> Position {

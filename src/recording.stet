@@ -15,6 +15,8 @@ pub data Change {
   board: Squares,  // The squares that are occupied afterward.
 }
 
+pub fn Change.places_on(self, square: Square) -> Bool { @action is :place and @square == square }
+
 pub type Recording {
   pub readonly title: Text,
   pub readonly clock_start: Duration?,

@@ -31,8 +31,7 @@ pub fn Choice.fitting_routes(self) -> List<Move> {
 
   // Without a trace of the chosen route, no route that the sensors couldn't tell from it is hidden.
   spec ply = @reading.plies[@index]
-  claim if shows_made(@recording.changes[ply.seen].board, @move)
-      and not is_traced(@recording, @move, ply.landed) {
+  claim if shows_made(@recording.changes[ply.seen].board, @move) and not @is_traced(@move) {
     every route in legal_moves(@rules, @before) {
       if (route.from, route.to, route.captured, route.piece)
           == (@move.from, @move.to, @move.captured, @move.piece) {
@@ -53,7 +52,12 @@ fn Choice.fits_at_the_time(self, route: Move) -> Bool {
   ply = @reading.plies[@index]
   has_same_ends(route, @move)
     and shows_made(@recording.changes[ply.seen].board, route)
-    and (is_traced(@recording, route, ply.landed) or not is_traced(@recording, @move, ply.landed))
+    and (@is_traced(route) or not @is_traced(@move))
+}
+
+fn Choice.is_traced(self, route: Move) -> Bool {
+  first = @reading.plies.get(@index - 1).map(ply => ply.landed + 1) else @reading.first
+  is_traced(@rules.board, @recording.changes[first..@reading.plies[@index].landed], route)
 }
 
 fn has_same_ends(a: Move, b: Move) -> Bool { a.from == b.from and a.to == b.to }
@@ -75,7 +79,7 @@ fn Choice.fits_what_followed(self, route: Move) -> Bool {
       @recording.changes[@reading.plies[at].seen].board.union(@recording.board_before(next.landed))
     rivals.retain(rival => spares_only(rival, followed, board))
     :legal(reply) = next.step else break
-    rivals = positions_after(@rules, rivals, reply)
+    rivals = positions_after(@rules, rivals, reply, @recording.changes[next.seen].board)
     followed = reply.applied_to(followed)
     at += 1
   }
@@ -88,12 +92,20 @@ fn spares_only(rival: Position, followed: Position, board: Squares) -> Bool {
   rival.occupied().difference(followed.occupied()).difference(board).is_empty()
 }
 
-// Where each position could go by a move between the same two squares.
-fn positions_after(rules: Rules, positions: [Position], like: Move) -> List<Position> {
+// Where each position could go by a move that looks like this one on `board`. If two pieces were
+// lifted and one was set down, either could have moved while the other was cleared.
+fn positions_after(
+  rules: Rules,
+  positions: [Position],
+  like: Move,
+  board: Squares,
+) -> List<Position> {
   var found = Set<Position>()
   for position in positions {
     for move in legal_moves(rules, position) {
-      if has_same_ends(move, like) { _ = found.add(move.applied_to(position)) }
+      if has_same_ends(move, like) or (move.to == like.to and shows_made(board, move)) {
+        _ = found.add(move.applied_to(position))
+      }
     }
   }
 

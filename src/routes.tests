@@ -1,3 +1,5 @@
+import ./forks { Fork, Touches }
+import ./games { recover_games }
 import ./samples { Variant, log_of, recording_of }
 import ./search { read_games }
 
@@ -52,4 +54,40 @@ test "routes that take different pieces are told apart by what's cleared" {
 test "or else by the moves that follow" {
   expect routes("{fork} -22 +6 -4 +8", :english) == "22x13x6 22x15x6"
   expect routes("{fork} -22 +6 -18 +23", :english) == "22x13x6"
+}
+
+test "both are shown if either of two lifted pieces could have made the reply" {
+  expect routes("{fork} -22 +6 -9 -10 +14", :english) == "22x13x6 22x15x6"
+}
+
+test "a slide that crosses its own square still shows its route" {
+  slide = "-32 +19 -19 +8 -8 +21 -21 +32 -32 +43 -43 +30"
+  expect routes("W:WK32:B12,13,27,28,34,37 {slide}") == "32x19x8x21x43x30"
+
+  // Here that square is a stop of one route, and the other only crosses it.
+  either = "-22 +31 -31 +20 -20 +11 -11 +18 -18 +22 -22 +29"
+  expect routes("B:W15,16,25,26,27:BK22 {either}", :russian)
+    == "22x31x20x11x18x29 22x31x20x11x22x29"
+}
+
+test "a piece that's put back hasn't crossed its own square" {
+  tried = "-17 +26 -26 +12 -12 +3 -3 +21 -21 +17"
+  expect routes("W:WK17:B8,10,16,22,25,27 {tried} -17 +21 -21 +30", :brazilian)
+    == "17x26x12x3x21x30 17x31x20x7x21x30"
+}
+
+// Expects the model's routes, each once, and a note just if they leave different positions.
+fn expect_the_models_routes(rules: Rules, played: Fork) {
+  game = recover_games(rules, recording_of(rules, log_of(played.shorthand)))[0]
+  fitting = played.fitting_routes()
+  expect game.sheet.turns[0].routes.map(route => route.notation()).sorted()
+    == fitting.map(route => route.notation()).sorted()
+  expect game.notes.any(note => note.turn == 0 and note.concern is :unsure_capture)
+    == fitting.any(route => route.after != fitting[0].after)
+}
+
+test "the routes that are shown are just those that the model says fit" {
+  set_time_limit(120s)
+  (rules, touches, must_differ) = (each(Variant.all).rules(), each(Touches.all), each(false, true))
+  expect_the_models_routes(rules, Fork.play(rules, each(0..60), touches, must_differ))
 }

@@ -6,14 +6,23 @@ import ./rules { Direction, Rules }
 // The model's own kind of position.
 pub data Setup { to_move: Side, pieces: Map<Int, Piece> }
 
+pub fn Setup.fen(self) -> Text {
+  lists = Side.all.map(side => {
+    own = @pieces.keys().filter(square => @pieces[square].side == side)
+    side.letter + own.map(at => if @pieces[at].is_king { "K{at}" } else { "{at}" }).join(",")
+  })
+
+  "{@to_move.letter}:{lists.join(":")}"
+}
+
 // A move: every square that its piece stands on, what it takes in rising order, and what it leaves.
 pub data Route { path: List<Int>, taken: List<Int>, after: Setup }
 
-// As README.md says that a move is printed.
-pub fn Route.wording(self) -> Text {
-  path = @path.map(square => "{square}")
-  if @taken.is_empty() { return path.join("-") }
-  "{path.join("x")} takes {@taken.map(square => "{square}").join(", ")}"
+pub fn Route.ends(self) -> (Int, Int) { (@path[0], @path[@path.size - 1]) }
+pub fn Route.stops(self) -> [Int] { @path[1..@path.size - 1] }
+
+pub fn Route.notation(self) -> Text {
+  @path.map(square => "{square}").join(if @taken.is_empty() { "-" } else { "x" })
 }
 
 type Cell = (Int, Int)
@@ -66,6 +75,16 @@ pub fn Rulebook.moves(self, setup: Setup) -> List<Route> {
   steps + captures
 }
 
+// Every square that the piece goes over between its two ends.
+pub fn Rulebook.squares_passed(self, route: Route) -> List<Int> {
+  var squares = List<Int>()
+  for at in 1..route.path.size {
+    squares.append(@between(route.path[at - 1], route.path[at]) + [route.path[at]])
+  }
+
+  squares[..squares.size - 1]
+}
+
 // A move that's under way.
 type InHand { piece: Piece, path: List<Int>, others: Map<Int, Piece>, taken: List<Int> = [] }
 
@@ -76,7 +95,7 @@ fn Rulebook.way(self, from: Int, to: Int) -> Cell {
   ((b.0 - a.0).sign(), (b.1 - a.1).sign())
 }
 
-fn Rulebook.crowns(self, piece: Piece, square: Int) -> Bool {
+pub fn Rulebook.crowns(self, piece: Piece, square: Int) -> Bool {
   far_row = if piece.side is :white { 0 } else { @rules.board.rows - 1 }
   not piece.is_king and @cells[square - 1].0 == far_row
 }
@@ -97,8 +116,13 @@ fn Rulebook.crossed(self, in_hand: InHand, to: Int, allowed: [Direction]) -> Lis
   }
 
   if a == b or not allowed.has(direction) or in_hand.others.has(to) { return none }
-  List.filled_by(max(down.abs(), across.abs()) - 1, n => {
-    cell = (a.0 + (n + 1) * down.sign(), a.1 + (n + 1) * across.sign())
+  @between(in_hand.square(), to)
+}
+
+pub fn Rulebook.between(self, from: Int, to: Int) -> List<Int> {
+  (a, b, way) = (@cells[from - 1], @cells[to - 1], @way(from, to))
+  List.filled_by(max((b.0 - a.0).abs(), (b.1 - a.1).abs()) - 1, n => {
+    cell = (a.0 + (n + 1) * way.0, a.1 + (n + 1) * way.1)
     1 + (@cells.find(cell) else panic("a line keeps to the squares that are played on"))
   })
 }

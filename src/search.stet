@@ -258,7 +258,8 @@ fn Search.branches(self, guess: Guess) -> List<Branch> {
     landed = @landing(move)
     var cost = move_cost
     if landed != @placed_at[move.to] { cost += overlap_cost }
-    if is_traced(@recording, move, landed) { cost -= traced_bonus }
+    on_the_way = @recording.changes[guess.landed + 1..landed]
+    if is_traced(@rules.board, on_the_way, move) { cost -= traced_bonus }
     branches.push(@branch(guess, :legal(move), landed, cost))
   }
 
