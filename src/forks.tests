@@ -10,12 +10,13 @@ import ./rules { Rules }
 pub type Touches = nowhere | some_stops | every_stop | every_square
 
 // A move's ends, and the squares that had a piece as it landed, counting one that was held up.
-type Sighting { from: Int, to: Int, standing: Set<Int> }
+type Sighting { from: Int, to: Int, standing: Set<Int>, is_legal: Bool = true }
 
 pub type Fork {
   book: Rulebook,
   rng: random.Rng,
   start: Setup,
+  setup: Setup,
   routes: List<Route>,  // All that have the first capture's ends.
   standing: Set<Int>,
   pub readonly shorthand: Text,
@@ -31,7 +32,7 @@ pub fn Fork.play(rules: Rules, seed: Int, touches: Touches, must_differ: Bool) -
   (start, played, other) = find_fork(book, edit rng, must_differ)
   standing = Set.of(start.pieces.keys())
   routes = book.moves(start).filter(route => route.ends() == played.ends())
-  var fork = Fork { book, rng, start, routes, standing, shorthand: start.fen() }
+  var fork = Fork { book, rng, start, setup: start, routes, standing, shorthand: start.fen() }
 
   // To try out a route that ends where it began is to play it.
   (from, to) = played.ends()
@@ -39,15 +40,31 @@ pub fn Fork.play(rules: Rules, seed: Int, touches: Touches, must_differ: Bool) -
   touched = fork.make(played, touches)
   fork.touched.append(touched)
 
-  var setup = played.after
-  for _ in 0..fork.rng.below(4) {
-    replies = book.moves(setup).filter(reply => not fork.looks_like_clearing(reply))
-    reply = fork.rng.choice(replies) else break
-    _ = fork.make(reply, :nowhere)
-    setup = reply.after
+  fork
+}
+
+pub fn Fork.play_on(edit self) {
+  for _ in 0..@rng.below(4) {
+    replies = @book.moves(@setup).filter(reply => not @looks_like_clearing(reply))
+    _ = @make(@rng.choice(replies) else break, :nowhere)
+  }
+}
+
+// Carries a piece that no route takes to a square that no legal reply to any route could reach.
+pub fn Fork.cheat(edit self) {
+  taken = @routes.flat_map(route => route.taken)
+  reachable = @routes.flat_map(route => @book.moves(route.after).map(reply => reply.ends().1))
+  var choices = List<Route>()
+  for from, piece in @setup.pieces {
+    if piece.side != @setup.to_move or taken.has(from) { continue }
+    for to in 1..=@book.cells.size {
+      if @start.pieces.has(to) or reachable.has(to) { continue }
+      choices.push(@book.carry(@setup, from, to) else continue)
+    }
   }
 
-  fork
+  _ = @make(@rng.choice(choices) else return, :nowhere)
+  @sightings[@sightings.size - 1].is_legal = false
 }
 
 // Scatters pieces until two routes have the same ends.
@@ -143,6 +160,7 @@ fn Fork.make(edit self, route: Route, touches: Touches) -> List<Int> {
 
   touched = @touch(way)
   @place(to)
+  @setup = route.after
   if from == to { @clear(route.taken) }
   @sightings.push(Sighting { from, to, standing: @standing })
   @clear_some(eagerness)
@@ -151,8 +169,6 @@ fn Fork.make(edit self, route: Route, touches: Touches) -> List<Int> {
   if @rng.choice(@standing.keys()) is some(square) { @shorthand += " -{square} +{square}" }
   touched
 }
-
-pub fn Fork.ends_played(self) -> List<(Int, Int)> { @sightings.map(seen => (seen.from, seen.to)) }
 
 // The first capture's routes that NOTES.md doesn't rule out.
 pub fn Fork.fitting_routes(self) -> List<Route> {
@@ -169,8 +185,12 @@ fn Fork.could_be(self, route: Route, turn: Int) -> Bool {
   was_lifted = from == seen.from or not seen.standing.has(from)
   if not (was_lifted and to == seen.to and seen.standing.has_all(needed)) { return false }
   if from == to and route.taken.any(square => seen.standing.has(square)) { return false }
-  if turn + 1 == @sightings.size { return @standing.has_all(needed) }
-  @book.moves(route.after).any(reply => @could_be(reply, turn + 1))
+  next = @sightings.get(turn + 1) else return @standing.has_all(needed)
+  if next.is_legal {
+    return @book.moves(route.after).any(reply => @could_be(reply, turn + 1))
+  }
+
+  @book.carry(route.after, next.from, next.to) is some(reply) and @could_be(reply, turn + 1)
 }
 
 // Whether the piece left its square at some point, and from then on was set down along this route.

@@ -78,9 +78,14 @@ fn Choice.fits_what_followed(self, route: Move) -> Bool {
     board =
       @recording.changes[@reading.plies[at].seen].board.union(@recording.board_before(next.landed))
     rivals.retain(rival => spares_only(rival, followed, board))
-    :legal(reply) = next.step else break
-    rivals = positions_after(@rules, rivals, reply, @recording.changes[next.seen].board)
-    followed = reply.applied_to(followed)
+    rivals = match next.step {
+      :legal(reply) => positions_after(@rules, rivals, reply, @recording.changes[next.seen].board)
+      :irregular(irregularity) => rivals
+        .filter(rival => irregularity.could_happen_in(rival))
+        .map(rival => next.step.applied_to(rival))
+    }
+
+    followed = next.step.applied_to(followed)
     at += 1
   }
 

@@ -56,6 +56,13 @@ test "or else by the moves that follow" {
   expect routes("{fork} -22 +6 -18 +23", :english) == "22x13x6"
 }
 
+test "what's cleared tells routes apart even if an illegal move follows" {
+  (illegal, later) = ("9s -4 +12 9s", "-29 +25 9s -12 +16")
+  expect routes("{fork} -22 +6 -17 -9 {illegal} {later}", :english) == "22x13x6"
+  expect routes("{fork} -22 +6 {illegal} -17 -9 {later}", :english) == "22x13x6"
+  expect routes("{fork} -22 +6 {illegal} {later}", :english) == "22x13x6 22x15x6"
+}
+
 test "both are shown if either of two lifted pieces could have made the reply" {
   expect routes("{fork} -22 +6 -9 -10 +14", :english) == "22x13x6 22x15x6"
 }
@@ -89,5 +96,16 @@ fn expect_the_models_routes(rules: Rules, played: Fork) {
 test "the routes that are shown are just those that the model says fit" {
   set_time_limit(120s)
   (rules, touches, must_differ) = (each(Variant.all).rules(), each(Touches.all), each(false, true))
-  expect_the_models_routes(rules, Fork.play(rules, each(0..60), touches, must_differ))
+  var played = Fork.play(rules, each(0..60), touches, must_differ)
+  played.play_on()
+  expect_the_models_routes(rules, played)
+}
+
+test "and an illegal move after the capture changes nothing about that" {
+  set_time_limit(120s)
+  rules = each(Variant.all).rules()
+  var played = Fork.play(rules, each(0..60), :nowhere, must_differ: true)
+  played.cheat()
+  played.play_on()
+  expect_the_models_routes(rules, played)
 }

@@ -75,6 +75,14 @@ pub fn Rulebook.moves(self, setup: Setup) -> List<Route> {
   steps + captures
 }
 
+// Takes a piece to an empty square, whatever the rules say.
+pub fn Rulebook.carry(self, setup: Setup, from: Int, to: Int) -> Route? {
+  if setup.pieces.has(to) { return none }
+  var others = setup.pieces
+  piece = try others.swap_remove(from)
+  @set_down(InHand { piece, path: [from, to], others })
+}
+
 // Every square that the piece goes over between its two ends.
 pub fn Rulebook.squares_passed(self, route: Route) -> List<Int> {
   var squares = List<Int>()

@@ -265,9 +265,15 @@ fn Search.branches(self, guess: Guess) -> List<Branch> {
 
   missing = guess.table.missing(board)
   if missing.is_empty() { return branches }
-  arrivals = board.difference(guess.table.position.occupied())
+  var arrivals = board.difference(guess.table.position.occupied())
     .list()
     .filter(square => @placed_at[square] > guess.landed)
+
+  // A captured piece that's straightened before it's cleared mustn't hide the one that moved.
+  if arrivals.size > 1 {
+    arrivals.retain(square => not guess.table.uncleared.has(square))
+  }
+
   match arrivals {
     [] => branches.push(@branch(guess, :irregular(:removal(missing)), @at, irregular_cost))
     [to] => for move in illegal_moves(@rules, guess.table.position, missing, to) {

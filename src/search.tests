@@ -156,6 +156,10 @@ test "play goes on after an illegal move that was let stand" {
   expect moves_from("-32 +28 9s -37 +32 {rest_of_game}") == "32-28 (37-32) {later}"
 }
 
+test "an illegal move is seen after a captured piece is straightened and left" {
+  expect moves_from("W:W28,46:B1,23 -28 +19 -23 +23 9s -1 +8 9s -46 +41") == "28x19 (1-8) 46-41"
+}
+
 test "a capture that was passed over, or that took too few, is no move" {
   expect moves_from("-32 +28 -19 +23 -31 +27") == "32-28 19-23 (31-27)"
   expect moves_from("W:W28,46:B1,14,22,23 -28 +17 -22 9s -1 +6 9s -46 +41") == "(28x17) 1-6 46-41"

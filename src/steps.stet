@@ -10,6 +10,12 @@ pub type Irregularity =
   | illegal_move(Move)  // By either side. The other then has the turn.
   | removal(Squares)    // Pieces that left the board with no move.
 
+// Even an illegal move needs a piece, and a free square for it.
+pub fn Irregularity.could_happen_in(self, position: Position) -> Bool {
+  :illegal_move(move) = self else return true
+  position.occupied().has(move.from) and not position.occupied().has(move.to)
+}
+
 pub fn Step.move(self) -> read Move? {
   match self {
     :legal(move) | :irregular(:illegal_move(move)) => move
