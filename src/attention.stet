@@ -40,8 +40,12 @@ pub fn find_notes(recording: Recording, reading: Reading, sheet: Scoresheet) -> 
   }
 
   audit = Audit { recording, reading, sheet, tables }
-  var notes = audit.doubtful_turns() + audit.impossible_changes() + audit.oddities()
-  if audit.loose_end() is some(note) { notes.push(note) }
+  loose_end = audit.loose_end()
+
+  // A loose end speaks for all of its changes, but pieces that are packed away don't get one.
+  checked = if loose_end is none { reading.end } else { audit.settled() }
+  var notes = audit.doubtful_turns() + audit.impossible_changes(checked) + audit.oddities()
+  if loose_end is some(note) { notes.push(note) }
   notes.sorted_by(note => note.change.mark.line)
 }
 
@@ -60,9 +64,9 @@ fn Audit.doubtful_turns(self) -> List<Note> {
   notes
 }
 
-fn Audit.impossible_changes(self) -> List<Note> {
+fn Audit.impossible_changes(self, end: Int) -> List<Note> {
   var notes = List<Note>()
-  for at in @reading.first..@settled() {
+  for at in @reading.first..end {
     change = @recording.changes[at]
     if change.board == @recording.board_before(at) {
       turn = @reading.plies.partition_point(ply => ply.landed < at)

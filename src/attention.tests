@@ -1,5 +1,10 @@
+import random
 import ./games { recover_games }
+import ./hands { Hands }
+import ./one_hand { OneHand, Pace }
+import ./rules { Rules }
 import ./samples { Variant, log_of, recording_of }
+import ./witness { expect_arbiter_told }
 
 // Describes each note by its concern, its turn and its first change.
 fn notes(shorthand: Str, variant: Variant = :international) -> List<Text> {
@@ -80,4 +85,65 @@ test "a captured piece that stays while the game goes on" {
 
 test "a piece that's off the board while the game goes on" {
   expect notes("-32 +28 -1 -19 +23 -28 +19 -23 +1") == ["missing 1 for 6s, 2 moves after 1: lift 1"]
+}
+
+test "a missed placement is noticed when the pieces are packed away" {
+  expect notes("W:W32,33:B1,2 -32 +28 9s -1 9s -6 -28 -33 -2")
+    == ["impossible_change after 1: lift 6"]
+}
+
+// How many changes in a row one square's sensor misses. After two, its next change looks possible.
+table Lapse | changes: Int {
+  once      | 1
+  twice     | 2
+  for_good  | 1_000_000
+}
+
+// Leaves this line out of the log, and perhaps later ones about the same square.
+fn with_lapse(log: Str, first: Int, lapse: Lapse) -> Text {
+  lines = log.lines()
+  var kept = "", missed = 0
+  for at, line in lines {
+    is_same_square = line.cut_last(' ').1 == lines[first].cut_last(' ').1
+    if at >= first and is_same_square and missed < lapse.changes {
+      missed += 1
+    } else {
+      kept += "{line}\n"
+    }
+  }
+
+  kept
+}
+
+fn expect_lapse_reported(rules: Rules, log: Str, line: Int, lapse: Lapse) {
+  recording = recording_of(rules, with_lapse(log, line, lapse))
+  games = recover_games(rules, recording)
+  expect games.size == 1
+  expect_arbiter_told(recording, games[0])
+}
+
+test "the arbiter is told of changes that the board missed in a random game" {
+  set_time_limit(120s)
+  (rules, lapse, seed) = (each(Variant.all).rules(), each(Lapse.all), each(0..24))
+  var rng = random.new(seed), hands = Hands.new(rules, seed, [0.0, 0.3][seed % 2])
+  hands.play_game(rng.between(4, 100))
+  expect_lapse_reported(rules, hands.log, rng.between(1, hands.log.lines().size - 1), lapse)
+}
+
+test "even among a game's last changes, whether or not it's then packed away" {
+  set_time_limit(120s)
+  (rules, seed, from_end) = (each(Variant.all).rules(), each(0..3), each(1..=8))
+  var hands = Hands.new(rules, seed, 0.3)
+  hands.play_game(14)
+  line = hands.log.lines().size - from_end
+  if each(false, true) { hands.pack_away() }
+  expect_lapse_reported(rules, hands.log, line, :once)
+}
+
+test "or in the middle of a slide" {
+  set_time_limit(120s)
+  (rules, lapse, seed) = (each(Variant.all).rules(), each(Lapse.all), each(0..24))
+  var rng = random.new(seed), hand = OneHand.new(rules, seed, Pace.all[seed % 4])
+  hand.play_game(16)
+  expect_lapse_reported(rules, hand.slid, rng.between(1, hand.slid.lines().size - 1), lapse)
 }

@@ -57,6 +57,13 @@ pub fn Hands.cheat(edit self) -> Move? {
   move
 }
 
+pub fn Hands.pack_away(edit self) {
+  var squares = @board.list()
+  @rng.shuffle(edit squares)
+  @now += 20s
+  for square in squares { @toggle(square) }
+}
+
 // Takes some or all of the pieces off, and fills the starting squares again.
 pub fn Hands.set_up_again(edit self) {
   start = @rules.start.occupied()
