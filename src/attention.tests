@@ -87,6 +87,15 @@ test "a piece that's off the board while the game goes on" {
   expect notes("-32 +28 -1 -19 +23 -28 +19 -23 +1") == ["missing 1 for 6s, 2 moves after 1: lift 1"]
 }
 
+test "the notes keep up with the game after a piece is knocked off in the middle of a move" {
+  game = "W:W46:B1,5 -46 +41 9s -1 -5 +6 9s"
+  later = "-41 +36 9s -6 +11 9s -36 +31 9s -11 +16 9s"
+  lost = "irregular(removal(5)) after 2: place 6"
+  expect notes("{game} {later}") == [lost]
+  expect notes("{game} {later} +25 -31 +26 -16 +21 -25")
+    == [lost, "stray 25 for 5s, 2 moves after 7: place 25"]
+}
+
 test "a missed placement is noticed when the pieces are packed away" {
   expect notes("W:W32,33:B1,2 -32 +28 9s -1 9s -6 -28 -33 -2")
     == ["impossible_change after 1: lift 6"]

@@ -1,8 +1,10 @@
-import ./hands { Hands, Played }
-import ./moves { legal_moves }
+import random
+import ./hands { Foul, Hands, Played }
+import ./moves { Move, legal_moves }
 import ./one_hand { OneHand, Pace }
 import ./samples { Variant, international, log_of, position_of, recording_of }
 import ./squares { Squares }
+import ./witness { expect_arbiter_told }
 
 test "random games are recovered through untidy hands" {
   set_time_limit(120s)
@@ -87,6 +89,76 @@ test "an illegal move in a random game is reported, and costs no other move" {
     == [(seed, :irregular(:illegal_move(cheat)))]
   for at, turn in games[0].sheet.turns {
     expect if at == seed { turn.routes.is_empty() } else { turn.routes.has(hands.played[at].move) }
+  }
+}
+
+// Plays to a point anywhere in a game, and then to the first chance of this foul. Returns the turn
+// at which it was committed.
+fn play_to_a_foul(edit hands: Hands, foul: Foul, seed: Int) -> Int? {
+  var rng = random.new(seed), whole = copy hands
+  whole.play_game(150)
+  hands.play_game(rng.below(whole.played.size))
+  for _ in 0..20 {
+    turn = hands.played.size
+    if hands.commit(foul) { return turn }
+    hands.play_game(1)
+  }
+
+  none
+}
+
+// The search reads these games differently, and the arbiter is still told at the right move. In the
+// first, the piece brushes a square that it could legally go to. In the others, the log ends as the
+// piece is captured onto the square that it came from, so the list stops before it.
+const misread_fouls: List<(Variant, Foul, Int)> = [
+  (:international, :wrong_square, 2),
+  (:brazilian, :shirked_capture, 10),
+  (:russian, :shirked_capture, 10),
+]
+
+test "so is one by any piece, under any rules, at any point in the game" {
+  set_time_limit(120s)
+  (variant, foul, seed) =
+    (each(Variant.all), each(Foul.wrong_square, Foul.shirked_capture), each(0..16))
+  rules = variant.rules()
+  var hands = Hands.new(rules, seed, 0.3)
+  fouled = play_to_a_foul(edit hands, foul, seed) else return
+  hands.play_game(seed % 9)
+
+  recording = recording_of(rules, hands.log)
+  games = recover_games(rules, recording)
+  expect games.size == 1 and games[0].notes.size == 1
+  expect_arbiter_told(recording, games[0])
+  (note, turns) = (games[0].notes[0], games[0].sheet.turns)
+  if misread_fouls.has((variant, foul, seed)) {
+    began = turns[fouled - 1].ended
+    expect began < note.change.time <= began + hands.played[fouled].thinking
+    return
+  }
+
+  expect note.turn == fouled and turns.size == hands.played.size
+  expect note.concern == :irregular(:illegal_move(Move { ..hands.played[fouled].move, stops: [] }))
+  for at, turn in turns {
+    Played { move, thinking } = hands.played[at]
+    expect if at == fouled { turn.routes.is_empty() } else { turn.routes.has(move) }
+    expect turn.side == move.piece.side and turn.thinking() == thinking
+  }
+}
+
+// These can look just like a legal game, as when a king moves twice along one line.
+test "a move out of turn or a lost piece gets a note, unless the board agrees with a legal game" {
+  set_time_limit(120s)
+  (rules, seed) = (each(Variant.all).rules(), each(0..16))
+  var hands = Hands.new(rules, seed, 0.3)
+  _ = play_to_a_foul(edit hands, each(Foul.out_of_turn, Foul.lost_piece), seed) else return
+  hands.play_game(seed % 9)
+
+  recording = recording_of(rules, hands.log)
+  game = recover_games(rules, recording)[0]
+  expect_arbiter_told(recording, game)
+  for at, turn in game.sheet.turns {
+    expect turn.routes.is_empty()
+      == game.notes.any(note => note.turn == at and note.concern is :irregular(_))
   }
 }
 

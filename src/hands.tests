@@ -1,7 +1,7 @@
 // Plays random games with untidy hands, and writes down what a board would sense.
 import random
 import ./grid { Offset }
-import ./moves { Move, legal_moves }
+import ./moves { Move, crowned, legal_moves }
 import ./position { Position }
 import ./rules { Rules }
 import ./squares { Square, Squares }
@@ -55,6 +55,50 @@ pub fn Hands.cheat(edit self) -> Move? {
   move = try @rng.choice(choices)
   @play(move)
   move
+}
+
+// Something that the rules don't allow, under any settings.
+pub type Foul = wrong_square | out_of_turn | shirked_capture | lost_piece
+
+// Returns false if this position gives no chance to commit it.
+pub fn Hands.commit(edit self, foul: Foul) -> Bool {
+  var choices = List<Move>()
+  match foul {
+    :wrong_square => choices = @leaps()
+    :shirked_capture => choices = legal_moves(Rules { ..@rules, capturing: :optional }, @position)
+    :out_of_turn => {
+      var passed = copy @position
+      passed.to_move = passed.to_move.opponent()
+      choices = legal_moves(@rules, passed)
+    }
+    :lost_piece => {
+      square = @rng.choice(@board.list()) else return false
+      @toggle(square)
+      @position.remove(Squares.of([square]))
+      return true
+    }
+  }
+
+  legal = legal_moves(@rules, @position)
+  choices.retain(move => not legal.any(other => (other.from, other.to) == (move.from, move.to)))
+  @play(@rng.choice(choices) else return false)
+  true
+}
+
+// Each way to carry one of the mover's pieces to an empty square that's up to three away.
+fn Hands.leaps(self) -> List<Move> {
+  var leaps = List<Move>()
+  for from in @position.pieces_of(@position.to_move).list() {
+    piece = @position.piece_on(from) else panic("a side's pieces are on the board")
+    for at in 0..49 {
+      to = @rules.board.neighbor(from, Offset { rows: at / 7 - 3, columns: at % 7 - 3 })
+        else continue
+      if @board.has(to) { continue }
+      leaps.push(crowned(@rules, Move { from, stops: [], to, captured: Squares.empty(), piece }))
+    }
+  }
+
+  leaps
 }
 
 pub fn Hands.pack_away(edit self) {

@@ -51,7 +51,9 @@ pub fn find_oddities(
   for at in reading.first..end {
     change = recording.changes[at]
     is_landing = plies.get(turn)?.landed == at
-    if is_landing { turn += 1 }
+
+    // A lost piece may be written off at the same change as the move before it.
+    while plies.get(turn)?.landed == at { turn += 1 }
     passing = match plies.get(turn)?.step {
       some(:legal(move)) if not is_landing => passing_after(grid, move, change, passing)
       else => Squares.empty()

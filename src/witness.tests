@@ -40,6 +40,9 @@ fn first_disagreement(recording: Recording, sheet: Scoresheet) -> Int? {
       }
 
       uncleared.retain(square => board.has(square) and not pieces.has(square))
+    }
+
+    if sheet.turns.any(turn => turn.ended == change.time) {
       for square in moves_left.keys() { moves_left[square] -= 1 }
     }
 
