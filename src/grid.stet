@@ -49,7 +49,10 @@ pub fn Grid.line(self, from: Square, toward: Square) -> List<Square> {
   (start, target) = (@locate(from), @locate(toward))
   offset = Offset { rows: (target.0 - start.0).sign(), columns: (target.1 - start.1).sign() }
   var squares = List<Square>()
-  while @neighbor(squares.last() else from, offset) is some(next) { squares.push(next) }
+  for _ in 0..max(@rows, @columns) {
+    squares.push(@neighbor(squares.last() else from, offset) else break)
+  }
+
   if squares.has(toward) { squares } else { [] }
 }
 

@@ -35,6 +35,16 @@ fn load_games(options: Options) -> List<Game> {
 }
 
 fn main() -> u8 {
+  // It prints the report and nothing else, and exits with 1 just if some game has a note.
+  claim every load_games(_) returned games {
+    if io.with_stdout never failed {
+      io.printed() == report(games).bytes
+        and result == if games.all(game => game.notes.is_empty()) { 0 } else { 1 }
+    } else {
+      result == 3
+    }
+  }
+
   options = cli.read<Options>("sensorboard") catch e { return cli.report(e) }
   games = load_games(options) catch e {
     return io.report(2, "sensorboard: {system.unquoted_line(e.message)}")

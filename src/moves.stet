@@ -21,6 +21,20 @@ pub fn Move.notation(self) -> Text {
 }
 
 pub fn Move.applied_to(self, before: Position) -> Position {
+  // The piece arrives, its old square and its captures are emptied, and nothing else changes.
+  claim every square: Square {
+    result.piece_on(square)
+      == if square == @to {
+        @piece
+      } else if square == @from or @captured.has(square) {
+        none
+      } else {
+        before.piece_on(square)
+      }
+  }
+
+  claim result.to_move != @piece.side
+
   var after = before
   after.remove(@captured.adding(@from))
   after.put(@to, @piece)

@@ -32,6 +32,10 @@ pub fn Position.piece_on(self, square: Square) -> Piece? {
 }
 
 pub fn Position.remove(edit self, squares: Squares) {
+  claim every square: Square {
+    @piece_on(square) == if squares.has(square) { none } else { (old self).piece_on(square) }
+  }
+
   @white = @white.difference(squares)
   @black = @black.difference(squares)
   @kings = @kings.difference(squares)
@@ -39,6 +43,10 @@ pub fn Position.remove(edit self, squares: Squares) {
 
 // Replaces any piece that's already there.
 pub fn Position.put(edit self, square: Square, piece: Piece) {
+  claim every other: Square {
+    @piece_on(other) == if other == square { piece } else { (old self).piece_on(other) }
+  }
+
   @remove(Squares.empty().adding(square))
   if piece.side is :white { @white = @white.adding(square) } else { @black = @black.adding(square) }
   if piece.is_king { @kings = @kings.adding(square) }

@@ -64,15 +64,7 @@ fn move_text(move: Move) -> Text {
 }
 
 fn summary(sheet: Scoresheet) -> Text {
-  totals = Side.all.map(side => {
-    var total = 0s
-    for turn in sheet.turns {
-      if turn.side == side and turn.thinking() is some(time) { total += time }
-    }
-
-    "{side.title} {clock_text(total)}"
-  })
-
+  totals = Side.all.map(side => "{side.title} {clock_text(sheet.thinking_time(side))}")
   last = sheet.position()
   var text = "Thinking time: {totals.join(", ")}\nFinal position: {last.fen()}\n"
   if legal_moves(sheet.rules, last).is_empty() {

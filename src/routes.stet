@@ -21,6 +21,7 @@ pub data Choice {
 pub fn Choice.fitting_routes(self) -> List<Move> {
   require 0 <= @index < @reading.plies.size
   require 0
+    <= @first_change()
     <= @reading.plies[@index].landed
     <= @reading.plies[@index].seen
     < @recording.changes.size
@@ -56,8 +57,13 @@ fn Choice.fits_at_the_time(self, route: Move) -> Bool {
 }
 
 fn Choice.is_traced(self, route: Move) -> Bool {
-  first = @reading.plies.get(@index - 1).map(ply => ply.landed + 1) else @reading.first
-  is_traced(@rules.board, @recording.changes[first..@reading.plies[@index].landed], route)
+  changes = @recording.changes[@first_change()..@reading.plies[@index].landed]
+  is_traced(@rules.board, changes, route)
+}
+
+// The change after the last move landed.
+fn Choice.first_change(self) -> Int {
+  if @index == 0 { @reading.first } else { @reading.plies[@index - 1].landed + 1 }
 }
 
 fn has_same_ends(a: Move, b: Move) -> Bool { a.from == b.from and a.to == b.to }

@@ -20,6 +20,7 @@ pub data Turn {
 pub fn Turn.thinking(self) -> Duration? {
   claim (result is none) == (@began is none)
   claim if @began is some(began) and began <= @ended and result is some(time) { time >= 0s }
+  claim if @began is some(began) { result == @ended - began }
 
   @ended - try @began
 }
@@ -28,7 +29,7 @@ pub type Scoresheet {
   pub readonly rules: Rules,
   pub readonly start: Position,
   pub readonly turns: List<Turn> = [],
-  clock_start: Duration?,
+  pub readonly clock_start: Duration?,
 }
   // Each turn starts from the position that the one before it left.
   claim every at, turn in @turns {
@@ -44,13 +45,17 @@ pub type Scoresheet {
   claim every turn in @turns {
     if turn.routes.size > 0 { turn.board != turn.before.occupied() }
   }
+  // A move is put down to the side whose turn it was.
+  claim every turn in @turns {
+    if turn.routes.size > 0 { turn.side == turn.before.to_move }
+  }
   // The game goes on from the first route.
   claim every turn in @turns {
     if turn.routes.size > 0 { turn.after == turn.routes[0].applied_to(turn.before) }
   }
   // Each turn's time begins when the one before it ended, and doesn't run backward.
   claim every at, turn in @turns {
-    if at > 0 { turn.began == @turns[at - 1].ended }
+    if at > 0 { turn.began == @turns[at - 1].ended } else { turn.began == @clock_start }
   }
   claim every turn in @turns {
     if turn.began is some(began) { began <= turn.ended }
@@ -65,6 +70,39 @@ pub fn Scoresheet.position(self) -> Position { @position_after(@turns.size) }
 // Returns the position once this many turns have been played.
 pub fn Scoresheet.position_after(self, turns: Int) -> Position {
   if turns == 0 { @start } else { @turns[turns - 1].after }
+}
+
+// In microseconds. A time that's unknown counts as none.
+pub spec fn time_taken(turn: Turn) -> Int {
+  turn.ended.micros() - (turn.began else turn.ended).micros()
+}
+
+pub spec fn time_taken_by(side: Side, turns: [Turn]) -> Int {
+  turns.sum(turn => if turn.side == side { time_taken(turn) } else { 0 })
+}
+
+pub fn Scoresheet.thinking_time(self, side: Side) -> Duration {
+  claim result.micros() == min(time_taken_by(side, @turns), 1 << 60)
+
+  var total = 0s
+  for at, turn in @turns {
+    invariant total >= 0s and total.micros() == min(time_taken_by(side, @turns[..at]), 1 << 60)
+
+    if turn.side == side and turn.thinking() is some(time) { total += time }
+  }
+
+  total
+}
+
+// No time is charged to both players or to neither: their totals add up to the length of the game.
+pub proof fn time_is_charged_once(sheet: Scoresheet, count: Int) {
+  require 0 < count <= sheet.turns.size
+
+  spec turns = sheet.turns[..count]
+  claim time_taken_by(:white, turns) + time_taken_by(:black, turns)
+    == turns[count - 1].ended.micros() - (sheet.clock_start else turns[0].ended).micros()
+
+  if count > 1 { time_is_charged_once(sheet, count - 1) }
 }
 
 fn Scoresheet.clock(self) -> Duration? { @turns.last()?.ended else @clock_start }

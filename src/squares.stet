@@ -22,6 +22,8 @@ pub fn Squares.of(members: [Square]) -> Squares {
 pub fn Squares.has(self, square: Square) -> Bool { (@words[word_of(square)] & bit_of(square)) != 0 }
 
 pub fn Squares.adding(self, square: Square) -> Squares {
+  claim every other: Square { result.has(other) == (@has(other) or other == square) }
+
   var words = @words
   words[word_of(square)] |= bit_of(square)
   Squares { words }
