@@ -2,9 +2,9 @@
 import ./evidence { Table }
 import ./oddities { Oddity, find_oddities }
 import ./recording { Change, Recording }
-import ./scoresheet { Scoresheet }
+import ./scoresheet { Scoresheet, Turn, records }
 import ./search { Reading }
-import ./squares { Squares }
+import ./squares { Square, Squares }
 import ./steps { Irregularity }
 
 pub type Concern =
@@ -32,10 +32,73 @@ type Audit {
   tables: List<Table>,  // Before each turn, and after the last.
 }
 
+pub spec fn is_record_of(sheet: Scoresheet, reading: Reading) -> Bool {
+  sheet.start == reading.start
+    and sheet.turns.size == reading.plies.size
+    and every at, turn in sheet.turns { records(turn, reading.plies[at].step) }
+}
+
+// It isn't a legal move, or its routes leave different positions.
+spec fn is_doubtful(turn: Turn) -> Bool {
+  turn.routes.size == 0 or any route in turn.routes { route.applied_to(turn.before) != turn.after }
+}
+
+pub spec fn doubts_are_noted(sheet: Scoresheet, notes: [Note]) -> Bool {
+  every at, turn in sheet.turns {
+    if is_doubtful(turn) {
+      any note in notes {
+        note.turn == at and note.concern is :irregular(_) | :unsure_capture
+      }
+    }
+  }
+}
+
+// It's a lift from an empty square, or a placement on an occupied one.
+spec fn is_impossible(recording: Recording, at: Int) -> Bool {
+  recording.changes.get(at) is some(change)
+    and recording.board_before(at).has(change.square) == (change.action is :place)
+}
+
+spec fn was_captured(reading: Reading, square: Square) -> Bool {
+  any ply in reading.plies { ply.step is :legal(move) and move.captured.has(square) }
+}
+
+spec fn reports(note: Note, change: Change) -> Bool {
+  (note.concern is :impossible_change and note.change == change)
+    or (note.concern is :loose_end(end) and end.changes.has(change))
+}
+
 // Returns the notes in the order of the log.
 pub fn find_notes(recording: Recording, reading: Reading, sheet: Scoresheet) -> List<Note> {
+  proved require is_record_of(sheet, reading)
+  require 0 <= reading.first <= reading.end <= recording.changes.size
+  claim doubts_are_noted(sheet, result)
+
+  claim every at in reading.first..reading.end {
+    if is_impossible(recording, at) {
+      any note in result { reports(note, recording.changes[at]) }
+    }
+  }
+
+  // Unless it's left empty, the board ends as the record does, or there's a note.
+  spec last_board = recording.board_before(reading.end)
+  claim last_board.is_empty()
+    or result.any(note => note.concern is :loose_end(_))
+    or every square: Square {
+      if sheet.position().occupied().has(square) {
+        last_board.has(square)
+      } else {
+        not last_board.has(square) or was_captured(reading, square)
+      }
+    }
+
   var tables: List<Table> = [Table.new(reading.start)]
   for at, ply in reading.plies {
+    invariant tables.size == at + 1 and tables[at].position == sheet.position_after(at)
+    invariant every square: Square {
+      if tables[at].uncleared.has(square) { was_captured(reading, square) }
+    }
+
     tables.push(tables[at].after(ply.step, recording.changes[ply.landed].board))
   }
 
@@ -50,6 +113,9 @@ pub fn find_notes(recording: Recording, reading: Reading, sheet: Scoresheet) -> 
 }
 
 fn Audit.doubtful_turns(self) -> List<Note> {
+  proved require is_record_of(@sheet, @reading)
+  claim doubts_are_noted(@sheet, result)
+
   var notes = List<Note>()
   for at, turn in @sheet.turns {
     ply = @reading.plies[at]
@@ -65,10 +131,16 @@ fn Audit.doubtful_turns(self) -> List<Note> {
 }
 
 fn Audit.impossible_changes(self, end: Int) -> List<Note> {
+  claim every at in @reading.first..end {
+    if is_impossible(@recording, at) {
+      any note in result { reports(note, @recording.changes[at]) }
+    }
+  }
+
   var notes = List<Note>()
   for at in @reading.first..end {
     change = @recording.changes[at]
-    if change.board == @recording.board_before(at) {
+    if @recording.board_before(at).has(change.square) == (change.action is :place) {
       turn = @reading.plies.partition_point(ply => ply.landed < at)
       notes.push(Note { change, turn, concern: :impossible_change })
     }

@@ -1,14 +1,16 @@
 // Turns a recording into the games that are reported.
-import ./attention { Note, find_notes }
+import ./attention { Note, doubts_are_noted, find_notes, is_record_of }
 import ./recording { Recording }
 import ./routes { Choice }
 import ./rules { Rules }
-import ./scoresheet { Scoresheet }
+import ./scoresheet { Scoresheet, records }
 import ./search { Reading, read_games }
 
 pub data Game { title: Text, sheet: Scoresheet, notes: List<Note> }
 
 pub fn recover_games(rules: Rules, recording: Recording) -> List<Game> {
+  claim every game in result { doubts_are_noted(game.sheet, game.notes) }
+
   read_games(rules, recording).filter_map(reading => {
     // The log's `game` line only speaks of the first. Pieces that are set up again and left aren't
     // a game.
@@ -26,8 +28,13 @@ fn write_up(
   reading: Reading,
   clock_start: Duration?,
 ) -> Scoresheet {
+  claim is_record_of(result, reading)
+
   var sheet = Scoresheet.new(rules, reading.start, clock_start)
   for index, ply in reading.plies {
+    invariant sheet.start == reading.start and sheet.turns.size == index
+    invariant every at, turn in sheet.turns { records(turn, reading.plies[at].step) }
+
     (board, ended) = (recording.changes[ply.seen].board, recording.changes[ply.landed].time)
     match ply.step {
       :legal(move) => {

@@ -30,6 +30,13 @@ pub fn Choice.fitting_routes(self) -> List<Move> {
     if @fits_at_the_time(route) and @fits_what_followed(route) { result.has(route) }
   }
 
+  // Only routes between the same two squares are shown beside it, and a traced one is never joined
+  // by one that isn't.
+  claim every route in result {
+    (route.from, route.to) == (@move.from, @move.to)
+      and (@is_traced(route) or not @is_traced(@move))
+  }
+
   // Without a trace of the chosen route, no route that the sensors couldn't tell from it is hidden.
   spec ply = @reading.plies[@index]
   claim if shows_made(@recording.changes[ply.seen].board, @move) and not @is_traced(@move) {

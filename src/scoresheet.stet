@@ -25,6 +25,10 @@ pub fn Turn.thinking(self) -> Duration? {
   @ended - try @began
 }
 
+pub spec fn records(turn: Turn, step: Step) -> Bool {
+  turn.after == step.applied_to(turn.before) and (turn.routes.size == 0) == (step is :irregular(_))
+}
+
 pub type Scoresheet {
   pub readonly rules: Rules,
   pub readonly start: Position,
