@@ -40,6 +40,18 @@ test "slid or carried, at any pace, the moves and thinking times are those that 
   expect_recovered(rules, hand.slid, hand.played)
 }
 
+test "pieces that are lifted and put back between the moves change no move and no time" {
+  set_time_limit(120s)
+  rules = each(Variant.all).rules()
+  var hands = Hands.new(rules, each(0..12), 0.0)
+  for _ in 0..60 {
+    hands.play_game(1)
+    hands.straighten_several()
+  }
+
+  expect_recovered(rules, hands.log, hands.played)
+}
+
 test "each pause partway through a slide gets a note, and doesn't end the move" {
   set_time_limit(120s)
   (rules, seed) = (each(Variant.all).rules(), each(0..25))

@@ -101,6 +101,21 @@ fn Hands.leaps(self) -> List<Move> {
   leaps
 }
 
+// Lifts the pieces that a move would, and a few others, and slowly puts them back in any order.
+pub fn Hands.straighten_several(edit self) {
+  var held = Squares.of(@rng.sample(@board.list(), min(@board.count(), 2)))
+  if @rng.choice(legal_moves(@rules, @position)) is some(move) {
+    held = held.union(move.captured).adding(move.from)
+  }
+
+  var squares = held.list() + held.list()
+  @rng.shuffle(edit squares)
+  for square in squares {
+    @now += Duration.from_ms(@rng.below(8000))
+    @toggle(square)
+  }
+}
+
 pub fn Hands.pack_away(edit self) {
   var squares = @board.list()
   @rng.shuffle(edit squares)
