@@ -139,6 +139,13 @@ test "each kind of note is put in words" with scenarios {
     ("W:W28:B5,23 -28 +22", "   1  White    0:02.0  (irregular, leaving B:W22:B5,23)\n"),
     ("W:W46:B1,5 -5 9s -46 +41 9s -1 +6 9s -41 +36 9s", "Taken off the board with no move: 5."),
     ("W:WK46:B19,37 -46", " or one of 1 more."),
+    ("-32 +28 +25", "Not explained: place 25.\n  Left occupied: 25.\n"),
+    ("-1 -2 -3 -4 -5 -6 -7 -8 -9", "lift 7, lift 8, ... (9 changes in 0:08.0)."),
+    ("W:WK2,50:B13,18,24,25,29,32,34,40 -2 +27", "The routes that fit leave different positions."),
+    (
+      "W:W28,31,33-50:B1-19 20s -28 +32 +20 9s -32 +28 9s -19 +23 9s -28 +19 -23 9s -14 +23 -19 9s -31 +27 9s -20 +24",
+      "Those changes end with the pieces set up for a new game.",
+    ),
     ("-25", "A lift was sensed from 25, which was empty."),
     ("-32 +28 20s -28 +32", "A piece stood on 28 for 0:21.0, which no move explains."),
     ("-1 -32 +28 -20 +25 +1", "The piece on 1 was off the board for 0:05.0, through 2 moves."),

@@ -18,6 +18,15 @@ expect_lines() {
 recover 1 "$project/examples/round3.log"
 sed -n '/^```text$/,/^```$/p' "$project/README.md" | grep -v '^```' | diff - out
 
+# A report that can't be written mustn't pass for one that was.
+if [ -c /dev/full ]; then
+  code=0
+  "$PROGRAM" --rules "$project/rules/international.json" "$project/examples/round3.log" \
+    > /dev/full 2> out || code=$?
+  [ "$code" = 3 ] || { echo "a full disk: expected exit code 3, but got $code"; exit 1; }
+  expect_lines 1 'the output is incomplete'
+fi
+
 # A whole tournament's games.
 for _ in $(seq 500); do cat "$project/examples/round3.log"; done > many.log
 recover 1 many.log
