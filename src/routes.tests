@@ -83,6 +83,29 @@ test "a piece that's put back hasn't crossed its own square" {
     == "17x26x12x3x21x30 17x31x20x7x21x30"
 }
 
+test "a square that's touched while the piece is still at home isn't its stop" {
+  expect routes("W:WK46:B1,37,19 +28 -28 -46 +14 -37 -19") == "46x23x14 46x28x14 46x32x14"
+}
+
+test "nor is one that was touched before the last move" {
+  rules = Rules { ..Variant.russian.rules(), capturing: :optional }
+  tried = "-22 +31 -31 +20 -20 +11 -11 +22"
+  log = log_of("W:W15,16,25,26,27,32:BK22 {tried} -32 +28 9s -22 +29 -15 -16 -25 -26 -27")
+  turns = recover_games(rules, recording_of(rules, log))[0].sheet.turns
+  expect turns[1].routes.map(route => route.notation()).sorted()
+    == ["22x11x20x31x22x29", "22x31x20x11x18x29", "22x31x20x11x22x29"]
+}
+
+test "a route that ends where it began isn't shown while a piece that it takes is there" {
+  start = "W:WK2:B6,7,14,15,16,24,25"
+  expect routes("{start} -2 +2 -6 -7 -14 -15 -16 -25", :mirrored_casual)
+    == "2x11x38x20x9x18x2 2x18x9x20x38x11x2"
+}
+
+test "an illegal move rules out a route that took its piece" {
+  expect routes("{fork} -22 +6 9s -18 +28 9s -29 +25", :english) == "22x13x6"
+}
+
 // Expects the model's routes, each once, and a note just if they leave different positions.
 fn expect_the_models_routes(rules: Rules, played: Fork) {
   game = recover_games(rules, recording_of(rules, log_of(played.shorthand)))[0]
