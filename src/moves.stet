@@ -170,7 +170,6 @@ fn next_jumps(rules: Rules, position: Position, so_far: Move, offset: Offset) ->
   } by {
     members_of_sets(position.occupied(), so_far.captured, to, so_far.from)
     members_of_sets(others, so_far.captured, to, victim)
-    members_of_sets(so_far.captured, so_far.captured, to, victim)
   }
 
   landings.map(to => Move { ..so_far, stops, to, captured })

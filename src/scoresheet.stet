@@ -89,9 +89,7 @@ pub fn Scoresheet.thinking_time(self, side: Side) -> Duration {
   claim result.micros() == min(time_taken_by(side, @turns), 1 << 60)
 
   var total = 0s
-  for at, turn in @turns {
-    invariant total >= 0s and total.micros() == min(time_taken_by(side, @turns[..at]), 1 << 60)
-
+  for turn in @turns {
     if turn.side == side and turn.thinking() is some(time) { total += time }
   }
 

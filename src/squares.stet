@@ -76,7 +76,10 @@ pub proof fn taking_one_more(all: Squares, taken: Squares, square: Square) {
     cases word_of(square)
   }
 
-  claim if taken.difference(all).is_empty() { taken.adding(square).difference(all).is_empty() }
+  claim if taken.difference(all).is_empty() { taken.adding(square).difference(all).is_empty() } by {
+    cases word_of(square)  // Without this, the proof takes a long search.
+  }
+
   claim not taken.adding(square).is_empty()
 }
 
