@@ -9,7 +9,7 @@ import ./rules { Rules }
 // Where the piece is set down on its way.
 pub type Touches = nowhere | some_stops | every_stop | every_square
 
-// A move's ends, and the squares that had a piece as it landed, counting one that was held up.
+// A move's ends, and the squares that had a piece as it landed.
 type Sighting { from: Int, to: Int, standing: Set<Int>, is_legal: Bool = true }
 
 pub type Fork {

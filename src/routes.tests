@@ -89,7 +89,7 @@ test "a square that's touched while the piece is still at home isn't its stop" {
 
 test "nor is one that was touched before the last move" {
   rules = Rules { ..Variant.russian.rules(), capturing: :optional }
-  tried = "-22 +31 -31 +20 -20 +11 -11 +22"
+  tried = each("-22 +31 -31 +20 -20 +11 -11 +22", "-22 +11 -11 +20 -20 +31 -31 +22")
   log = log_of("W:W15,16,25,26,27,32:BK22 {tried} -32 +28 9s -22 +29 -15 -16 -25 -26 -27")
   turns = recover_games(rules, recording_of(rules, log))[0].sheet.turns
   expect turns[1].routes.map(route => route.notation()).sorted()
