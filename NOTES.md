@@ -28,7 +28,8 @@ None.
 - A capture that's begun has to be finished. A flying piece has to land where it can capture on, if it
   can, and no piece turns straight back between jumps.
 - Crowning isn't sensed. A man is a king when the rules say so.
-- A capture that ends where it began only counts once all its pieces are off the board.
+- A capture that ends where it began only counts once all its pieces are off the board. Until then,
+  straightening its piece can move its landing, and wipe out the stops that were seen.
 - A move that's taken back isn't listed. If it stood through a great many other changes, it may be
   listed, with a note.
 - Touching a piece and then moving another gets no note, as it can't be told from straightening.
@@ -44,7 +45,7 @@ None.
   - a piece that stood 5 seconds where no move explains it, other than at a stop of a capture's
     first route, or on the square that it started from;
   - a piece that's missing or stray through two moves, or captured and not cleared through three;
-  - a lift from an empty square, or a placement on an occupied one;
+  - a lift from an empty square, or a placement on an occupied one, even while the pieces are packed away;
   - a game that ends with the board out of place, unless the pieces were only lifted until none was left.
 - Pieces that are set up again begin a new game, even with no `game` line. The old game gets a note,
   because the changes in between could hide moves, and the first of them can pass for a move or undo one.
