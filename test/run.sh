@@ -57,3 +57,11 @@ expect_lines 5000 'White  *0:08.0  46-28'
 awk 'BEGIN { for (i = 0; i < 100000; i++) print i, (i % 3 ? "lift" : "place"), i * 7 % 50 + 1 }' > noise.log
 recover 1 noise.log
 expect_lines 1 'The moves stop here'
+
+# A king that has thousands of ways to take 16 pieces. This needs well under a second.
+{
+  echo "0 position W:WK3:B2,5,11,14,22,25,26,31,34,37,41,43,47,48,52,60"
+  printf '1 lift 25\n2 lift 3\n3 place 25\n'
+} > maze.log
+timeout 8 "$PROGRAM" --rules "$project/rules/orthogonal.json" maze.log > out
+expect_lines 412 ' takes '
