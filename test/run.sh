@@ -58,10 +58,18 @@ awk 'BEGIN { for (i = 0; i < 100000; i++) print i, (i % 3 ? "lift" : "place"), i
 recover 1 noise.log
 expect_lines 1 'The moves stop here'
 
-# A king that has thousands of ways to take 16 pieces. This needs well under a second.
-{
-  echo "0 position W:WK3:B2,5,11,14,22,25,26,31,34,37,41,43,47,48,52,60"
-  printf '1 lift 25\n2 lift 3\n3 place 25\n'
-} > maze.log
-timeout 8 "$PROGRAM" --rules "$project/rules/orthogonal.json" maze.log > out
-expect_lines 412 ' takes '
+# A king that has thousands of ways to take 16 pieces. Each of these needs well under a second.
+victims="2 5 11 14 22 25 26 31 34 37 41 43 47 48 52 60"
+for capturing in most_pieces compulsory optional; do
+  sed "s/most_pieces/$capturing/" "$project/rules/orthogonal.json" > maze.json
+  for cleared_at in 1 4; do
+    {
+      echo "0 position W:WK3:B$(echo "$victims" | tr ' ' ,)"
+      for square in $victims; do [ "$square" = 25 ] || echo "$cleared_at lift $square"; done
+      printf '1 lift 25\n2 lift 3\n3 place 25\n'
+    } | sort -n > maze.log
+    timeout 8 "$PROGRAM" --rules maze.json maze.log > out ||
+      { echo "$capturing, cleared at $cleared_at: too slow, or got a note"; exit 1; }
+    expect_lines 412 ' takes '
+  done
+done
