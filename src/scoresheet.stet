@@ -109,9 +109,13 @@ pub proof fn time_is_charged_once(sheet: Scoresheet, count: Int) {
 
 fn Scoresheet.clock(self) -> Duration? { @turns.last()?.ended else @clock_start }
 
+fn are_listed_and_made(routes: [Move], legal: [Move], board: Squares) -> Bool {
+  routes.all(route => legal.has(route) and shows_made(board, route))
+}
+
 pub fn Scoresheet.add_move(edit self, take routes: List<Move>, board: Squares, ended: Duration) {
   require not routes.is_empty()
-  require routes.all(move => legal_moves(@rules, @position()).has(move) and shows_made(board, move))
+  require are_listed_and_made(routes, legal_moves(@rules, @position()), board)
   require (@clock() else ended) <= ended
 
   before = @position()
