@@ -174,6 +174,21 @@ test "a move out of turn or a lost piece gets a note, unless the board agrees wi
   }
 }
 
+fn thinking_times(rules: Rules, log: Str) -> List<Duration?> {
+  turns = recover_games(rules, recording_of(rules, log))[0].sheet.turns
+  turns.filter(turn => not turn.routes.is_empty()).map(turn => turn.thinking())
+}
+
+test "a lost piece doesn't start the clock again" {
+  later = "9s -1 +6 9s -41 +36 9s -6 +11 9s -36 +31"
+  rules = international()
+  expect thinking_times(rules, log_of("W:W46:B1,5 -46 +41 50s -5 {later}"))[1] == 62s
+
+  // Nor does it start one that wasn't running.
+  log = log_of("-5 9s -32 +28 9s -16 +21 9s -37 +32 9s -11 +16").trim_prefix("0 game")
+  expect thinking_times(rules, log) == [none, 11s, 11s, 11s]
+}
+
 // A few squares, so that random changes often make moves. White's man on 38 can capture in a
 // circle.
 const small_world = "W:W38,K46:B22,23,32,33,K5"
