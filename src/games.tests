@@ -189,6 +189,17 @@ test "a lost piece doesn't start the clock again" {
   expect thinking_times(rules, log) == [none, 11s, 11s, 11s]
 }
 
+test "wherever a piece is lost, each move is timed from the landing of the move before it" {
+  set_time_limit(120s)
+  (rules, seed) = (each(Variant.all).rules(), each(0..12))
+  var hands = Hands.new(rules, seed, 0.0)
+  hands.play_game(seed * 2)
+  expect hands.commit(:lost_piece)
+  hands.play_game(8)
+  expect thinking_times(rules, hands.log).filter_map(time => time)
+    == hands.played.map(played => played.thinking)
+}
+
 // A few squares, so that random changes often make moves. White's man on 38 can capture in a
 // circle.
 const small_world = "W:W38,K46:B22,23,32,33,K5"
