@@ -48,7 +48,7 @@ fn expect_true_game(rules: Rules, game: Game, printed: Printout) {
 }
 
 fn micros_of(turn: Turn) -> Int? {
-  turn.began.map(began => turn.ended.micros() - began.micros())
+  turn.began.map(began => if turn.is_move { turn.ended.micros() - began.micros() } else { 0 })
 }
 
 fn expect_true_row(turn: Turn, row: Row) {

@@ -15,18 +15,28 @@ pub data Turn {
   board: Squares,    // The squares that were occupied when it was seen.
   began: Duration?,  // This is none for the first move of a game whose start wasn't logged.
   ended: Duration,
+  is_move: Bool,  // Legal or not. Otherwise, pieces only left the board.
+}
+
+// When the next turn's time begins. Only a move restarts the clock.
+pub fn Turn.clock_after(self) -> Duration? {
+  if @is_move { @ended } else { @began }
 }
 
 pub fn Turn.thinking(self) -> Duration? {
   claim (result is none) == (@began is none)
   claim if @began is some(began) and began <= @ended and result is some(time) { time >= 0s }
-  claim if @began is some(began) { result == @ended - began }
+  claim if @began is some(began) {
+    result == if @is_move { @ended - began } else { 0s }
+  }
 
-  @ended - try @began
+  (try @clock_after()) - try @began
 }
 
 pub spec fn records(turn: Turn, step: Step) -> Bool {
-  turn.after == step.applied_to(turn.before) and (turn.routes.size == 0) == (step is :irregular(_))
+  turn.after == step.applied_to(turn.before)
+    and (turn.routes.size == 0) == (step is :irregular(_))
+    and turn.is_move == (step is not :irregular(:removal(_)))
 }
 
 pub type Scoresheet {
@@ -57,9 +67,9 @@ pub type Scoresheet {
   claim every turn in @turns {
     if turn.routes.size > 0 { turn.after == turn.routes[0].applied_to(turn.before) }
   }
-  // Each turn's time begins when the one before it ended, and doesn't run backward.
+  // Each turn's time begins when the last move ended, and doesn't run backward.
   claim every at, turn in @turns {
-    if at > 0 { turn.began == @turns[at - 1].ended } else { turn.began == @clock_start }
+    if at > 0 { turn.began == @turns[at - 1].clock_after() } else { turn.began == @clock_start }
   }
   claim every turn in @turns {
     if turn.began is some(began) { began <= turn.ended }
@@ -78,7 +88,7 @@ pub fn Scoresheet.position_after(self, turns: Int) -> Position {
 
 // In microseconds. A time that's unknown counts as none.
 pub spec fn time_taken(turn: Turn) -> Int {
-  turn.ended.micros() - (turn.began else turn.ended).micros()
+  if turn.is_move { turn.ended.micros() - (turn.began else turn.ended).micros() } else { 0 }
 }
 
 pub spec fn time_taken_by(side: Side, turns: [Turn]) -> Int {
@@ -96,18 +106,31 @@ pub fn Scoresheet.thinking_time(self, side: Side) -> Duration {
   total
 }
 
+// When the clock first ran, if it did within this many turns.
+spec fn clock_began(sheet: Scoresheet, count: Int) -> Duration? {
+  require 0 <= count <= sheet.turns.size
+
+  if count == 0 { return sheet.clock_start }
+  clock_began(sheet, count - 1) else sheet.turns[count - 1].clock_after()
+}
+
 // No time is charged to both players or to neither: their totals add up to the length of the game.
 pub proof fn time_is_charged_once(sheet: Scoresheet, count: Int) {
   require 0 < count <= sheet.turns.size
 
   spec turns = sheet.turns[..count]
+  spec first = clock_began(sheet, count)
+  spec last = turns[count - 1].clock_after()
+  claim (first is none) == (last is none)
   claim time_taken_by(:white, turns) + time_taken_by(:black, turns)
-    == turns[count - 1].ended.micros() - (sheet.clock_start else turns[0].ended).micros()
+    == (last else 0s).micros() - (first else 0s).micros()
 
   if count > 1 { time_is_charged_once(sheet, count - 1) }
 }
 
-fn Scoresheet.clock(self) -> Duration? { @turns.last()?.ended else @clock_start }
+fn Scoresheet.clock(self) -> Duration? {
+  if @turns.last() is some(turn) { turn.clock_after() } else { @clock_start }
+}
 
 fn are_listed_and_made(routes: [Move], legal: [Move], board: Squares) -> Bool {
   routes.all(route => legal.has(route) and shows_made(board, route))
@@ -130,6 +153,7 @@ pub fn Scoresheet.add_move(edit self, take routes: List<Move>, board: Squares, e
     board,
     began: @clock(),
     ended,
+    is_move: true,
   })
 }
 
@@ -151,5 +175,6 @@ pub fn Scoresheet.add_irregularity(
     after: step.applied_to(before),
     began: @clock(),
     ended,
+    is_move: irregularity is :illegal_move(_),
   })
 }
