@@ -1,4 +1,4 @@
-import ./samples { international, log_of, recording_of }
+import ./samples { Variant, international, log_of, recording_of }
 
 fn reading(shorthand: Str) -> Reading {
   read_games(international(), recording_of(international(), log_of(shorthand)))[0]
@@ -27,6 +27,16 @@ test "nor is lifting every piece, and holding them for a while" {
 
 test "a move that's taken back and made again lands the second time" {
   expect reading("-32 +28 -28 +32 -32 +28").plies.map(ply => ply.landed) == [5]
+}
+
+test "a move that offers a piece can be taken back, and then made again or replaced" {
+  again = reading("-32 +28 -19 +23 20s -23 +19 -19 +23 9s -28 +19 -23")
+  expect again.plies.map(ply => ply.landed) == [1, 7, 9]
+
+  rules = Variant.orthogonal.rules()
+  log = log_of("B:WK38:B36 -36 +37 20s -37 2s +36 30s -36 +35 60s -38 +34 -35")
+  plies = read_games(rules, recording_of(rules, log))[0].plies
+  expect plies.map(ply => ply.text()) == ["36-35", "38x34"]
 }
 
 test "a slide ends where the piece comes to rest" {
