@@ -24,9 +24,13 @@ test "random games are recovered through untidy hands" {
 // Expects just these moves and thinking times, and no note except that two routes fit.
 fn expect_recovered(rules: Rules, log: Str, played: [Played]) {
   games = recover_games(rules, recording_of(rules, log))
-  expect games.size == 1 and games[0].sheet.turns.size == played.size
-  expect games[0].notes.all(note => note.concern is :unsure_capture)
-  for at, turn in games[0].sheet.turns {
+  expect games.size == 1 and games[0].notes.all(note => note.concern is :unsure_capture)
+  expect_played(games[0], played)
+}
+
+fn expect_played(game: Game, played: [Played]) {
+  expect game.sheet.turns.size == played.size
+  for at, turn in game.sheet.turns {
     expect turn.routes.has(played[at].move) and turn.thinking() == played[at].thinking
   }
 }
@@ -66,6 +70,15 @@ test "each pause partway through a slide gets a note, and doesn't end the move" 
   expect noted.map(note => (note.turn, note.change.square)) == hand.pauses.filter(
     ((turn, square)) => not game.sheet.turns[turn].routes[0].stops.has(square)
   )
+}
+
+test "a move that stands and is taken back isn't listed, and moves no landing" {
+  set_time_limit(120s)
+  rules = each(Variant.all).rules()
+  var hands = Hands.new(rules, each(0..6), 0.0)
+  for _ in 0..50 { hands.think_again() }
+  game = recover_games(rules, recording_of(rules, hands.log))[0]
+  expect_played(game, hands.played)
 }
 
 test "games that follow each other in one log are told apart" {

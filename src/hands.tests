@@ -116,6 +116,19 @@ pub fn Hands.straighten_several(edit self) {
   }
 }
 
+// Makes a move, lets it stand, takes it back, and plays it again or plays another.
+pub fn Hands.think_again(edit self) {
+  moves = legal_moves(@rules, @position)
+  tried = @rng.choice(moves.filter(move => not @board.has(move.to))) else return
+  for square in [tried.from, tried.to] + tried.captured.list() { @toggle(square) }
+  @now += 20s
+  for square in [tried.to, tried.from] + tried.captured.list() { @toggle(square) }
+
+  if @rng.chance(0.5) { return @play_game(1) }
+  for square in [tried.from] + tried.captured.list() + [tried.to] { @toggle(square) }
+  @record(tried)
+}
+
 pub fn Hands.pack_away(edit self) {
   var squares = @board.list()
   @rng.shuffle(edit squares)
@@ -203,16 +216,21 @@ fn Hands.play(edit self, move: Move) {
   while @feels_like_it() and captured.pop() is some(square) { @toggle(square) }
 
   @carry(move, edit captured, path)
-  @played.push(Played { move, thinking: @now - @last_landing })
-  @last_landing = @now
+  @record(move)
   @just_captured = overdue.union(move.captured)
-  @position = move.applied_to(@position)
 
   @put_back()
   @clear(overdue)
   @to_clear.append(captured)
   if move.from == move.to { @clear(@board) }
   while @feels_like_it() { @fidget(Squares.empty()) }
+}
+
+// The move's piece has just landed.
+fn Hands.record(edit self, move: Move) {
+  @played.push(Played { move, thinking: @now - @last_landing })
+  @last_landing = @now
+  @position = move.applied_to(@position)
 }
 
 // Takes the piece from its square to its destination, clearing some of its captures on the way.
