@@ -47,7 +47,7 @@ pub data Ply { step: Step, landed: Int, seen: Int }
 // `stop..end`.
 pub data Reading { start: Position, plies: List<Ply> = [], first: Int, stop: Int, end: Int }
 
-type Entry = played(Ply) | stopped(at: Int) | set_up_again(first: Int)
+type Entry = played(Ply, before: Table) | stopped(at: Int) | set_up_again(first: Int)
 
 // Guesses share the entries that they have in common.
 type History { entry: Entry, earlier: Frozen<History>? }
@@ -56,6 +56,15 @@ type Trail { cost: Int, history: Frozen<History>? }
 
 fn Trail.then(self, take entry: Entry, cost: Int) -> Trail {
   Trail { cost: @cost + cost, history: Frozen.of(History { entry, earlier: @history }) }
+}
+
+fn Trail.last_landing(self) -> Int {
+  match @history?.entry {
+    none => -1
+    some(:played(ply, _)) => ply.landed
+    some(:set_up_again(first)) => first - 1
+    some(:stopped(_)) => panic("a guess that has given up makes no more moves")
+  }
 }
 
 type Guess {
@@ -67,11 +76,11 @@ type Guess {
   was_taken_back: Bool = false,
 }
 
-fn Guess.new(rules: Rules, table: Table, take trail: Trail, landed: Int) -> Guess {
+fn Guess.new(rules: Rules, table: Table, take trail: Trail) -> Guess {
   replies = legal_moves(rules, table.position)
   var at_risk = Squares.empty()
   for reply in replies { at_risk = at_risk.union(reply.captured) }
-  Guess { table, trail, landed, replies: Frozen.of(replies), at_risk }
+  Guess { table, landed: trail.last_landing(), trail, replies: Frozen.of(replies), at_risk }
 }
 
 fn Guess.uncleared_cost(self, board: Squares) -> Int {
@@ -97,14 +106,24 @@ fn Guess.charge(edit self, board: Squares, is_at_rest: Bool) {
 
 // A reply that's capturing the piece can look the same, as it passes over the piece's old square.
 fn Guess.is_taken_back(self, board: Squares) -> Bool {
-  some(:played(ply)) = @trail.history?.entry else return false
+  some(:played(ply, _)) = @trail.history?.entry else return false
   :legal(move) = ply.step else return false
   shows_undone(board, move)
     and not @replies.any(reply => reply.captured.has(move.to) and not board.has(reply.from))
 }
 
 // A way for a guess to go on. It only becomes a Guess if it's worth working out the replies.
-type Branch { table: Table, trail: Trail, landed: Int }
+type Branch { table: Table, trail: Trail }
+
+// The guess without its last move, if the board is just as it was before that. The guess that never
+// made the move is no substitute, since it has paid for all the time that the move stood.
+fn Guess.retracted(self, board: Squares) -> Branch? {
+  history = try @trail.history
+  :played(_, before) = history.entry else return none
+  if not (@is_taken_back(board) and before.mismatches(board).is_empty()) { return none }
+  trail = Trail { cost: @trail.cost + taken_back_cost, history: history.earlier }
+  Branch { table: before, trail }
+}
 
 type Search {
   rules: read Rules,
@@ -119,7 +138,7 @@ type Search {
 
 // Returns a game, and one more for each time that the pieces are set up again.
 pub fn read_games(rules: Rules, recording: Recording) -> List<Reading> {
-  first = Guess.new(rules, Table.new(recording.start), Trail { cost: 0, history: none }, -1)
+  first = Guess.new(rules, Table.new(recording.start), Trail { cost: 0, history: none })
   var search = Search { rules, recording, guesses: [first] }
   while search.at < recording.changes.size {
     search.skip_straightening()
@@ -159,7 +178,7 @@ fn Search.advance(edit self) {
   var pending = @guesses.flat_map(guess => @branches(guess))
   if change.board == @rules.start.occupied() {
     trail = stopped.then(:set_up_again(@at + 1), 0)
-    pending.push(Branch { table: Table.new(@rules.start), trail, landed: @at })
+    pending.push(Branch { table: Table.new(@rules.start), trail })
   }
 
   var guesses = @merge(replace(edit @guesses, []), pending)
@@ -214,7 +233,7 @@ fn Search.tracks_through(self, touchdown: Touchdown) -> List<Track> {
       .filter(track => track.squares.has(touchdown.square))
     accounts_for_it = not found.is_empty() or guess.table.position.occupied().has(touchdown.square)
     tracks.append(found)
-    is_irregular = guess.trail.history?.entry is some(:played(Ply { step: :irregular(_), .. }))
+    is_irregular = guess.trail.history?.entry is some(:played(Ply { step: :irregular(_), .. }, _))
     if accounts_for_it and not is_irregular and least is none { least = guess.trail.cost }
   }
 
@@ -242,7 +261,7 @@ fn Search.merge(self, take guesses: List<Guess>, take pending: List<Branch>) -> 
       continue
     }
 
-    guess = Guess.new(@rules, branch.table, branch.trail, branch.landed)
+    guess = Guess.new(@rules, branch.table, branch.trail)
     pending.append(@branches(guess))
     cheapest[guess.table] = guess
   }
@@ -253,6 +272,7 @@ fn Search.merge(self, take guesses: List<Guess>, take pending: List<Branch>) -> 
 fn Search.branches(self, guess: Guess) -> List<Branch> {
   board = @recording.changes[@at].board
   var branches = List<Branch>()
+  if guess.retracted(board) is some(branch) { branches.push(branch) }
   for move in guess.replies {
     if not shows_made(board, move) or @placed_at[move.to] <= guess.landed { continue }
     landed = @landing(move)
@@ -292,8 +312,9 @@ fn Search.branch(self, guess: Guess, take step: Step, landed: Int, cost: Int) ->
   table = guess.table.after(step, board)
   untidiness = table.mismatches(board).count() * untidy_move_cost
   cut_short = if @is_mid_slide() { cut_short_cost } else { 0 }
-  trail = guess.trail.then(:played(Ply { step, landed, seen: @at }), cost + untidiness + cut_short)
-  Branch { table, trail, landed }
+  ply = Ply { step, landed, seen: @at }
+  trail = guess.trail.then(:played(ply, guess.table), cost + untidiness + cut_short)
+  Branch { table, trail }
 }
 
 // Returns the ways that one missing piece could have gone to `to`, by any route, and taken the
@@ -338,7 +359,7 @@ fn readings_of(rules: Rules, recording: Recording, trail: Trail) -> List<Reading
   var current = Reading { start: recording.start, first: 0, stop: end, end }
   for entry in trail.entries() {
     match entry {
-      :played(ply) => current.plies.push(ply)
+      :played(ply, _) => current.plies.push(ply)
       :stopped(at) => current.stop = at
       :set_up_again(first) => {
         current.end = first
