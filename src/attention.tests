@@ -71,6 +71,11 @@ test "nor where a captured piece has just been cleared" {
     == ["stray 23 for 10s, 0 moves after 0: place 23"]
 }
 
+test "a move that's taken back from a square that was just cleared" {
+  expect notes("-32 +28 -19 +23 -28 +19 -23 9s -14 +23 30s -23 +14 9s -13 +24 -19")
+    == ["stray 23 for 31s, 0 moves after 3: place 23"]
+}
+
 test "a capture that's begun, put back and thought over is no pause" {
   expect notes("W:W28:B1,23 -23 -28 +23 +28 20s -23 -28 +19") == []
   expect notes("W:W38:B5,22,23,32,33 -38 +38 20s -38 -22 -23 -32 -33 +38") == []
