@@ -3,7 +3,7 @@ import ./hands { Foul, Hands, Played }
 import ./moves { Move, legal_moves }
 import ./one_hand { OneHand, Pace }
 import ./samples { Variant, international, log_of, position_of, recording_of }
-import ./squares { Squares }
+import ./squares { Square, Squares }
 import ./witness { expect_arbiter_told }
 
 test "random games are recovered through untidy hands" {
@@ -72,13 +72,16 @@ test "each pause partway through a slide gets a note, and doesn't end the move" 
   )
 }
 
-test "a move that stands and is taken back isn't listed, and moves no landing" {
+test "a move that stands and is taken back gets a note, isn't listed, and moves no landing" {
   set_time_limit(120s)
   rules = each(Variant.all).rules()
   var hands = Hands.new(rules, each(0..6), 0.0)
-  for _ in 0..50 { hands.think_again() }
+  var stood = List<(Int, Square)>()
+  for turn in 0..50 { stood.push((turn, hands.think_again() else break)) }
   game = recover_games(rules, recording_of(rules, hands.log))[0]
   expect_played(game, hands.played)
+  expect game.notes.map(note => (note.turn, note.change.square))
+    == stood.filter(((turn, square)) => not game.sheet.turns[turn].routes[0].stops.has(square))
 }
 
 test "games that follow each other in one log are told apart" {

@@ -116,17 +116,23 @@ pub fn Hands.straighten_several(edit self) {
   }
 }
 
-// Makes a move, lets it stand, takes it back, and plays it again or plays another.
-pub fn Hands.think_again(edit self) {
+// Makes a move, lets it stand, takes it back, and plays it again or plays another. Returns the
+// square where its piece stood.
+pub fn Hands.think_again(edit self) -> Square? {
   moves = legal_moves(@rules, @position)
-  tried = @rng.choice(moves.filter(move => not @board.has(move.to))) else return
+  tried = try @rng.choice(moves.filter(move => not @board.has(move.to)))
   for square in [tried.from, tried.to] + tried.captured.list() { @toggle(square) }
   @now += 20s
   for square in [tried.to, tried.from] + tried.captured.list() { @toggle(square) }
 
-  if @rng.chance(0.5) { return @play_game(1) }
-  for square in [tried.from] + tried.captured.list() + [tried.to] { @toggle(square) }
-  @record(tried)
+  if @rng.chance(0.5) {
+    @play_game(1)
+  } else {
+    for square in [tried.from] + tried.captured.list() + [tried.to] { @toggle(square) }
+    @record(tried)
+  }
+
+  tried.to
 }
 
 pub fn Hands.pack_away(edit self) {
