@@ -27,7 +27,7 @@ pub data Oddity {
   time: Duration = 0s,
 }
 
-// `passing` is where the next move's piece stands on its way. It's a stray even on a square that
+// `passing` is where a piece that has left its square stands. It's a stray even on a square that
 // the table has another piece on.
 fn squares_of(kind: Kind, table: Table, board: Squares, passing: Squares) -> Squares {
   match kind {
@@ -54,9 +54,10 @@ pub fn find_oddities(
 
     // A lost piece may be written off at the same change as the move before it.
     while plies.get(turn)?.landed == at { turn += 1 }
-    passing = match plies.get(turn)?.step {
-      some(:legal(move)) if not is_landing => passing_after(grid, move, change, passing)
-      else => Squares.empty()
+    passing = if is_landing {
+      Squares.empty()
+    } else {
+      passing_after(grid, tables[turn], plies.get(turn), change, passing)
     }
 
     var still_open = List<Oddity>()
@@ -82,15 +83,22 @@ pub fn find_oddities(
   found + open.filter(oddity => oddity.outlasted_moves())
 }
 
-// Where the move's piece stands on its way after this change, given where it stood before.
-fn passing_after(grid: Grid, move: Move, change: Change, before: Squares) -> Squares {
-  if change.board.has(move.from) { return Squares.empty() }
-  if change.action is :lift { return before.removing(change.square) }
-  if Track.of(grid, move).squares.has(change.square) {
-    before.adding(change.square)
-  } else {
-    before
+// Where a piece that has left its square stands after this change, given where it stood before. Any
+// piece may be set down where a captured one was, and the next move's anywhere on its way.
+fn passing_after(
+  grid: Grid,
+  table: Table,
+  next: read Ply?,
+  change: Change,
+  before: Squares,
+) -> Squares {
+  if table.missing(change.board).is_empty() { return Squares.empty() }
+  var within_reach = table.uncleared
+  if next?.step is some(:legal(move)) and not change.board.has(move.from) {
+    within_reach = within_reach.union(Squares.of(Track.of(grid, move).squares))
   }
+
+  before.adding(change.square).intersection(change.board).intersection(within_reach)
 }
 
 fn Oddity.outlasted_moves(self) -> Bool { @moves >= @kind.notable_moves }
