@@ -134,6 +134,12 @@ test "a recapture lands on a square that's only just been cleared" {
   expect plies[3].landed == if exchange.ends_with("-19") { 8 } else { 11 }
 }
 
+test "a captured piece that's straightened isn't the recapture landing" {
+  straightened = "-32 +28 -19 +23 -28 +19 -23 +23 60s"
+  expect moves_from("{straightened} -14") == "32-28 19-23 28x19"
+  expect reading("{straightened} -14 30s -23 +23 -19").plies[3].landed == 10
+}
+
 test "a capture that ends where it began needs its pieces cleared" {
   circle = "W:W38:B5,22,23,32,33"
   expect moves_from("{circle} -38 +38") == ""
