@@ -84,6 +84,14 @@ test "a move that stands and is taken back gets a note, isn't listed, and moves 
     == stood.filter(((turn, square)) => not game.sheet.turns[turn].routes[0].stops.has(square))
 }
 
+test "captured pieces that are straightened and left in the way change no move and no time" {
+  set_time_limit(120s)
+  rules = each(Variant.all).rules()
+  var hands = Hands.new(rules, each(0..12), 0.0)
+  hands.play_clearing_late(100)
+  expect_recovered(rules, hands.log, hands.played)
+}
+
 test "games that follow each other in one log are told apart" {
   set_time_limit(120s)
   (rules, seed) = (each(Variant.all).rules(), each(0..6))

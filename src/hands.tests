@@ -135,6 +135,32 @@ pub fn Hands.think_again(edit self) -> Square? {
   tried.to
 }
 
+// Leaves each captured piece, and straightens it, until the reply needs its square or has landed.
+pub fn Hands.play_clearing_late(edit self, most_plies: Int) {
+  for _ in 0..most_plies {
+    moves = legal_moves(@rules, @position)
+    crowding = moves.filter(move => @to_clear.has(move.to))
+    move = @rng.choice(crowding) else @rng.choice(moves) else break
+    overdue = Squares.of(@to_clear)
+    @to_clear.append(move.captured.list())
+
+    @now += Duration.from_ms(@rng.between(2000, 30_000))
+    @toggle(move.from)
+    @now += Duration.from_ms(@rng.below(8000))
+    @clear(Squares.of([move.to]))
+    @toggle(move.to)
+    @record(move)
+
+    @clear(if move.from == move.to { @board } else { overdue })
+    for square in copy @to_clear {
+      @toggle(square)
+      @toggle(square)
+    }
+  }
+
+  @clear(@board)
+}
+
 pub fn Hands.pack_away(edit self) {
   var squares = @board.list()
   @rng.shuffle(edit squares)
