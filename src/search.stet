@@ -24,6 +24,9 @@ const taken_back_cost = 10  // After each change, once the last move has been se
 const move_cost = 4  // For each move, so that noise isn't read as moves that cancel out.
 const untidy_move_cost = 6  // And for each square that's wrong as it's made.
 const overlap_cost = 3  // For a move that was sensed arriving before it was sensed leaving.
+
+// And this, if what arrived was probably a captured piece going back.
+const stale_arrival_cost = 40
 const traced_bonus = 8  // Taken off for a capture whose piece was set down at every stop.
 const cut_short_cost = 25  // For a step partway through a slide. It's less than a loose end costs.
 const final_mismatch_cost = 35  // For each square that's still wrong at the end.
@@ -278,6 +281,7 @@ fn Search.branches(self, guess: Guess) -> List<Branch> {
     landed = @landing(move)
     var cost = move_cost
     if landed != @placed_at[move.to] { cost += overlap_cost }
+    if @is_stale_arrival(guess, move) { cost += stale_arrival_cost }
     on_the_way = @recording.changes[guess.landed + 1..landed]
     if is_traced(@rules.board, on_the_way, move) { cost -= traced_bonus }
     branches.push(@branch(guess, :legal(move), landed, cost))
@@ -329,6 +333,13 @@ fn illegal_moves(rules: Rules, position: Position, missing: Squares, to: Square)
 
 // A piece that slides may be sensed on its new square before it has left the old one.
 fn Search.landing(self, move: Move) -> Int { max(@placed_at[move.to], @lifted_at[move.from]) }
+
+// Whether the move's last square was emptied and filled again, well before its piece was lifted.
+fn Search.is_stale_arrival(self, guess: Guess, move: Move) -> Bool {
+  changes = @recording.changes
+  @lifted_at[move.to] > guess.landed
+    and changes[@landing(move)].time - changes[@placed_at[move.to]].time >= rest
+}
 
 fn Search.best_trail(self) -> Trail {
   board = @recording.board_before(@at)
