@@ -140,6 +140,12 @@ test "a captured piece that's straightened isn't the recapture landing" {
   expect reading("{straightened} -14 30s -23 +23 -19").plies[3].landed == 10
 }
 
+test "a late clearing and two moves aren't passed over as straightening" {
+  late = each("-39 9s -50 +39", "9s -50 -39 +39")
+  expect moves_from("W:WK22,26,32,37:B30,39,45 -22 +50 -30 +35 {late} 2s +50 -45 -26 +21")
+    == "22x50 30-35 50-39 45-50 26-21"
+}
+
 test "a capture that ends where it began needs its pieces cleared" {
   circle = "W:W38:B5,22,23,32,33"
   expect moves_from("{circle} -38 +38") == ""
