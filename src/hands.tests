@@ -135,22 +135,30 @@ pub fn Hands.think_again(edit self) -> Square? {
   tried.to
 }
 
-// Leaves each captured piece, and straightens it, until the reply needs its square or has landed.
+// Leaves each captured piece, and straightens it, until one of the next two moves needs its square
+// or has landed. It prefers moves to those squares, and then to the one that was just left.
 pub fn Hands.play_clearing_late(edit self, most_plies: Int) {
   for _ in 0..most_plies {
-    moves = legal_moves(@rules, @position)
-    crowding = moves.filter(move => @to_clear.has(move.to))
-    move = @rng.choice(crowding) else @rng.choice(moves) else break
-    overdue = Squares.of(@to_clear)
+    (moves, last) = (legal_moves(@rules, @position), @played.last()?.move)
+    move = @rng.choice(moves.filter(move => @to_clear.has(move.to)))
+      else @rng.choice(moves.filter(move => move.to == last?.from))
+      else @rng.choice(moves)
+      else break
+    overdue = Squares.of(@to_clear).difference(last?.captured else Squares.empty())
     @to_clear.append(move.captured.list())
 
     @now += Duration.from_ms(@rng.between(2000, 30_000))
-    @toggle(move.from)
-    @now += Duration.from_ms(@rng.below(8000))
-    @clear(Squares.of([move.to]))
-    @toggle(move.to)
-    @record(move)
+    if not move.is_capture() and move.to == last?.from {
+      @toggle(move.to)
+      @toggle(move.from)
+    } else {
+      @toggle(move.from)
+      @now += Duration.from_ms(@rng.below(8000))
+      @clear(Squares.of([move.to]))
+      @toggle(move.to)
+    }
 
+    @record(move)
     @clear(if move.from == move.to { @board } else { overdue })
     for square in copy @to_clear {
       @toggle(square)
