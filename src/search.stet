@@ -29,6 +29,7 @@ const overlap_cost = 3  // For a move that was sensed arriving before it was sen
 const stale_arrival_cost = 40
 const traced_bonus = 8  // Taken off for a capture whose piece was set down at every stop.
 const cut_short_cost = 25  // For a step partway through a slide. It's less than a loose end costs.
+const disguised_cost = 25  // For a move that looks just like straightening.
 const final_mismatch_cost = 35  // For each square that's still wrong at the end.
 const final_uncleared_cost = 1  // For each captured piece that's still there at the end.
 const irregular_cost = 60  // For something that the rules don't allow.
@@ -160,14 +161,20 @@ fn Search.sense(edit self) {
   }
 }
 
-// If the board matches the best guess, pieces that are only lifted and put back aren't weighed at
-// all. So they can't become a move, however many they are and however long they're held.
+// If the board matches the best guess, no guess pays for pieces that are only lifted and put back,
+// however many they are and however long they're held. Moves are still looked for, since one to a
+// captured piece's square looks the same, if the reply is then sensed on the square that it left.
 fn Search.skip_straightening(edit self) {
-  best = @guesses.first() else return
-  if not best.table.mismatches(@recording.board_before(@at)).is_empty() { return }
+  straightened = @guesses.first()?.table else return
+  if not straightened.mismatches(@recording.board_before(@at)).is_empty() { return }
   end = end_of_straightening(@recording, @at) else return
   while @at < end {
     @sense()
+    pending = @guesses.flat_map(guess => {
+      @legal_branches(guess, if guess.table == straightened { disguised_cost } else { 0 })
+    })
+
+    @guesses = cheapest_guesses(@merge(replace(edit @guesses, []), pending))
     @at += 1
   }
 }
@@ -191,13 +198,18 @@ fn Search.advance(edit self) {
       * (mismatch_cost + if is_at_rest { resting_mismatch_cost } else { 0 })
   }
 
-  guesses.sort_by(guess => guess.trail.cost)
-  guesses.truncate(most_guesses)
+  guesses = cheapest_guesses(guesses)
   least = min(stopped.cost, guesses.first()?.trail.cost else stopped.cost)
   guesses.retain(guess => guess.trail.cost <= least + cost_margin)
   @guesses = guesses
   @stopped = stopped
   @at += 1
+}
+
+fn cheapest_guesses(take guesses: List<Guess>) -> List<Guess> {
+  guesses.sort_by(guess => guess.trail.cost)
+  guesses.truncate(most_guesses)
+  guesses
 }
 
 fn Search.is_mid_slide(self) -> Bool { @at < @slide_end }
@@ -272,20 +284,27 @@ fn Search.merge(self, take guesses: List<Guess>, take pending: List<Branch>) -> 
   cheapest.values()
 }
 
-fn Search.branches(self, guess: Guess) -> List<Branch> {
+fn Search.legal_branches(self, guess: Guess, extra_cost: Int = 0) -> List<Branch> {
   board = @recording.changes[@at].board
   var branches = List<Branch>()
-  if guess.retracted(board) is some(branch) { branches.push(branch) }
   for move in guess.replies {
     if not shows_made(board, move) or @placed_at[move.to] <= guess.landed { continue }
     landed = @landing(move)
-    var cost = move_cost
+    var cost = move_cost + extra_cost
     if landed != @placed_at[move.to] { cost += overlap_cost }
     if @is_stale_arrival(guess, move) { cost += stale_arrival_cost }
     on_the_way = @recording.changes[guess.landed + 1..landed]
     if is_traced(@rules.board, on_the_way, move) { cost -= traced_bonus }
     branches.push(@branch(guess, :legal(move), landed, cost))
   }
+
+  branches
+}
+
+fn Search.branches(self, guess: Guess) -> List<Branch> {
+  board = @recording.changes[@at].board
+  var branches = @legal_branches(guess)
+  if guess.retracted(board) is some(branch) { branches.push(branch) }
 
   missing = guess.table.missing(board)
   if missing.is_empty() { return branches }
