@@ -165,6 +165,13 @@ test "the search stops where the changes make no sense" {
   expect game.plies.size == 2 and 4 <= game.stop < 12
 }
 
+test "the last move isn't lost when the pieces are packed away" {
+  rules = Rules { ..international(), capturing: :optional }
+  start = "B:WK13,27,28,33,K47:B15,23,35,K44,K45"
+  log = log_of("{start} -15 +20 20s -33 -20 -47 -28 -44 -27 -35 -45 -13 -23")
+  expect read_games(rules, recording_of(rules, log))[0].plies.map(ply => ply.text()) == ["15-20"]
+}
+
 test "moves that return to an earlier position aren't lost" {
   wait = each("", "5s")
   expect moves_from("W:WK46:BK1 -46 +41 {wait} -1 +6 {wait} -41 +46 {wait} -6 +1")
