@@ -92,6 +92,15 @@ test "captured pieces that are straightened and left in the way change no move a
   expect_recovered(rules, hands.log, hands.played)
 }
 
+test "packing the pieces away, in any order, changes no move and no time" {
+  set_time_limit(120s)
+  (rules, pace, seed) = (each(Variant.all).rules(), each(Pace.all), each(0..60))
+  var hand = OneHand.new(rules, seed, pace)
+  hand.play_game(3)
+  hand.pack_away()
+  expect_recovered(rules, hand.carried, hand.played)
+}
+
 test "games that follow each other in one log are told apart" {
   set_time_limit(120s)
   (rules, seed) = (each(Variant.all).rules(), each(0..6))

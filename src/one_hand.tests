@@ -56,6 +56,13 @@ pub fn OneHand.play_game(edit self, most_plies: Int) {
   }
 }
 
+pub fn OneHand.pack_away(edit self) {
+  var squares = @position.occupied().list()
+  @rng.shuffle(edit squares)
+  @now += Duration.from_ms(@rng.below(@pace.most_thought))
+  for square in squares { @sense("lift", square) }
+}
+
 fn OneHand.sense(edit self, verb: Str, square: Square, is_passing: Bool = false) {
   @now += Duration.from_ms(@rng.between(@pace.least_gap, @pace.most_gap))
   line = "{@now.float_seconds().to_fixed(3)} {verb} {square}\n"
