@@ -64,6 +64,18 @@ pub fn end_of_straightening(recording: Recording, first: Int) -> Int? {
   none
 }
 
+// Returns where the lifts begin that run up to the change `end`, which is `end` if there are none.
+pub fn start_of_lifts(recording: Recording, end: Int) -> Int {
+  recording.changes[..end].find_last_where(change => change.action is :place).map(at => at + 1)
+    else 0
+}
+
+// If the recording ends with pieces being lifted until none is left, returns the first of those.
+pub fn start_of_packing(recording: Recording) -> Int? {
+  end = recording.changes.size
+  if recording.board_before(end).is_empty() { start_of_lifts(recording, end) } else { none }
+}
+
 // A position as it should look on the table, where captured pieces may not be cleared yet.
 pub data Table { position: Position, uncleared: Squares }
 

@@ -8,7 +8,9 @@
 //
 // No guess pays partway through a slide, however long and slow it is, just as none would if the
 // piece were carried.
-import ./evidence { Table, end_of_straightening, is_traced, shows_made, shows_undone }
+import ./evidence {
+  Table, end_of_straightening, is_traced, shows_made, shows_undone, start_of_packing,
+}
 import ./moves { Move, crowned, legal_moves }
 import ./position { Position, Side }
 import ./recording { Recording }
@@ -36,6 +38,7 @@ const irregular_cost = 60  // For something that the rules don't allow.
 const out_of_turn_cost = 4  // And this as well, if it's a move by the wrong side.
 const stop_cost = 90  // For giving up on the game.
 const ignored_squares = 4  // From then on, each change costs as if this many squares were wrong.
+const packing_cost = 10  // Or this, while the pieces are being packed away.
 
 const rest = 2s
 
@@ -91,6 +94,10 @@ fn Guess.uncleared_cost(self, board: Squares) -> Int {
   @table.uncleared.intersection(board).count() * final_uncleared_cost
 }
 
+fn Guess.final_cost(self, board: Squares) -> Int {
+  @table.mismatches(board).count() * final_mismatch_cost + @uncleared_cost(board)
+}
+
 // Charges the guess for the board as it is after a change.
 fn Guess.charge(edit self, board: Squares, is_at_rest: Bool) {
   // While hands are moving, a piece that's missing may be a capture that was cleared early.
@@ -132,6 +139,7 @@ fn Guess.retracted(self, board: Squares) -> Branch? {
 type Search {
   rules: read Rules,
   recording: read Recording,
+  packed_from: Int,
   at: Int = 0,  // The change that's being explained.
   placed_at: List<Int> = List.filled(most_squares + 1, -1),
   lifted_at: List<Int> = List.filled(most_squares + 1, -1),
@@ -143,7 +151,8 @@ type Search {
 // Returns a game, and one more for each time that the pieces are set up again.
 pub fn read_games(rules: Rules, recording: Recording) -> List<Reading> {
   first = Guess.new(rules, Table.new(recording.start), Trail { cost: 0, history: none })
-  var search = Search { rules, recording, guesses: [first] }
+  packed_from = start_of_packing(recording) else recording.changes.size
+  var search = Search { rules, recording, packed_from, guesses: [first] }
   while search.at < recording.changes.size {
     search.skip_straightening()
     search.advance()
@@ -194,8 +203,8 @@ fn Search.advance(edit self) {
   var guesses = @merge(replace(edit @guesses, []), pending)
   if not @is_mid_slide() {
     for edit guess in guesses { guess.charge(change.board, is_at_rest) }
-    stopped.cost += ignored_squares
-      * (mismatch_cost + if is_at_rest { resting_mismatch_cost } else { 0 })
+    square_cost = mismatch_cost + if is_at_rest { resting_mismatch_cost } else { 0 }
+    stopped.cost += if @is_packing() { packing_cost } else { ignored_squares * square_cost }
   }
 
   guesses = cheapest_guesses(guesses)
@@ -212,6 +221,7 @@ fn cheapest_guesses(take guesses: List<Guess>) -> List<Guess> {
   guesses
 }
 
+fn Search.is_packing(self) -> Bool { @at >= @packed_from }
 fn Search.is_mid_slide(self) -> Bool { @at < @slide_end }
 
 // If a piece has just been set down and is then slid on, returns the change that ends the slide.
@@ -257,14 +267,19 @@ fn Search.tracks_through(self, touchdown: Touchdown) -> List<Track> {
 
 // Returns the cheapest way to have given up before the current change.
 fn Search.cheapest_stop(self) -> Trail {
-  board = @recording.board_before(@at)
   var trails = List<Trail>()
   if @stopped is some(stopped) { trails.push(stopped) }
-  if @guesses.min_by(guess => guess.trail.cost + guess.uncleared_cost(board)) is some(best) {
-    trails.push(best.trail.then(:stopped(@at), stop_cost + best.uncleared_cost(board)))
+  if @guesses.min_by(guess => guess.trail.cost + @cost_of_stopping(guess)) is some(best) {
+    trails.push(best.trail.then(:stopped(@at), @cost_of_stopping(best)))
   }
 
   trails.min_by(trail => trail.cost) else panic("a search always has a guess or a stop")
+}
+
+// A game that's packed away is judged as if the log had ended there.
+fn Search.cost_of_stopping(self, guess: Guess) -> Int {
+  board = @recording.board_before(@at)
+  if @is_packing() { guess.final_cost(board) } else { stop_cost + guess.uncleared_cost(board) }
 }
 
 // Adds the branches, and any that follow from them at once, keeping the cheapest for each table.
@@ -318,7 +333,8 @@ fn Search.branches(self, guess: Guess) -> List<Branch> {
   }
 
   match arrivals {
-    [] => branches.push(@branch(guess, :irregular(:removal(missing)), @at, irregular_cost))
+    [] if not @is_packing() =>
+      branches.push(@branch(guess, :irregular(:removal(missing)), @at, irregular_cost))
     [to] => for move in illegal_moves(@rules, guess.table.position, missing, to) {
       is_in_turn = move.piece.side == guess.table.position.to_move
       cost = irregular_cost + if is_in_turn { 0 } else { out_of_turn_cost }
@@ -363,8 +379,7 @@ fn Search.is_stale_arrival(self, guess: Guess, move: Move) -> Bool {
 fn Search.best_trail(self) -> Trail {
   board = @recording.board_before(@at)
   var trails = @guesses.map(guess => {
-    owed = guess.table.mismatches(board).count() * final_mismatch_cost + guess.uncleared_cost(board)
-    Trail { ..guess.trail, cost: guess.trail.cost + owed }
+    Trail { ..guess.trail, cost: guess.trail.cost + guess.final_cost(board) }
   })
 
   if @stopped is some(stopped) { trails.push(stopped) }
