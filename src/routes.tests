@@ -51,6 +51,12 @@ test "routes that take different pieces are told apart by what's cleared" {
   expect routes("{fork} -22 +6 -10 +10 -17 +17", :english) == "22x13x6 22x15x6"
 }
 
+test "pieces that are packed away aren't being cleared" {
+  order = each("-29 -4 -6 -9 -10 -17 -18", "-9 -4 -17 -6 -10 -18 -29", "-4 -9 -17 -10")
+  expect routes("{fork} -22 +6 20s {order}", :english) == "22x13x6 22x15x6"
+  expect routes("{fork} -22 +6 -17 -9 20s -10 -18 -6 -29 -4", :english) == "22x13x6"
+}
+
 test "or else by the moves that follow" {
   expect routes("{fork} -22 +6 -4 +8", :english) == "22x13x6 22x15x6"
   expect routes("{fork} -22 +6 -18 +23", :english) == "22x13x6"
