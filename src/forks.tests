@@ -67,6 +67,15 @@ pub fn Fork.cheat(edit self) {
   @sightings[@sightings.size - 1].is_legal = false
 }
 
+// Lifts every piece, which says nothing about the routes. The first is the one that moved last,
+// since a captured one would be getting cleared.
+pub fn Fork.pack_away(edit self) {
+  first = @sightings[@sightings.size - 1].to
+  var others = @standing.keys().filter(square => square != first)
+  @rng.shuffle(edit others)
+  for square in [first] + others { @shorthand += " -{square}" }
+}
+
 // Scatters pieces until two routes have the same ends.
 fn find_fork(book: Rulebook, edit rng: random.Rng, must_differ: Bool) -> (Setup, Route, Route) {
   loop {

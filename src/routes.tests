@@ -138,3 +138,12 @@ test "and an illegal move after the capture changes nothing about that" {
   played.play_on()
   expect_the_models_routes(rules, played)
 }
+
+test "nor does packing the pieces away" {
+  set_time_limit(120s)
+  rules = each(Variant.all).rules()
+  var played = Fork.play(rules, each(0..60), :nowhere, must_differ: true)
+  played.play_on()
+  played.pack_away()
+  expect_the_models_routes(rules, played)
+}
