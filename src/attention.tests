@@ -25,6 +25,7 @@ test "a game that ends tidily needs no note" {
   ending = each("", "-28 +28", "-19 +23 -28 +19", "-19 +23 -28 +19 -23")
   expect notes("-32 +28 {ending}") == []
   expect notes("W:W32,33:B1,2 -32 +28 9s -1 -28 -33 -2") == []
+  expect notes("W:W28,46:B1,23 -28 +19 -23 +29 -29 9s -1 -19 -46") == []
 }
 
 test "a log that ends with the board out of place" {

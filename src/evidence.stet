@@ -70,10 +70,25 @@ pub fn start_of_lifts(recording: Recording, end: Int) -> Int {
     else 0
 }
 
-// If the recording ends with pieces being lifted until none is left, returns the first of those.
-pub fn start_of_packing(recording: Recording) -> Int? {
-  end = recording.changes.size
-  if recording.board_before(end).is_empty() { start_of_lifts(recording, end) } else { none }
+// Pieces that are lifted until none is left, from the change `first` to the recording's end. Unless
+// a pause sets them apart, the first few may belong to the last move.
+pub data Packing { first: Int, follows_a_pause: Bool }
+
+const pause_before_packing = 5s
+
+pub fn find_packing(recording: Recording) -> Packing? {
+  (changes, end) = (recording.changes, recording.changes.size)
+  if not recording.board_before(end).is_empty() { return none }
+  first = start_of_lifts(recording, end)
+  var packing = Packing { first, follows_a_pause: false }, longest = pause_before_packing
+  for at in max(first, 1)..end {
+    pause = changes[at].time - changes[at - 1].time
+    if pause > longest {
+      (packing, longest) = (Packing { first: at, follows_a_pause: true }, pause)
+    }
+  }
+
+  packing
 }
 
 // A position as it should look on the table, where captured pieces may not be cleared yet.

@@ -1,5 +1,5 @@
 // Which capture routes fit the evidence. The search follows one, and this finds the others.
-import ./evidence { is_traced, shows_made }
+import ./evidence { is_traced, shows_made, start_of_lifts }
 import ./moves { Move, legal_moves }
 import ./position { Position }
 import ./recording { Recording }
@@ -83,9 +83,8 @@ fn Choice.fits_what_followed(self, route: Move) -> Bool {
   var followed = @move.applied_to(@before), rivals: List<Position> = [route.applied_to(@before)]
   var at = @index
   while not rivals.is_empty() and not rivals.has(followed) {
-    next = @reading.plies.get(at + 1) else return rivals.any(
-      rival => spares_only(rival, followed, @recording.board_before(@reading.stop))
-    )
+    next = @reading.plies.get(at + 1)
+      else return rivals.any(rival => spares_only(rival, followed, @left_standing(followed)))
 
     // A piece has to be off the board at both moves, or it may only have been straightened.
     board =
@@ -103,6 +102,22 @@ fn Choice.fits_what_followed(self, route: Move) -> Bool {
   }
 
   not rivals.is_empty()
+}
+
+// The pieces that hadn't been cleared when the game ended in the position `last`. Once its own
+// pieces come off, the lifts just before are packing too, unless they cleared every capture.
+fn Choice.left_standing(self, last: Position) -> Squares {
+  earliest = @reading.plies[@reading.plies.size - 1].seen + 1
+  var end = @reading.stop
+  while end > earliest and not last.occupied().difference(@recording.board_before(end)).is_empty() {
+    end -= 1
+  }
+
+  if end < @reading.end and @recording.board_before(end) != last.occupied() {
+    end = max(start_of_lifts(@recording, end), earliest)
+  }
+
+  @recording.board_before(end).union(@recording.board_before(@reading.stop))
 }
 
 // Whether the pieces that only the rival has are all on the board.

@@ -9,7 +9,7 @@
 // No guess pays partway through a slide, however long and slow it is, just as none would if the
 // piece were carried.
 import ./evidence {
-  Table, end_of_straightening, is_traced, shows_made, shows_undone, start_of_packing,
+  Packing, Table, end_of_straightening, find_packing, is_traced, shows_made, shows_undone,
 }
 import ./moves { Move, crowned, legal_moves }
 import ./position { Position, Side }
@@ -38,7 +38,8 @@ const irregular_cost = 60  // For something that the rules don't allow.
 const out_of_turn_cost = 4  // And this as well, if it's a move by the wrong side.
 const stop_cost = 90  // For giving up on the game.
 const ignored_squares = 4  // From then on, each change costs as if this many squares were wrong.
-const packing_cost = 10  // Or this, while the pieces are being packed away.
+const packed_stray_cost = 30  // For a stray that's packed away. It's less than leaving it costs.
+const unpacked_bonus = 10  // Taken off for each lift that a move needs, and that could be packing.
 
 const rest = 2s
 
@@ -139,7 +140,7 @@ fn Guess.retracted(self, board: Squares) -> Branch? {
 type Search {
   rules: read Rules,
   recording: read Recording,
-  packed_from: Int,
+  packing: Packing?,
   at: Int = 0,  // The change that's being explained.
   placed_at: List<Int> = List.filled(most_squares + 1, -1),
   lifted_at: List<Int> = List.filled(most_squares + 1, -1),
@@ -151,8 +152,7 @@ type Search {
 // Returns a game, and one more for each time that the pieces are set up again.
 pub fn read_games(rules: Rules, recording: Recording) -> List<Reading> {
   first = Guess.new(rules, Table.new(recording.start), Trail { cost: 0, history: none })
-  packed_from = start_of_packing(recording) else recording.changes.size
-  var search = Search { rules, recording, packed_from, guesses: [first] }
+  var search = Search { rules, recording, packing: find_packing(recording), guesses: [first] }
   while search.at < recording.changes.size {
     search.skip_straightening()
     search.advance()
@@ -194,6 +194,7 @@ fn Search.advance(edit self) {
   if not @is_mid_slide() and @end_of_slide() is some(end) { @slide_end = end }
   is_at_rest = @recording.changes.get(@at + 1) is some(next) and next.time - change.time >= rest
   var stopped = @cheapest_stop()
+  if @is_packing() { @charge_for_packed_stray(change.square) }
   var pending = @guesses.flat_map(guess => @branches(guess))
   if change.board == @rules.start.occupied() {
     trail = stopped.then(:set_up_again(@at + 1), 0)
@@ -204,7 +205,7 @@ fn Search.advance(edit self) {
   if not @is_mid_slide() {
     for edit guess in guesses { guess.charge(change.board, is_at_rest) }
     square_cost = mismatch_cost + if is_at_rest { resting_mismatch_cost } else { 0 }
-    stopped.cost += if @is_packing() { packing_cost } else { ignored_squares * square_cost }
+    if not @is_packing() { stopped.cost += ignored_squares * square_cost }
   }
 
   guesses = cheapest_guesses(guesses)
@@ -221,8 +222,16 @@ fn cheapest_guesses(take guesses: List<Guess>) -> List<Guess> {
   guesses
 }
 
-fn Search.is_packing(self) -> Bool { @at >= @packed_from }
+fn Search.is_packing(self) -> Bool { @packing is some(packing) and @at >= packing.first }
 fn Search.is_mid_slide(self) -> Bool { @at < @slide_end }
+
+// Packing away a piece that a guess couldn't explain doesn't let the guess off.
+fn Search.charge_for_packed_stray(edit self, square: Square) {
+  board = @recording.board_before(@at)
+  for edit guess in @guesses {
+    if guess.table.strays(board).has(square) { guess.trail.cost += packed_stray_cost }
+  }
+}
 
 // If a piece has just been set down and is then slid on, returns the change that ends the slide.
 fn Search.end_of_slide(self) -> Int? {
@@ -308,6 +317,12 @@ fn Search.legal_branches(self, guess: Guess, extra_cost: Int = 0) -> List<Branch
     var cost = move_cost + extra_cost
     if landed != @placed_at[move.to] { cost += overlap_cost }
     if @is_stale_arrival(guess, move) { cost += stale_arrival_cost }
+    if @is_packing()
+        and @packing?.follows_a_pause == false
+        and not shows_made(@recording.board_before(@at), move) {
+      cost -= unpacked_bonus * max(move.captured.count(), 1)
+    }
+
     on_the_way = @recording.changes[guess.landed + 1..landed]
     if is_traced(@rules.board, on_the_way, move) { cost -= traced_bonus }
     branches.push(@branch(guess, :legal(move), landed, cost))
@@ -333,8 +348,7 @@ fn Search.branches(self, guess: Guess) -> List<Branch> {
   }
 
   match arrivals {
-    [] if not @is_packing() =>
-      branches.push(@branch(guess, :irregular(:removal(missing)), @at, irregular_cost))
+    [] => branches.push(@branch(guess, :irregular(:removal(missing)), @at, irregular_cost))
     [to] => for move in illegal_moves(@rules, guess.table.position, missing, to) {
       is_in_turn = move.piece.side == guess.table.position.to_move
       cost = irregular_cost + if is_in_turn { 0 } else { out_of_turn_cost }

@@ -25,6 +25,10 @@ test "nor is lifting every piece, and holding them for a while" {
   expect moves_from("{circle} -32 -22 -5 -38 -23 9s -46 9s +38 +32 9s +5 9s +22 +23 +46") == ""
 }
 
+test "nor when the pieces that it could have captured are the first to be packed away" {
+  expect moves_from("W:W38,46:B5,22,23,32,33 -38 +38 60s -22 -23 -32 -33 -5 -46 -38") == ""
+}
+
 test "a move that's taken back and made again lands the second time" {
   expect reading("-32 +28 -28 +32 -32 +28").plies.map(ply => ply.landed) == [5]
 }
@@ -170,6 +174,21 @@ test "the last move isn't lost when the pieces are packed away" {
   start = "B:WK13,27,28,33,K47:B15,23,35,K44,K45"
   log = log_of("{start} -15 +20 20s -33 -20 -47 -28 -44 -27 -35 -45 -13 -23")
   expect read_games(rules, recording_of(rules, log))[0].plies.map(ply => ply.text()) == ["15-20"]
+}
+
+test "nor if its own last lifts run straight into the packing" {
+  cleared = "-22 -23 -32 -33".replace(" ", each(" ", " 3s "))
+  circle = reading("W:W38,46:B5,22,23,32,33 -38 +38 {cleared} -5 -46 -38")
+  expect circle.plies.map(ply => ply.step.move()?.to) == [38]
+  expect moves_from("W:WK46:B15 +41 -46 +37 -41 +32 -37 -32 -15") == "46-32"
+  expect moves_from("W:W28,46:B10,14,23 -28 +19 -23 9s +23 -14 -19 -46 -10 -23") == "28x19 14x23"
+}
+
+test "nor is an exchange that leaves the same squares occupied until its capture is cleared" {
+  exchange = "-30 +24 -35 +30 -24 +35 -30"
+  rules = Rules { ..international(), capturing: :optional }
+  log = log_of("B:WK15,16,35:B5,K25,K30,K44 {exchange} 20s -25 -35 -15 -16 -44 -5")
+  expect read_games(rules, recording_of(rules, log))[0].plies.size == 3
 }
 
 test "moves that return to an earlier position aren't lost" {
