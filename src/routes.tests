@@ -73,6 +73,12 @@ test "both are shown if either of two lifted pieces could have made the reply" {
   expect routes("{fork} -22 +6 -9 -10 +14", :english) == "22x13x6 22x15x6"
 }
 
+test "or if the last reply looks like a piece being straightened while captures are cleared" {
+  start = "W:WK30,20:B12,K31,3,26,17,11,K15,4"
+  expect routes("{start} -30 +21 3s -15 -11 +15", :brazilian) == "30x16x7x21 30x19x10x21"
+  expect routes("{start} -30 +21 3s -15 +15 -11", :brazilian) == "30x16x7x21"
+}
+
 test "a slide that crosses its own square still shows its route" {
   slide = "-32 +19 -19 +8 -8 +21 -21 +32 -32 +43 -43 +30"
   expect routes("W:WK32:B12,13,27,28,34,37 {slide}") == "32x19x8x21x43x30"
