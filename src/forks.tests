@@ -50,6 +50,12 @@ pub fn Fork.play_on(edit self) {
   }
 }
 
+// Ends with a reply that could be taken for no move, if there is one.
+pub fn Fork.reply_in_disguise(edit self) {
+  replies = @book.moves(@setup).filter(reply => @looks_like_clearing(reply))
+  _ = @make(@rng.choice(replies) else return, :nowhere)
+}
+
 // Carries a piece that no route takes to a square that no legal reply to any route could reach.
 pub fn Fork.cheat(edit self) {
   taken = @routes.flat_map(route => route.taken)

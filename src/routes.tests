@@ -153,3 +153,14 @@ test "nor does packing the pieces away" {
   played.pack_away()
   expect_the_models_routes(rules, played)
 }
+
+// Routes that need no reply fit too, which the model doesn't look for.
+test "no route is hidden by a last reply that could be taken for no move" {
+  set_time_limit(120s)
+  rules = each(Variant.all).rules()
+  var played = Fork.play(rules, each(0..100), :nowhere, must_differ: true)
+  played.reply_in_disguise()
+  game = recover_games(rules, recording_of(rules, log_of(played.shorthand)))[0]
+  shown = game.sheet.turns[0].routes.map(route => route.notation())
+  for route in played.fitting_routes() { expect shown.has(route.notation()) }
+}
