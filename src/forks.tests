@@ -23,6 +23,7 @@ pub type Fork {
   touched: List<Int> = [],  // Where the first capture's piece was set down before it landed.
   sightings: List<Sighting> = [],
   uncleared: List<Int> = [],
+  straightened: Int? = none,  // After the last move.
 }
 
 // `must_differ` asks for routes that leave different positions.
@@ -181,7 +182,8 @@ fn Fork.make(edit self, route: Route, touches: Touches) -> List<Int> {
   @clear_some(eagerness)
 
   // Any piece may be straightened, even one that's waiting to be cleared.
-  if @rng.choice(@standing.keys()) is some(square) { @shorthand += " -{square} +{square}" }
+  @straightened = @rng.choice(@standing.keys())
+  if @straightened is some(square) { @shorthand += " -{square} +{square}" }
   touched
 }
 
@@ -200,12 +202,23 @@ fn Fork.could_be(self, route: Route, turn: Int) -> Bool {
   was_lifted = from == seen.from or not seen.standing.has(from)
   if not (was_lifted and to == seen.to and seen.standing.has_all(needed)) { return false }
   if from == to and route.taken.any(square => seen.standing.has(square)) { return false }
-  next = @sightings.get(turn + 1) else return @standing.has_all(needed)
+  next = @sightings.get(turn + 1) else return @standing.has_all(needed) or @hides_a_reply(route)
   if next.is_legal {
     return @book.moves(route.after).any(reply => @could_be(reply, turn + 1))
   }
 
   @book.carry(route.after, next.from, next.to) is some(reply) and @could_be(reply, turn + 1)
+}
+
+// Whether the last piece to be straightened could really have been a reply landing.
+fn Fork.hides_a_reply(self, route: Route) -> Bool {
+  @book.moves(route.after).any(reply => {
+    (from, to) = reply.ends()
+    emptied = if from == to { reply.taken } else { [from] }
+    to == @straightened
+      and emptied.all(square => not @standing.has(square))
+      and @standing.has_all(Set.of(reply.after.pieces.keys()))
+  })
 }
 
 // Whether the piece left its square at some point, and from then on was set down along this route.

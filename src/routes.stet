@@ -2,9 +2,9 @@
 import ./evidence { is_traced, shows_made, start_of_lifts }
 import ./moves { Move, legal_moves }
 import ./position { Position }
-import ./recording { Recording }
+import ./recording { Change, Recording }
 import ./rules { Rules }
-import ./search { Reading }
+import ./search { Ply, Reading }
 import ./squares { Squares }
 
 // The move that the search chose for the ply at `index`, and what's known around it.
@@ -83,8 +83,8 @@ fn Choice.fits_what_followed(self, route: Move) -> Bool {
   var followed = @move.applied_to(@before), rivals: List<Position> = [route.applied_to(@before)]
   var at = @index
   while not rivals.is_empty() and not rivals.has(followed) {
-    next = @reading.plies.get(at + 1)
-      else return rivals.any(rival => spares_only(rival, followed, @left_standing(followed)))
+    next =
+      @reading.plies.get(at + 1) else return rivals.any(rival => @fits_the_end(rival, followed))
 
     // A piece has to be off the board at both moves, or it may only have been straightened.
     board =
@@ -104,10 +104,30 @@ fn Choice.fits_what_followed(self, route: Move) -> Bool {
   not rivals.is_empty()
 }
 
+// The rival may have had one more move, which the search took for straightening and clearing.
+fn Choice.fits_the_end(self, rival: Position, followed: Position) -> Bool {
+  board = @left_standing(followed)
+  if spares_only(rival, followed, board) { return true }
+  if not spares_only(rival, followed, @recording.changes[@last_ply().seen].board) { return false }
+
+  afterward = @recording.changes[@last_ply().landed + 1..@reading.stop]
+  legal_moves(@rules, rival).any(move => {
+    shows_made(board, move)
+      and spares_only(move.applied_to(rival), followed, board)
+      and afterward.any(change => could_land(move, change))
+  })
+}
+
+fn could_land(move: Move, change: Change) -> Bool {
+  change.places_on(move.to) and (move.from == move.to or not change.board.has(move.from))
+}
+
+fn Choice.last_ply(self) -> read Ply { @reading.plies[@reading.plies.size - 1] }
+
 // The pieces that hadn't been cleared when the game ended in the position `last`. Once its own
 // pieces come off, the lifts just before are packing too, unless they cleared every capture.
 fn Choice.left_standing(self, last: Position) -> Squares {
-  earliest = @reading.plies[@reading.plies.size - 1].seen + 1
+  earliest = @last_ply().seen + 1
   var end = @reading.stop
   while end > earliest and not last.occupied().difference(@recording.board_before(end)).is_empty() {
     end -= 1
