@@ -1,6 +1,7 @@
 // Goes back over a recovered game, to find what an arbiter should look at.
 import ./evidence { Table }
 import ./oddities { Oddity, find_oddities }
+import ./position { Position }
 import ./recording { Change, Recording }
 import ./scoresheet { Scoresheet, Turn, records }
 import ./search { Reading }
@@ -68,29 +69,44 @@ spec fn reports(note: Note, change: Change) -> Bool {
     or (note.concern is :loose_end(end) and end.changes.has(change))
 }
 
-// Returns the notes in the order of the log.
-pub fn find_notes(recording: Recording, reading: Reading, sheet: Scoresheet) -> List<Note> {
-  proved require is_record_of(sheet, reading)
-  require 0 <= reading.first <= reading.end <= recording.changes.size
-  claim doubts_are_noted(sheet, result)
-
-  claim every at in reading.first..reading.end {
+pub spec fn impossible_changes_are_noted(
+  recording: Recording,
+  reading: Reading,
+  notes: [Note],
+) -> Bool {
+  every at in reading.first..reading.end {
     if is_impossible(recording, at) {
-      any note in result { reports(note, recording.changes[at]) }
+      any note in notes { reports(note, recording.changes[at]) }
     }
   }
+}
 
-  // Unless it's left empty, the board ends as the record does, or there's a note.
-  spec last_board = recording.board_before(reading.end)
-  claim last_board.is_empty()
-    or result.any(note => note.concern is :loose_end(_))
+// Unless it's left empty, the board ends as the record does, or there's a note.
+pub spec fn ending_is_noted(
+  recording: Recording,
+  reading: Reading,
+  last: Position,
+  notes: [Note],
+) -> Bool {
+  last_board = recording.board_before(reading.end)
+  last_board.is_empty()
+    or notes.any(note => note.concern is :loose_end(_))
     or every square: Square {
-      if sheet.position().occupied().has(square) {
+      if last.occupied().has(square) {
         last_board.has(square)
       } else {
         not last_board.has(square) or was_captured(reading, square)
       }
     }
+}
+
+// Returns the notes in the order of the log.
+pub fn find_notes(recording: Recording, reading: Reading, sheet: Scoresheet) -> List<Note> {
+  proved require is_record_of(sheet, reading)
+  require 0 <= reading.first <= reading.end <= recording.changes.size
+  claim doubts_are_noted(sheet, result)
+  claim impossible_changes_are_noted(recording, reading, result)
+  claim ending_is_noted(recording, reading, sheet.position(), result)
 
   var tables: List<Table> = [Table.new(reading.start)]
   for at, ply in reading.plies {

@@ -1,5 +1,7 @@
 // Turns a recording into the games that are reported.
-import ./attention { Note, doubts_are_noted, find_notes, is_record_of }
+import ./attention {
+  Note, doubts_are_noted, ending_is_noted, find_notes, impossible_changes_are_noted, is_record_of,
+}
 import ./recording { Recording }
 import ./routes { Choice }
 import ./rules { Rules }
@@ -8,8 +10,21 @@ import ./search { Reading, read_games }
 
 pub data Game { title: Text, sheet: Scoresheet, notes: List<Note> }
 
+spec fn is_game_of(game: Game, recording: Recording, reading: Reading) -> Bool {
+  is_record_of(game.sheet, reading)
+    and impossible_changes_are_noted(recording, reading, game.notes)
+    and ending_is_noted(recording, reading, game.sheet.position(), game.notes)
+}
+
 pub fn recover_games(rules: Rules, recording: Recording) -> List<Game> {
   claim every game in result { doubts_are_noted(game.sheet, game.notes) }
+
+  // No game that the search read is dropped, and none loses its notes about the board.
+  claim every reading in read_games(rules, recording) {
+    if reading.first == 0 or reading.plies.size > 0 {
+      any game in result { is_game_of(game, recording, reading) }
+    }
+  }
 
   read_games(rules, recording).filter_map(reading => {
     // The log's `game` line only speaks of the first. Pieces that are set up again and left aren't

@@ -45,6 +45,9 @@ fn main() -> u8 {
     }
   }
 
+  // It only goes without a report if the options or the files stop it.
+  claim load_games returned _ or cli.read failed or (load_games failed and result == 2)
+
   options = cli.read<Options>("sensorboard") catch e { return cli.report(e) }
   games = load_games(options) catch e {
     return io.report(2, "sensorboard: {system.unquoted_line(e.message)}")
