@@ -1,7 +1,23 @@
 # Notes
 
 ## Open questions
-None.
+Logs are in the tests' shorthand, where `-32 +28` is a lift from 32 and a placement on 28.
+
+1. Should a slide that's cut short get a note? From `W:WK46,36:B1,2`, the log
+   `-46 +41 -41 +37 -37 +32 -1 +6 -32 +47` is read as 46-41, 1-6, 41-47, with no note unless the king stood
+   5 seconds on 32. Carried, it's 46-32 and then an illegal move. The rule below on slides asks for this,
+   but rules 5 and 6 would want the other reading, or a note.
+2. Should the arbiter hear of every close call? A foul, or a quick exchange, can leave the same log as a
+   different legal game with untidy hands. Only the likelier reading is printed, with no note.
+3. When has a piece landed, if it's straightened so roughly that another square senses it? If that square
+   is on its line, this counts as a slide or a take-back, even a minute later, so the mover is charged for
+   that minute. A time limit would stop that, but slides are promised at any speed.
+4. Should a captured piece that's cleared and later put back get a note at once? It counts as not cleared,
+   so it gets one after three moves, and none if the game ends first.
+5. Should a time that goes back more than 12 hours always mean midnight? It does, so one mistyped hour adds
+   a day to a thinking time, with no note. The log could be refused if the gap were over a few hours.
+6. Are boards over 10 by 10 needed with flying kings along rows and columns? Every capture route is listed,
+   with no limit on time or memory, and their number grows exponentially with the pieces.
 
 ## Rules that must always hold
 1. Every printed move is legal, under the supplied rules, from the position before it.
@@ -20,7 +36,10 @@ None.
   position that's printed in full.
 - A move's thinking time runs from the last move's landing to its own. Clearing captures and
   straightening afterward don't move a landing. With no `game` or `position` line, the first move's time
-  is unknown, and is left out of the total.
+  is unknown, and is left out of the total. A piece that's lost doesn't restart the clock.
+- A piece may be sensed on its new square before it leaves the old one. But a square that's emptied and
+  filled again, 2 seconds or more before the piece is lifted, was only straightened, unless later moves
+  show otherwise.
 - A piece that's set down, lifted and set down further along its line, with no other square changing in
   between, is still making the same move, at any speed, if the longer move is legal and the later moves
   can follow it. The move ends, and is timed, where the slide ends. Clearing that move's own captures as
@@ -30,8 +49,10 @@ None.
 - Crowning isn't sensed. A man is a king when the rules say so.
 - A capture that ends where it began only counts once all its pieces are off the board. Until then,
   straightening its piece can move its landing, and wipe out the stops that were seen.
-- A move that's taken back isn't listed. If it stood through a great many other changes, it may be
-  listed, with a note.
+- A move that's taken back isn't listed, and if it's made again, it lands the second time. If it stood
+  through a great many other changes, it may be listed, with a note.
+- Packing the pieces away at the end of a log changes no move. It begins after the longest pause among the
+  last lifts, if one is over 5 seconds. Otherwise the first of them may belong to the last move.
 - Touching a piece and then moving another gets no note, as it can't be told from straightening.
 - A route is ruled out if the piece was set down at every stop of another and not at all of its own, if
   a piece that it spares is cleared, or if the later moves couldn't follow it. The order of clearing
@@ -39,6 +60,8 @@ None.
   - Only stops since the last move count. Putting the piece back starts them over, and sliding it across
     its own square doesn't. A route with no stops has none to show, so another's stops rule it out.
   - If two pieces are lifted and one is set down, either may have made that later move.
+  - What looks like straightening and clearing after the last move may be one more move.
+  - Lifts that run into packing only count as clearing if they take off all the captured pieces first.
 - The arbiter gets a note for:
   - an illegal move, a move out of turn, or a piece that leaves the board, after which play went on;
   - routes that fit and leave different positions;
