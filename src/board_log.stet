@@ -63,6 +63,17 @@ fn add_line(
 type LogClock { latest: Duration = 0s, past_days: Duration = 0s }
 
 fn LogClock.read(edit self, stamp: Str) -> Duration {
+  // A time that goes back never adds more than 3 hours to the clock, and no other is changed.
+  claim if succeeds and parse_time(stamp) is some(written) {
+    if (old @past_days) + written < old @latest {
+      old @latest <= result <= (old @latest) + 3h
+    } else {
+      result == (old @past_days) + written
+    }
+  }
+
+  claim if succeeds { @latest == result }
+
   var time = @past_days + (parse_time(stamp) else fail Problem.bad_time)
   if stamp.has(':') and @latest - time > 12h {
     @past_days += 24h

@@ -45,3 +45,32 @@ test "a line that can't be read is refused, by its number" {
 
 expect read_log("1 position W:W51:B2") fails BadLine { line: 1, problem: :bad_position }
 expect parse_log(international(), [255]) fails BadLine { line: 1, problem: :not_utf8 }
+
+fn time_of_day(time: Duration) -> Text {
+  (seconds, ms) = (time.ms() / 1000 % 86_400, time.ms() % 1000)
+  "{seconds / 3600}:{(seconds / 60 % 60).zero_pad(2)}:{(seconds % 60).zero_pad(2)}.{ms.zero_pad(3)}"
+}
+
+// The time between two lines. It's under a day, and often at the limit or just beside it.
+type Gap { hours: u8, ms: u8 }
+
+fn Gap.time(self) -> Duration {
+  Duration.from_ms((Int(@hours) * 3_600_000 + @ms % 3 - 1).floor_mod(86_400_000))
+}
+
+test "times of day are read as they passed, up to a gap of over 3 hours at midnight" (
+  gaps: List<Gap>,
+) {
+  var log = "", times = List<Duration>()
+  for at, gap in gaps {
+    before = times.last() else 0s
+    times.push(before + gap.time())
+    log += "{time_of_day(times[at])} lift 32\n"
+    if times[at].ms() / 86_400_000 > before.ms() / 86_400_000 and gap.time() > 3h {
+      expect read_log(log) fails BadLine { line: at + 1, problem: :out_of_order }
+      return
+    }
+
+    expect read_log(log)[0].changes.map(change => change.time) == times
+  }
+}
