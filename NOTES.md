@@ -14,9 +14,7 @@ Logs are in the tests' shorthand, where `-32 +28` is a lift from 32 and a placem
    that minute. A time limit would stop that, but slides are promised at any speed.
 4. Should a captured piece that's cleared and later put back get a note at once? It counts as not cleared,
    so it gets one after three moves, and none if the game ends first.
-5. Should a time that goes back more than 12 hours always mean midnight? It does, so one mistyped hour adds
-   a day to a thinking time, with no note. The log could be refused if the gap were over a few hours.
-6. Are boards over 10 by 10 needed with flying kings along rows and columns? Every capture route is listed,
+5. Are boards over 10 by 10 needed with flying kings along rows and columns? Every capture route is listed,
    with no limit on time or memory, and their number grows exponentially with the pieces.
 
 ## Rules that must always hold
@@ -29,6 +27,7 @@ Logs are in the tests' shorthand, where `-32 +28` is a lift from 32 and a placem
    it there and landing at the same moment.
 6. When the board stops agreeing with the moves, the arbiter is told.
 7. No thinking time is negative, and no time is charged to both players.
+8. A time that goes back never adds more than 3 hours to the clock.
 
 ## Other rules that a user would notice
 - The federation plays the international game, and the settings may describe others.

@@ -59,6 +59,9 @@ fn add_line(
   current.add(Mark { line, stamp: words[0] }, time, action, square)
 }
 
+// A time of day that goes back, and would make a longer gap than this, is taken to be mistyped.
+const longest_gap_over_midnight = 3h
+
 // Turns a log's times into ones that keep rising past midnight.
 type LogClock { latest: Duration = 0s, past_days: Duration = 0s }
 
@@ -75,7 +78,7 @@ fn LogClock.read(edit self, stamp: Str) -> Duration {
   claim if succeeds { @latest == result }
 
   var time = @past_days + (parse_time(stamp) else fail Problem.bad_time)
-  if stamp.has(':') and @latest - time > 12h {
+  if stamp.has(':') and time < @latest and time + 24h - @latest <= longest_gap_over_midnight {
     @past_days += 24h
     time += 24h
   }
