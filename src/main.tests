@@ -190,11 +190,11 @@ test "each kind of note is put in words" with scenarios {
   with_tool(() => { expect run_on(log_of(shorthand)).stdout.contains(words) })
 }
 
-// Runs the tool on a log, and expects this report with no notes.
-fn expect_report(log: Str, report: Str, settings: [u8] = international_json) {
+// Runs the tool on a log, and expects this report.
+fn expect_report(log: Str, report: Str, settings: [u8] = international_json, exit_code: u8 = 0) {
   with_tool(() => {
     write_file("rules.json", settings)
-    expect run_on(timed_log_of(log)) == CommandResult { stdout: "Game 1\n{report}\n" }
+    expect run_on(timed_log_of(log)) == CommandResult { exit_code, stdout: "Game 1\n{report}\n" }
   })
 }
 
@@ -333,4 +333,147 @@ test "a king that's slid, and is cleared before its captor lands where it passed
     Final position: W:WK14,36:B20
     """
   expect_report(log, report)
+}
+
+test "a slid king isn't cut short to hide a move to a wrong square" with scenarios {
+  log = """
+    W:WK46,36:B1,2 1.0-46 1.4+41 1.8-41 2.2+37 2.6-37 3.0+32 4.0-1 4.5+6 5.5-32 6.0+47 7.0-2 7.5+7
+    """
+  report = """
+    Starting position: W:WK46,36:B1,2
+
+    Move  Side   Thinking  Played
+       1  White    0:03.0  46-32
+       1  Black    0:01.5  1-6
+       2  White    0:01.5  (irregular, leaving B:WK47,36:B2,6)
+       2  Black    0:01.5  2-7
+
+    Thinking time: White 0:04.5, Black 0:03.0
+    Final position: W:WK47,36:B6,7
+
+    For the arbiter
+
+    Move 2, White to play (line 11, at 6.0)
+      White's piece went from 32 to 47, which isn't legal.
+        1    .   b   .   .   .
+        6  b   .   .   .   .
+       11    .   .   .   .   .
+       16  .   .   .   .   .
+       21    .   .   .   .   .
+       26  .   .   .   .   .
+       31    .   W   .   .   .
+       36  w   .   .   .   .
+       41    .   .   .   .   .
+       46  .   .   .   .   .
+      W:WK32,36:B2,6
+    """
+  expect_report(log, report, exit_code: 1)
+}
+
+test "nor to hide a capture that it missed" with scenarios {
+  log = """
+    W:WK48,36:BK4,15 1.3-48 1.8+42 2.0-42 2.3+37 2.5-37 2.9+31 4.2-4 4.6+9 5.6-31 5.9+26 6.5-15
+    6.9+20
+    """
+  report = """
+    Starting position: W:WK48,36:BK4,15
+
+    Move  Side   Thinking  Played
+       1  White    0:02.9  48-31
+       1  Black    0:01.7  4-9
+       2  White    0:01.3  (irregular, leaving B:WK26,36:BK9,15)
+       2  Black    0:01.0  15-20
+
+    Thinking time: White 0:04.2, Black 0:02.7
+    Final position: W:WK26,36:BK9,20
+
+    For the arbiter
+
+    Move 2, White to play (line 11, at 5.9)
+      White's piece went from 31 to 26, which isn't legal.
+      White has to capture: 31x4.
+        1    .   .   .   .   .
+        6  .   .   .   B   .
+       11    .   .   .   .   b
+       16  .   .   .   .   .
+       21    .   .   .   .   .
+       26  .   .   .   .   .
+       31    W   .   .   .   .
+       36  w   .   .   .   .
+       41    .   .   .   .   .
+       46  .   .   .   .   .
+      W:WK31,36:BK9,15
+    """
+  expect_report(log, report, exit_code: 1)
+}
+
+test "nor one that the opponent missed" with scenarios {
+  log = """
+    B:WK19,36:BK4,15 1.0-4 1.4+9 1.7-9 2.0+13 2.9-19 3.3+23 3.7-23 4.1+28 4.8-13 5.2+18 5.6-18
+    6.0+22 6.8-28 7.4+6 8.0-22
+    """
+  report = """
+    Starting position: B:WK19,36:BK4,15
+
+    Move  Side   Thinking  Played
+       1  Black    0:02.0  4-13
+       2  White    0:02.1  (irregular, leaving B:WK28,36:BK13,15)
+       2  Black    0:01.9  13-22
+       3  White    0:01.4  28x6 takes 22
+
+    Thinking time: White 0:03.5, Black 0:03.9
+    Final position: B:WK6,36:B15
+
+    For the arbiter
+
+    Move 2, White to play (line 9, at 4.1)
+      White's piece went from 19 to 28, which isn't legal.
+      White has to capture: 19x8 or 19x2.
+        1    .   .   .   .   .
+        6  .   .   .   .   .
+       11    .   .   B   .   b
+       16  .   .   .   W   .
+       21    .   .   .   .   .
+       26  .   .   .   .   .
+       31    .   .   .   .   .
+       36  w   .   .   .   .
+       41    .   .   .   .   .
+       46  .   .   .   .   .
+      W:WK19,36:BK13,15
+    """
+  expect_report(log, report, exit_code: 1)
+}
+
+test "nor when it's slid along a column" with scenarios {
+  log = """
+    W:WK57,56:B16,24 1.0-57 1.3+49 1.6-49 1.9+41 2.2-41 2.5+33 3.3-24 3.7+23 4.5-33 4.9+51 5.8-16
+    6.2+15
+    """
+  report = """
+    Starting position: W:WK57,56:B16,24
+
+    Move  Side   Thinking  Played
+       1  White    0:02.5  57-33
+       1  Black    0:01.2  24-23
+       2  White    0:01.2  (irregular, leaving B:WK51,56:B16,23)
+       2  Black    0:01.3  16-15
+
+    Thinking time: White 0:03.7, Black 0:02.5
+    Final position: W:WK51,56:B15,23
+
+    For the arbiter
+
+    Move 2, White to play (line 11, at 4.9)
+      White's piece went from 33 to 51, which isn't legal.
+        1  . . . . . . . .
+        9  . . . . . . . b
+       17  . . . . . . b .
+       25  . . . . . . . .
+       33  W . . . . . . .
+       41  . . . . . . . .
+       49  . . . . . . . w
+       57  . . . . . . . .
+      W:WK33,56:B16,23
+    """
+  expect_report(log, report, orthogonal_json, exit_code: 1)
 }
