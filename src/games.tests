@@ -44,6 +44,23 @@ test "slid or carried, at any pace, the moves and thinking times are those that 
   expect_recovered(rules, hand.slid, hand.played)
 }
 
+test "a slide that stands until the reply lands is listed, whatever fouls follow it" {
+  set_time_limit(120s)
+  (rules, pace, seed) = (each(Variant.all).rules(), each(Pace.all), each(0..60))
+  var hand = OneHand.new(rules, seed, pace)
+  hand.play_game(1 + seed % 4)
+  legal_turns = hand.played.size
+  for _ in 0..1 + seed % 3 {
+    if hand.commit_foul() { hand.play_game(1) }
+  }
+
+  turns = recover_games(rules, recording_of(rules, hand.slid))[0].sheet.turns
+  for at in hand.standing_slides.filter(at => at < legal_turns) {
+    landed = hand.played[..=at].sum(played => played.thinking.ms())
+    expect turns.any(turn => turn.routes.has(hand.played[at].move) and turn.ended.ms() == landed)
+  }
+}
+
 test "pieces that are lifted and put back between the moves change no move and no time" {
   set_time_limit(120s)
   rules = each(Variant.all).rules()

@@ -2,10 +2,10 @@
 // would sense, and also what it would have sensed if no piece had been slid.
 import random
 import ./hands { Played }
-import ./moves { Move, legal_moves }
+import ./moves { Move, crowned, legal_moves }
 import ./position { Piece, Position, Side }
 import ./rules { Rules }
-import ./squares { Square }
+import ./squares { Square, Squares }
 
 // The milliseconds between changes, and the most before a move. Two gaps are less than the 5
 // seconds that would call for a note.
@@ -29,13 +29,21 @@ pub type OneHand {
   pub readonly carried: Text,
   pub readonly played: List<Played> = [],
   pub readonly pauses: List<(Int, Square)> = [],  // The turn, and where its piece stood 5 seconds.
+
+  // The turns whose piece was slid, and still stood where it ended when the next move landed.
+  pub readonly standing_slides: List<Int> = [],
+  just_slid_to: Square? = none,
   now: Duration = 0s,
   last_landing: Duration = 0s,
 }
 
+fn squares_of(rules: Rules) -> List<Square> {
+  List.filled_by(256, n => "{n + 1}").filter_map(n => rules.board.parse_square(n))
+}
+
 pub fn OneHand.new(rules: Rules, seed: Int, pace: Pace, may_pause: Bool = false) -> OneHand {
   var rng = random.new(seed), position = Position.empty(:white)
-  var squares = List.filled_by(256, n => "{n + 1}").filter_map(n => rules.board.parse_square(n))
+  var squares = squares_of(rules)
   rng.shuffle(edit squares)
   for at, square in squares[..10] {
     side = Side.all[at % 2]
@@ -50,10 +58,30 @@ pub fn OneHand.new(rules: Rules, seed: Int, pace: Pace, may_pause: Bool = false)
 pub fn OneHand.play_game(edit self, most_plies: Int) {
   for _ in 0..most_plies {
     move = @rng.choice(legal_moves(@rules, @position)) else break
-    @now += Duration.from_ms(@rng.below(@pace.most_thought))
-    @play(move)
-    @position = move.applied_to(@position)
+    @play(move, @squares_crossed(move))
   }
+}
+
+// Passes over a capture, or carries a piece to a wrong square. That's the one that its player moved
+// last, if it's still there. Returns false if there's no chance to.
+pub fn OneHand.commit_foul(edit self) -> Bool {
+  legal = legal_moves(@rules, @position).map(move => (move.from, move.to))
+  shirks = legal_moves(Rules { ..@rules, capturing: :optional }, @position)
+  if @rng.choice(shirks.filter(move => not legal.has((move.from, move.to)))) is some(move) {
+    @play(move, @squares_crossed(move))
+    return true
+  }
+
+  own = @position.pieces_of(@position.to_move).list()
+  from = own.first_where(square => square == @played.get(@played.size - 2)?.move.to)
+    else @rng.choice(own)
+    else return false
+  piece = @position.piece_on(from) else panic("a side's pieces are on the board")
+  wrong =
+    squares_of(@rules).filter(to => not @position.occupied().has(to) and not legal.has((from, to)))
+  to = @rng.choice(wrong) else return false
+  @play(crowned(@rules, Move { from, stops: [], to, captured: Squares.empty(), piece }), [to])
+  true
 }
 
 pub fn OneHand.pack_away(edit self) {
@@ -75,11 +103,13 @@ fn OneHand.clear(edit self, edit uncleared: List<Square>, squares: [Square]) {
   uncleared.retain(square => not squares.has(square))
 }
 
-fn OneHand.play(edit self, move: Move) {
-  (captured, way) = (move.captured.list(), @squares_crossed(move))
+// `way` is the squares that the piece goes over, up to its last.
+fn OneHand.play(edit self, move: Move, way: [Square]) {
+  @now += Duration.from_ms(@rng.below(@pace.most_thought))
+  captured = move.captured.list()
   clearing = Clearing.all[@rng.below(Clearing.all.size)]
   is_slid = @rng.chance(0.7)
-  var uncleared = copy captured, standing = move.from, is_passing = false
+  var uncleared = copy captured, standing = move.from, is_passing = false, steps = 0
   @clear(edit uncleared, if clearing is :before_it { captured[..] } else { [move.to] })
   for at, square in way {
     is_last = at == way.size - 1
@@ -88,6 +118,7 @@ fn OneHand.play(edit self, move: Move) {
     @sense("lift", standing, is_passing)
     (standing, is_passing) = (square, not is_last)
     @sense("place", standing, is_passing)
+    steps += 1
     if @may_pause and is_passing and @rng.chance(0.3) {
       @now += 5s
       @pauses.push((@played.size, square))
@@ -98,9 +129,15 @@ fn OneHand.play(edit self, move: Move) {
     }
   }
 
+  if @just_slid_to is some(square) and (uncleared.has(square) or not captured.has(square)) {
+    @standing_slides.push(@played.size - 1)
+  }
+
+  @just_slid_to = if steps > 1 { move.to } else { none }
   @played.push(Played { move, thinking: @now - @last_landing })
   @last_landing = @now
   @clear(edit uncleared, captured)
+  @position = move.applied_to(@position)
 }
 
 fn OneHand.squares_crossed(self, move: Move) -> List<Square> {
