@@ -3,10 +3,10 @@
 ## Open questions
 Logs are in the tests' shorthand, where `-32 +28` is a lift from 32 and a placement on 28.
 
-1. Should a slide that's cut short get a note? From `W:WK46,36:B1,2`, the log
-   `-46 +41 -41 +37 -37 +32 -1 +6 -32 +47` is read as 46-41, 1-6, 41-47, with no note unless the king stood
-   5 seconds on 32. Carried, it's 46-32 and then an illegal move. The rule below on slides asks for this,
-   but rules 5 and 6 would want the other reading, or a note.
+1. Which wins when a slide and an illegal reply leave the same log as a legal game with untidy hands? From
+   `W:WK49,36:B1,11`, the log `-49 +27 -27 +21 -21 +16 -11 +21` may be 49-16 and then 11 to 21. Or it's
+   49-21 and 11-16, sensed arriving first while the king is straightened. Rules 4 and 9 clash there. Rule
+   4 is kept, so the later moves decide.
 2. Should the arbiter hear of every close call? A foul, or a quick exchange, can leave the same log as a
    different legal game with untidy hands. Only the likelier reading is printed, with no note.
 3. When has a piece landed, if it's straightened so roughly that another square senses it? If that square
@@ -23,11 +23,14 @@ Logs are in the tests' shorthand, where `-32 +28` is a lift from 32 and a placem
 3. When two capture routes fit the evidence, both are shown.
 4. Sliding pieces, straightening them and clearing captures early, late or in any order don't change
    which moves are recovered.
-5. With one piece moving at a time, sliding a piece gives the same moves and thinking times as carrying
-   it there and landing at the same moment.
+5. In a game with no foul and one piece moving at a time, sliding a piece gives the same moves and
+   thinking times as carrying it there and landing at the same moment. With a foul, only rule 9 is
+   promised of a slide, and the rest of the record may differ from the carried game's.
 6. When the board stops agreeing with the moves, the arbiter is told.
 7. No thinking time is negative, and no time is charged to both players.
 8. A time that goes back never adds more than 3 hours to the clock.
+9. A piece that's slid to a legal square, and stands there until the opponent's move lands, is listed as
+   moving there, and timed there, whatever is played afterward. README.md gives the limits.
 
 ## Other rules that a user would notice
 - The federation plays the international game, and the settings may describe others.
@@ -40,9 +43,13 @@ Logs are in the tests' shorthand, where `-32 +28` is a lift from 32 and a placem
   filled again, 2 seconds or more before the piece is lifted, was only straightened, unless later moves
   show otherwise.
 - A piece that's set down, lifted and set down further along its line, with no other square changing in
-  between, is still making the same move, at any speed, if the longer move is legal and the later moves
-  can follow it. The move ends, and is timed, where the slide ends. Clearing that move's own captures as
-  the piece reaches or passes them doesn't end the slide.
+  between, is still making the same move, at any speed, if the longer move is legal. The move ends, and is
+  timed, where the slide ends. Clearing that move's own captures as the piece reaches or passes them
+  doesn't end the slide.
+  - If the piece is lifted before the opponent's move lands, the later moves decide where it ended.
+    Straightening it doesn't count, and a reply that's slid lands where its own slide ends.
+  - A reply that's taken back before anything else is played hasn't landed, so the slide can still go on
+    or be taken back. After that, the slide stays in the list.
 - A capture that's begun has to be finished. A flying piece has to land where it can capture on, if it
   can, and no piece turns straight back between jumps.
 - Crowning isn't sensed. A man is a king when the rules say so.

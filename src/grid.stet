@@ -56,6 +56,8 @@ pub fn Grid.line(self, from: Square, toward: Square) -> List<Square> {
   if squares.has(toward) { squares } else { [] }
 }
 
+pub fn Grid.are_neighbors(self, a: Square, b: Square) -> Bool { @line(a, b).first() == b }
+
 // Whether a piece that goes straight from `from` to `to` passes over `middle`.
 pub fn Grid.is_between(self, from: Square, middle: Square, to: Square) -> Bool {
   line = @line(from, to)
@@ -77,6 +79,7 @@ test "the international board" {
   expect grid.line(28, 19) == [23, 19, 14, 10, 5]
   expect grid.line(28, each(28, 29, 18, 24)) == []
   expect grid.is_between(28, 19, 10) and not grid.is_between(28, each(28, 10, 5, 24), 10)
+  expect grid.are_neighbors(28, 23) and not grid.are_neighbors(28, each(28, 19, 29))
   expect grid.parse_square("50") == 50
   expect grid.parse_square(each("0", "51", "-1", "", "a1")) is none
 }

@@ -7,7 +7,8 @@
 // later changes that decide. The cheapest guess at the end wins.
 //
 // No guess pays partway through a slide, however long and slow it is, just as none would if the
-// piece were carried.
+// piece were carried. And later changes don't decide a legal slide whose piece stands until the
+// opponent's move lands. That one is settled, and only the guesses that make it go on.
 import ./evidence {
   Packing, Table, end_of_straightening, find_packing, is_traced, shows_made, shows_undone,
 }
@@ -73,6 +74,12 @@ fn Trail.last_landing(self) -> Int {
     some(:set_up_again(first)) => first - 1
     some(:stopped(_)) => panic("a guess that has given up makes no more moves")
   }
+}
+
+// Whether the last step took a piece between this move's two ends, legally or not.
+fn Trail.ends_with(self, move: Move) -> Bool {
+  some(:played(ply, _)) = @history?.entry else return false
+  ply.step.move() is some(last) and (last.from, last.to) == (move.from, move.to)
 }
 
 type Guess {
@@ -145,6 +152,7 @@ type Search {
   placed_at: List<Int> = List.filled(most_squares + 1, -1),
   lifted_at: List<Int> = List.filled(most_squares + 1, -1),
   slide_end: Int = 0,      // The change that ends the latest slide.
+  settled_at: Int = -1,    // The change that ended the latest slide to be settled.
   guesses: List<Guess>,    // The cheapest is first.
   stopped: Trail? = none,  // The cheapest guess that has given up.
 }
@@ -201,6 +209,16 @@ fn Search.advance(edit self) {
     pending.push(Branch { table: Table.new(@rules.start), trail })
   }
 
+  if @slide_to_settle() is some((move, start)) {
+    @settled_at = @at
+    pending.retain(branch => branch.trail.ends_with(move))
+
+    // The piece may have landed already, and only been straightened roughly since.
+    @guesses.retain(guess => {
+      guess.landed > start and guess.trail.ends_with(move) and not guess.was_taken_back
+    })
+  }
+
   var guesses = @merge(replace(edit @guesses, []), pending)
   if not @is_mid_slide() {
     for edit guess in guesses { guess.charge(change.board, is_at_rest) }
@@ -209,10 +227,13 @@ fn Search.advance(edit self) {
   }
 
   guesses = cheapest_guesses(guesses)
-  least = min(stopped.cost, guesses.first()?.trail.cost else stopped.cost)
+
+  // Giving up can't lose a settled slide.
+  @stopped = if @settled_at == @at { none } else { stopped }
+  cheapest = guesses.first()?.trail.cost else stopped.cost
+  least = min(cheapest, @stopped?.cost else cheapest)
   guesses.retain(guess => guess.trail.cost <= least + cost_margin)
   @guesses = guesses
-  @stopped = stopped
   @at += 1
 }
 
@@ -272,6 +293,73 @@ fn Search.tracks_through(self, touchdown: Touchdown) -> List<Track> {
   }
 
   tracks
+}
+
+// Returns the legal move that a slide has just made, and the change that began it, if its piece
+// will still be standing there when the opponent's move lands.
+fn Search.slide_to_settle(self) -> (Move, Int)? {
+  if @is_mid_slide() { return none }
+  touchdown = try Touchdown.after(@recording, @at)
+  board = @recording.changes[@at].board
+  for guess in @guesses {
+    for move in guess.replies {
+      if move.to != touchdown.square or not shows_made(board, move) { continue }
+      after = move.applied_to(guess.table.position)
+      if not touchdown.stands_until_reply(@rules.board, @recording, move.from, after) { continue }
+      start = touchdown.start_of_slide(@rules.board, @recording, move) else continue
+      if @is_likeliest_before(guess, move.from, start) and not @may_be_opponents(touchdown, after) {
+        return (move, start)
+      }
+    }
+  }
+
+  none
+}
+
+// Whether this guess gave the best account of the board as a piece left `from`, at the change
+// `start`. To one that has missed a move, other hands' work can look like a slide.
+fn Search.is_likeliest_before(self, guess: Guess, from: Square, start: Int) -> Bool {
+  // A piece that only got there since the last move is already partway through a slide.
+  if not @recording.board_before(guess.landed + 1).has(from) { return false }
+
+  // What's sensed arriving before the piece has left may be another that was in the air.
+  if @recording.changes[start].action is :place
+      and not guess.table.missing(@recording.board_before(start)).is_empty() {
+    return false
+  }
+
+  // Another guess may need that very change for its last move.
+  likeliest = @guesses.filter(other => other.landed <= start).min_by(other => {
+    other.table.strays(@recording.board_before(max(start, other.landed + 1))).count()
+  })
+
+  likeliest?.table == guess.table
+}
+
+// Whether the slide may have ended a step earlier, and this be an opponent's piece, which was
+// already in the air or is sensed arriving first. What looks like the reply is then something else.
+fn Search.may_be_opponents(self, touchdown: Touchdown, after: Position) -> Bool {
+  (later, to) = (@recording.changes[@at + 1..], touchdown.square)
+  next = later.first_where(
+    change => change.action is :place and not touchdown.others.has(change.square)
+  ) else return false
+  lifted = after.pieces_of(after.to_move).difference(later[0].board)
+  rivals = @guesses.flat_map(
+    guess => guess.replies.filter(move => move.to == to and lifted.has(move.from))
+  )
+
+  if rivals.is_empty() { return false }
+
+  // It may be the slid piece going back, if that was only straightened. Against a slide that kept
+  // to its line, that takes a reply that isn't legal, and a rival from the next square.
+  is_put_back = next.square == touchdown.left
+  if is_put_back and @at != @slide_end { return true }
+  if legal_moves(@rules, after).any(move => shows_made(next.board, move)) { return false }
+  if is_put_back and rivals.any(move => @rules.board.are_neighbors(move.from, to)) { return true }
+
+  // Or the slid piece was captured, and another of its side is making the move after that.
+  rivals.any(move => move.is_capture())
+    and not after.pieces_of(after.to_move.opponent()).difference(next.board).is_empty()
 }
 
 // Returns the cheapest way to have given up before the current change.
@@ -334,7 +422,8 @@ fn Search.legal_branches(self, guess: Guess, extra_cost: Int = 0) -> List<Branch
 fn Search.branches(self, guess: Guess) -> List<Branch> {
   board = @recording.changes[@at].board
   var branches = @legal_branches(guess)
-  if guess.retracted(board) is some(branch) { branches.push(branch) }
+  is_settled = guess.landed <= @settled_at
+  if not is_settled and guess.retracted(board) is some(branch) { branches.push(branch) }
 
   missing = guess.table.missing(board)
   if missing.is_empty() { return branches }

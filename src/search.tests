@@ -99,6 +99,64 @@ test "or if the later moves couldn't follow the longer one" {
   expect moves_from("B:W15,36:BK5,1 -5 +10 -10 +14 -14 +19 -19 -15 +4 -1 +6") == "5-10 15x4 1-6"
 }
 
+// From 41, which it crosses, the king could go on to 47. From 32 it can't.
+const slid_to_32 = "W:WK46,36:B1,2 -46 +41 -41 +37 -37 +32"
+
+test "a slide stands once the reply lands, however the piece got there" {
+  slide = each(
+    "+41 -46 +37 -41 +32 -37",
+    "-46 +41 -41 +32",
+    "-46 +41 -41 +37 -37 +32 -32 +28 -28 +32",
+    "-46 +41 -2 +2 -41 +37 -37 +37 -37 +32",
+    "-1 -46 +41 -41 +37 -37 +32 +1",
+    "-46 +41 -41 +37 -37 +32 -32 +32 -36 +36",
+  )
+
+  expect moves_from("W:WK46,36:B1,2 {slide} -1 +6 -32 +47 -2 +7") == "46-32 1-6 (32-47) 2-7"
+}
+
+test "and however the reply did" {
+  reply = each("+6 -1", "-2 +8 -8 +2 -1 +6", "-1 +7 -7 +6", "-1 -32 +32 +6")
+  expect moves_from("{slid_to_32} {reply} -32 +47 -2 +7") == "46-32 1-6 (32-47) 2-7"
+  expect moves_from("W:WK46,36:BK1,2 -46 +41 -41 +32 -1 +7 -7 +12 -32 +47") == "46-32 1-12 (32-47)"
+}
+
+test "even if its own side moves out of turn first" {
+  expect moves_from("{slid_to_32} -36 +31 -1 +6 -32 +47 9s -2 +7 9s -31 +26")
+    == "46-32 (36-31) 1-6 (32-47) 2-7 31-26"
+}
+
+test "or if a foul puts the pieces back where they were" {
+  expect moves_from("{slid_to_32} -1 +6 -32 +46 -6 +1") == "46-32 1-6 32-46 (6-1)"
+}
+
+test "a slid capture stands too" {
+  capture = each("-37 -46 +41 -41 +37 -37 +32 -32 +28", "-46 +32 -32 +28 -37")
+  expect moves_from("W:WK46,36:B1,2,37 {capture} -1 +6 -28 +49") == "46x28 1-6 (28-49)"
+}
+
+test "so does a slide whose piece is captured, and not yet cleared" {
+  expect moves_from("W:WK46,36:B19,23 -46 +37 -37 +32 -32 +28 -23 +32") == "46-28 23x32"
+}
+
+test "a reply that's taken back at once settles nothing" {
+  expect moves_from("{slid_to_32} -1 +6 -6 +1 -32 +28 -2 +7") == "46-28 2-7"
+  expect moves_from("{slid_to_32} -1 +6 -6 +1 -32 +46 -36 +31") == "36-31"
+}
+
+test "nor does one that's still sliding when the piece is lifted" {
+  dragged = "-5 +10 -10 +14 -14 +19"
+  expect moves_from("B:W15,36:BK5,1 {dragged} -15 +10 -19 -10 +4 -1 +6") == "5-10 15x4 1-6"
+}
+
+test "a piece that's straightened as the reply arrives hasn't slid on" {
+  expect moves_from("W:WK46,36:B1,2 -46 +28 -28 +7 -1 +28 9s -36 +31") == "46-28 1-7 36-31"
+}
+
+test "nor is a piece that's held up during a slide the reply" {
+  expect moves_from("W:WK46,36:B1,2 +41 -46 +37 -41 -1 +32 -37 +1 -2 +7") == "46-32 2-7"
+}
+
 test "two pieces that pass each other on a line aren't one slide" {
   rules = Rules { ..international(), capturing: :optional }
   log = log_of("W:WK46:B1,K23 -46 +28 -23 +19 -28 {each("+14 -19", "-19 +14")}")
