@@ -7,15 +7,8 @@ Logs are in the tests' shorthand, where `-32 +28` is a lift from 32 and a placem
    `W:WK49,36:B1,11`, the log `-49 +27 -27 +21 -21 +16 -11 +21` may be 49-16 and then 11 to 21. Or it's
    49-21 and 11-16, sensed arriving first while the king is straightened. Rules 4 and 9 clash there. Rule
    4 is kept, so the later moves decide.
-2. Should the arbiter hear of every close call? A foul, or a quick exchange, can leave the same log as a
-   different legal game with untidy hands. Only the likelier reading is printed, with no note.
-3. When has a piece landed, if it's straightened so roughly that another square senses it? If that square
-   is on its line, this counts as a slide or a take-back, even a minute later, so the mover is charged for
-   that minute. A time limit would stop that, but slides are promised at any speed.
-4. Should a captured piece that's cleared and later put back get a note at once? It counts as not cleared,
-   so it gets one after three moves, and none if the game ends first.
-5. Are boards over 10 by 10 needed with flying kings along rows and columns? Every capture route is listed,
-   with no limit on time or memory, and their number grows exponentially with the pieces.
+2. Should a long gap forward get a note? A mistyped hour that goes forward is believed. So is one that
+   passes for midnight, and then `23:00:02`, `01:00:03`, `23:00:04` still adds a day.
 
 ## Rules that must always hold
 1. Every printed move is legal, under the supplied rules, from the position before it.
@@ -36,6 +29,8 @@ Logs are in the tests' shorthand, where `-32 +28` is a lift from 32 and a placem
 - The federation plays the international game, and the settings may describe others.
 - An illegal move that the players let stand is never printed as a move. The list resumes from a
   position that's printed in full.
+- A close call gets no note. Where a foul or a quick exchange leaves the same log as another legal game
+  with untidy hands, the likelier reading is printed.
 - A move's thinking time runs from the last move's landing to its own. Clearing captures and
   straightening afterward don't move a landing. With no `game` or `position` line, the first move's time
   is unknown, and is left out of the total. A piece that's lost doesn't restart the clock.
@@ -50,6 +45,9 @@ Logs are in the tests' shorthand, where `-32 +28` is a lift from 32 and a placem
     Straightening it doesn't count, and a reply that's slid lands where its own slide ends.
   - A reply that's taken back before anything else is played hasn't landed, so the slide can still go on
     or be taken back. After that, the slide stays in the list.
+- A piece that's sensed on another square of its line is slid or taken back, with no time limit, even if
+  it was only straightened roughly. The note for standing 5 seconds tells the arbiter.
+- A captured piece that's cleared and then put back counts as not cleared.
 - A capture that's begun has to be finished. A flying piece has to land where it can capture on, if it
   can, and no piece turns straight back between jumps.
 - Crowning isn't sensed. A man is a king when the rules say so.
