@@ -1,14 +1,7 @@
 # Notes
 
 ## Open questions
-Logs are in the tests' shorthand, where `-32 +28` is a lift from 32 and a placement on 28.
-
-1. Which wins when a slide and an illegal reply leave the same log as a legal game with untidy hands? From
-   `W:WK49,36:B1,11`, the log `-49 +27 -27 +21 -21 +16 -11 +21` may be 49-16 and then 11 to 21. Or it's
-   49-21 and 11-16, sensed arriving first while the king is straightened. Rules 4 and 9 clash there. Rule
-   4 is kept, so the later moves decide.
-2. Should a long gap forward get a note? A mistyped hour that goes forward is believed. So is one that
-   passes for midnight, and then `23:00:02`, `01:00:03`, `23:00:04` still adds a day.
+None.
 
 ## Rules that must always hold
 1. Every printed move is legal, under the supplied rules, from the position before it.
@@ -19,11 +12,16 @@ Logs are in the tests' shorthand, where `-32 +28` is a lift from 32 and a placem
 5. In a game with no foul and one piece moving at a time, sliding a piece gives the same moves and
    thinking times as carrying it there and landing at the same moment. With a foul, only rule 9 is
    promised of a slide, and the rest of the record may differ from the carried game's.
-6. When the board stops agreeing with the moves, the arbiter is told.
+6. When the board stops agreeing with the moves, before any result, the arbiter is told.
 7. No thinking time is negative, and no time is charged to both players.
 8. A time that goes back never adds more than 3 hours to the clock.
 9. A piece that's slid to a legal square, and stands there until the opponent's move lands, is listed as
-   moving there, and timed there, whatever is played afterward. README.md gives the limits.
+   moving there, and timed there, whatever is played afterward. README.md gives the limits. Where a slide
+   and an illegal reply leave the same log as a legal game with untidy hands, rule 4 wins.
+10. No lift or placement between a result and the next `game` line changes any game.
+11. Replaying the PDN gives exactly the report's moves, routes and positions, whatever a title or a tag
+    contains.
+12. Every note in the report is in the PDN too.
 
 ## Other rules that a user would notice
 - The federation plays the international game, and the settings may describe others.
@@ -34,6 +32,7 @@ Logs are in the tests' shorthand, where `-32 +28` is a lift from 32 and a placem
 - A move's thinking time runs from the last move's landing to its own. Clearing captures and
   straightening afterward don't move a landing. With no `game` or `position` line, the first move's time
   is unknown, and is left out of the total. A piece that's lost doesn't restart the clock.
+- A long gap forward gets no note, so a mistyped hour that goes forward, or passes for midnight, is believed.
 - A piece may be sensed on its new square before it leaves the old one. But a square that's emptied and
   filled again, 2 seconds or more before the piece is lifted, was only straightened, unless later moves
   show otherwise.
@@ -73,7 +72,16 @@ Logs are in the tests' shorthand, where `-32 +28` is a lift from 32 and a placem
     first route, or on the square that it started from;
   - a piece that's missing or stray through two moves, or captured and not cleared through three;
   - a lift from an empty square, or a placement on an occupied one, even while the pieces are packed away;
-  - a game that ends with the board out of place, unless the pieces were only lifted until none was left.
-- Pieces that are set up again begin a new game, even with no `game` line. The old game gets a note,
-  because the changes in between could hide moves, and the first of them can pass for a move or undo one.
+  - a game that ends with the board out of place, unless the pieces were only lifted until none was left;
+  - a result that isn't a win for the other side, when the side to move has no move left. That goes for
+    `0-0` too, and for a game with no moves.
+- Until a result is logged, pieces that are set up again begin a new game, even with no `game` line. The
+  old game gets a note, because the changes in between could hide moves, and the first of them can pass for
+  a move or undo one. The last game that's listed gets the result, even if it only has notes.
+- A game is read as if the log ended at its result. So a piece that lands after the result hasn't moved, and
+  a capture that ends where it began has to be cleared before it.
+- A result with no line before it is a game with no title and no moves.
+- PDN's tag names are compared letter for letter, so `Event` and `event` are two tags. A value may be empty,
+  but the `=` is needed.
+- In PDN, notes about the same position keep the report's order.
 - A line of the log that can't be read refuses the whole log.
