@@ -2,15 +2,15 @@
 import ./evidence { Table }
 import ./oddities { Oddity, find_oddities }
 import ./position { Position }
-import ./recording { Change, Recording }
+import ./recording { Change, Mark, Recording }
 import ./scoresheet { Scoresheet, Turn, records }
 import ./search { Reading }
 import ./squares { Square, Squares }
 import ./steps { Irregularity }
 
 pub type Concern =
-  | unsure_capture     // Routes that leave different positions fit the evidence.
-  | impossible_change  // A lift from an empty square, or a placement on an occupied one.
+  | unsure_capture             // Routes that leave different positions fit the evidence.
+  | impossible_change(Change)  // A lift from an empty square, or a placement on an occupied one.
   | irregular(Irregularity)
   | oddity(Oddity)
   | loose_end(LooseEnd)
@@ -23,8 +23,8 @@ pub data LooseEnd {
   is_set_up_again: Bool,
 }
 
-// `change` is where it begins in the log, and `turn` is how many turns had been played by then.
-pub data Note { change: Change, turn: Int, concern: Concern }
+// `mark` is where it begins in the log, and `turn` is how many turns had been played by then.
+pub data Note { mark: Mark, turn: Int, concern: Concern }
 
 type Audit {
   recording: read Recording,
@@ -65,7 +65,7 @@ spec fn was_captured(reading: Reading, square: Square) -> Bool {
 }
 
 spec fn reports(note: Note, change: Change) -> Bool {
-  (note.concern is :impossible_change and note.change == change)
+  (note.concern == :impossible_change(change) and note.mark == change.mark)
     or (note.concern is :loose_end(end) and end.changes.has(change))
 }
 
@@ -125,7 +125,7 @@ pub fn find_notes(recording: Recording, reading: Reading, sheet: Scoresheet) -> 
   checked = if loose_end is none { reading.end } else { audit.settled() }
   var notes = audit.doubtful_turns() + audit.impossible_changes(checked) + audit.oddities()
   if loose_end is some(note) { notes.push(note) }
-  notes.sorted_by(note => note.change.mark.line)
+  notes.sorted_by(note => note.mark.line)
 }
 
 fn Audit.doubtful_turns(self) -> List<Note> {
@@ -135,11 +135,11 @@ fn Audit.doubtful_turns(self) -> List<Note> {
   var notes = List<Note>()
   for at, turn in @sheet.turns {
     ply = @reading.plies[at]
-    change = @recording.changes[ply.landed]
+    mark = @recording.changes[ply.landed].mark
     if ply.step is :irregular(irregularity) {
-      notes.push(Note { change, turn: at, concern: :irregular(irregularity) })
+      notes.push(Note { mark, turn: at, concern: :irregular(irregularity) })
     } else if turn.routes.any(route => route.applied_to(turn.before) != turn.after) {
-      notes.push(Note { change, turn: at, concern: :unsure_capture })
+      notes.push(Note { mark, turn: at, concern: :unsure_capture })
     }
   }
 
@@ -158,7 +158,7 @@ fn Audit.impossible_changes(self, end: Int) -> List<Note> {
     change = @recording.changes[at]
     if @recording.board_before(at).has(change.square) == (change.action is :place) {
       turn = @reading.plies.partition_point(ply => ply.landed < at)
-      notes.push(Note { change, turn, concern: :impossible_change })
+      notes.push(Note { mark: change.mark, turn, concern: :impossible_change(change) })
     }
   }
 
@@ -167,7 +167,8 @@ fn Audit.impossible_changes(self, end: Int) -> List<Note> {
 
 fn Audit.oddities(self) -> List<Note> {
   find_oddities(@sheet.rules.board, @recording, @reading, @tables, @settled()).map(oddity => {
-    Note { change: @recording.changes[oddity.since], turn: oddity.turn, concern: :oddity(oddity) }
+    mark = @recording.changes[oddity.since].mark
+    Note { mark, turn: oddity.turn, concern: :oddity(oddity) }
   })
 }
 
@@ -201,6 +202,6 @@ fn Audit.loose_end(self) -> Note? {
     is_set_up_again: board == @sheet.rules.start.occupied(),
   }
 
-  change = @recording.changes[min(settled, end - 1)]
-  Note { change, turn: @sheet.turns.size, concern: :loose_end(loose_end) }
+  mark = @recording.changes[min(settled, end - 1)].mark
+  Note { mark, turn: @sheet.turns.size, concern: :loose_end(loose_end) }
 }

@@ -3,21 +3,23 @@ import ./games { recover_games }
 import ./hands { Hands }
 import ./one_hand { OneHand, Pace }
 import ./rules { Rules }
-import ./samples { Variant, log_of, recording_of }
+import ./samples { Variant, change_at, log_of, recording_of }
 import ./witness { expect_arbiter_told }
 
 // Describes each note by its concern, its turn and its first change.
 fn notes(shorthand: Str, variant: Variant = :international) -> List<Text> {
   rules = variant.rules()
-  games = recover_games(rules, recording_of(rules, log_of(shorthand)))
-  games[0].notes.map(note => {
+  recording = recording_of(rules, log_of(shorthand))
+  recover_games(rules, recording)[0].notes.map(note => {
     concern: Text = match note.concern {
       :loose_end(end) => "loose_end [{end.missing}] [{end.strays}]"
       :oddity(oddity) => "{oddity.kind} {oddity.square} for {oddity.time}, {oddity.moves} moves"
+      :impossible_change(_) => "impossible_change"
       else => "{note.concern}"
     }
 
-    "{concern} after {note.turn}: {note.change.action.name} {note.change.square}"
+    change = change_at(recording, note.mark)
+    "{concern} after {note.turn}: {change.action.name} {change.square}"
   })
 }
 

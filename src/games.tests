@@ -2,7 +2,7 @@ import random
 import ./hands { Foul, Hands, Played }
 import ./moves { Move, legal_moves }
 import ./one_hand { OneHand, Pace }
-import ./samples { Variant, international, log_of, position_of, recording_of }
+import ./samples { Variant, change_at, international, log_of, position_of, recording_of }
 import ./squares { Square, Squares }
 import ./witness { expect_arbiter_told }
 
@@ -78,15 +78,17 @@ test "each pause partway through a slide gets a note, and doesn't end the move" 
   (rules, seed) = (each(Variant.all).rules(), each(0..25))
   var hand = OneHand.new(rules, seed, :calm, may_pause: true)
   hand.play_game(16)
-  game = recover_games(rules, recording_of(rules, hand.slid))[0]
+  recording = recording_of(rules, hand.slid)
+  game = recover_games(rules, recording)[0]
   expect game.sheet.turns.map(turn => turn.thinking() else 0s)
     == hand.played.map(played => played.thinking)
 
   // A player may pause at a stop of the route that's listed first.
   noted = game.notes.filter(note => note.concern is :oddity(_))
-  expect noted.map(note => (note.turn, note.change.square)) == hand.pauses.filter(
-    ((turn, square)) => not game.sheet.turns[turn].routes[0].stops.has(square)
-  )
+  expect noted.map(note => (note.turn, change_at(recording, note.mark).square))
+    == hand.pauses.filter(
+      ((turn, square)) => not game.sheet.turns[turn].routes[0].stops.has(square)
+    )
 }
 
 test "a move that stands and is taken back gets a note, isn't listed, and moves no landing" {
@@ -95,9 +97,10 @@ test "a move that stands and is taken back gets a note, isn't listed, and moves 
   var hands = Hands.new(rules, each(0..6), 0.0)
   var stood = List<(Int, Square)>()
   for turn in 0..50 { stood.push((turn, hands.think_again() else break)) }
-  game = recover_games(rules, recording_of(rules, hands.log))[0]
+  recording = recording_of(rules, hands.log)
+  game = recover_games(rules, recording)[0]
   expect_played(game, hands.played)
-  expect game.notes.map(note => (note.turn, note.change.square))
+  expect game.notes.map(note => (note.turn, change_at(recording, note.mark).square))
     == stood.filter(((turn, square)) => not game.sheet.turns[turn].routes[0].stops.has(square))
 }
 
@@ -194,7 +197,7 @@ test "so is one by any piece, under any rules, at any point in the game" {
   (note, turns) = (games[0].notes[0], games[0].sheet.turns)
   if misread_fouls.has((variant, foul, seed)) {
     began = turns[fouled - 1].ended
-    expect began < note.change.time <= began + hands.played[fouled].thinking
+    expect began < change_at(recording, note.mark).time <= began + hands.played[fouled].thinking
     return
   }
 

@@ -1,12 +1,13 @@
 // Writes out the recovered games.
 import printf
 import unicode
-import ./attention { LooseEnd, Note }
+import ./attention { Concern, LooseEnd, Note }
 import ./diagram { diagram }
 import ./games { Game }
 import ./moves { Move, legal_moves }
 import ./oddities { Oddity }
 import ./position { Position, Side }
+import ./recording { Change }
 import ./rules { Rules }
 import ./scoresheet { Scoresheet }
 
@@ -75,26 +76,25 @@ fn summary(sheet: Scoresheet) -> Text {
 }
 
 fn note_text(sheet: Scoresheet, move_number: Int, note: Note) -> Text {
-  (position, mark) = (sheet.position_after(note.turn), note.change.mark)
+  (position, mark) = (sheet.position_after(note.turn), note.mark)
   heading =
     "Move {move_number}, {position.to_move.title} to play (line {mark.line}, at {mark.stamp})"
-  lines = concern_lines(note, position)
+  lines = concern_lines(note.concern, position)
     + forced_captures(sheet.rules, position)
     + diagram(sheet.rules.board, position)
     + [position.fen()]
   "{heading}\n{lines.map(line => "  {line}\n").join("")}"
 }
 
-fn concern_lines(note: Note, position: Position) -> List<Text> {
-  square = note.change.square
-  match note.concern {
+fn concern_lines(concern: Concern, position: Position) -> List<Text> {
+  match concern {
     :unsure_capture => [
       "The routes that fit leave different positions. The list goes on from the first.",
     ]
-    :impossible_change if note.change.action is :lift => [
+    :impossible_change(Change { action: :lift, square, .. }) => [
       "A lift was sensed from {square}, which was empty. The board may have missed a change.",
     ]
-    :impossible_change => [
+    :impossible_change(Change { action: :place, square, .. }) => [
       "A placement was sensed on {square}, which was occupied. The board may have missed a change.",
     ]
     :irregular(:illegal_move(move)) => [illegal_move_text(move, position)]

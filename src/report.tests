@@ -83,7 +83,7 @@ fn expect_true_summary(book: Rulebook, turns: [Turn], last: Setup, printed: Prin
 }
 
 fn expect_true_note(book: Rulebook, note: Note, setup: Setup, printed: PrintedNote) {
-  expect (printed.line, printed.stamp) == (note.change.mark.line, note.change.mark.stamp)
+  expect (printed.line, printed.stamp) == (note.mark.line, note.mark.stamp)
   rows = book.cells[book.cells.size - 1].0 + 1
   drawing = printed.body.last_items(rows + 1)
   expect printed.to_play == setup.to_move and read_fen(drawing[rows]) == setup

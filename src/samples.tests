@@ -2,7 +2,7 @@
 import ./board_log { parse_log }
 import ./grid { Grid }
 import ./position { Position, parse_fen }
-import ./recording { Recording }
+import ./recording { Change, Mark, Recording }
 import ./rules { Powers, Rules, parse_rules }
 
 pub const international_json: [u8] = embed "../rules/international.json"
@@ -75,4 +75,8 @@ pub fn timed_log_of(shorthand: Str) -> Text {
 pub fn recording_of(rules: Rules, log: Str) -> Recording {
   recordings = parse_log(rules, log) catch e { panic("line {e.line} of a test's log is wrong") }
   recordings[0]
+}
+
+pub fn change_at(recording: Recording, mark: Mark) -> Change {
+  recording.changes.first_where(change => change.mark == mark) else panic("no change is there")
 }

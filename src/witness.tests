@@ -64,15 +64,15 @@ fn first_disagreement(recording: Recording, sheet: Scoresheet) -> Int? {
 pub fn expect_arbiter_told(recording: Recording, game: Game) {
   for line in impossible_lines(recording) {
     expect game.notes.any(note => match note.concern {
-      :impossible_change => note.change.mark.line == line
-      :loose_end(_) => note.change.mark.line <= line
+      :impossible_change(_) => note.mark.line == line
+      :loose_end(_) => note.mark.line <= line
       else => false
     })
   }
 
   if first_disagreement(recording, game.sheet) is some(line) {
     expect game.notes.any(
-      note => note.concern is :oddity(_) | :loose_end(_) and note.change.mark.line <= line
+      note => note.concern is :oddity(_) | :loose_end(_) and note.mark.line <= line
     )
   }
 }
