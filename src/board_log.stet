@@ -1,21 +1,24 @@
 // Reads a board's log, whose format is in README.md.
+import ./outcome { parse_outcome }
 import ./position { parse_fen }
-import ./recording { Action, Mark, Recording }
+import ./recording { Action, Ending, Mark, Recording }
 import ./rules { Rules }
 
 pub table Problem | message: Str {
   not_utf8        | "the line isn't UTF-8"
   bad_time        | "expected a time, such as 14:05:09.25 or 312.5"
-  bad_word        | "expected lift, place, game or position after the time"
+  bad_word        | "expected lift, place, game, position or result after the time"
   bad_square      | "expected the number of a square on this board"
   bad_position    | "expected a position on this board, such as W:W31-50:B1-20"
+  bad_result      | "expected a result of 2-0, 1-1, 0-2 or 0-0"
   late_position   | "a position has to come before the game's first lift or placement"
+  after_result    | "the game already has a result, so a game line has to come first"
   out_of_order    | "the time is earlier than the one before it"
 }
 
 pub data BadLine { line: Int, problem: Problem }
 
-// Returns a recording for each `game` line, and one for any changes before the first of those.
+// Returns a recording for each `game` line, and one for any lines before the first of those.
 pub fn parse_log(rules: Rules, log: [u8]) -> List<Recording> {
   var recordings = List<Recording>(), clock = LogClock {}, line = 0
   for bytes in (log.strip_prefix("\u{feff}") else log).split('\n') {
@@ -47,6 +50,7 @@ fn add_line(
 
   if recordings.is_empty() { recordings.push(Recording.new("", none, rules.start)) }
   edit current = recordings[recordings.size - 1]
+  if verb is "position" | "result" and current.ending is not none { fail Problem.after_result }
   if verb == "position" {
     if not current.changes.is_empty() { fail Problem.late_position }
     start = parse_fen(rules.board, rest) else fail Problem.bad_position
@@ -54,9 +58,14 @@ fn add_line(
     return
   }
 
+  mark = Mark { line, stamp: words[0] }
+  if verb == "result" {
+    return current.end(Ending { mark, outcome: parse_outcome(rest) else fail Problem.bad_result })
+  }
+
   action = Action.from_name(verb) else fail Problem.bad_word
   square = rules.board.parse_square(rest) else fail Problem.bad_square
-  current.add(Mark { line, stamp: words[0] }, time, action, square)
+  current.add(mark, time, action, square)
 }
 
 // A time of day that goes back, and would make a longer gap than this, is taken to be mistyped.

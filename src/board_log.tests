@@ -35,12 +35,38 @@ test "a line that can't be read is refused, by its number" {
     ("7 drop 32", Problem.bad_word),
     ("7 lift 51", Problem.bad_square),
     ("7 lift 31 32", Problem.bad_square),
+    ("7 result", Problem.bad_result),
+    ("7 result 1-0", Problem.bad_result),
+    ("7 result *", Problem.bad_result),
+    ("7 result 2-0 resigned", Problem.bad_result),
+    ("4 result 2-0", Problem.out_of_order),
     ("7 position W:W1:B2", Problem.late_position),
     ("4 lift 31", Problem.out_of_order),
     ("0:00:04.9 place 28", Problem.out_of_order),
   )
 
   expect read_log("5 lift 32\n{text}") fails BadLine { line: 2, problem }
+}
+
+test "so is one that can't follow a result" {
+  (text, problem) = each(
+    ("9 result 2-0", Problem.after_result),
+    ("9 position W:W1:B2", Problem.after_result),
+    ("9 lift 51", Problem.bad_square),
+    ("9 drop 32", Problem.bad_word),
+    ("6 lift 32", Problem.out_of_order),
+  )
+
+  before = each("5 game\n7 result 2-0", "5 result 2-0\n7 lift 32")
+  expect read_log("{before}\n{text}") fails BadLine { line: 3, problem }
+}
+
+test "a result ends the recording, until the next game line" {
+  score = each("2-0", "1-1", "0-2", "0-0")
+  games = read_log("1 lift 32\n2 result {score}\n3 place 28\n0 game\n0 position W:W1:B2\n1 lift 1")
+  expect games.map(game => game.changes.map(change => change.mark.line)) == [[1], [6]]
+  expect games[0].ending?.outcome.score == score and games[1].ending is none
+  expect games[0].ending?.mark == Mark { line: 2, stamp: "2" }
 }
 
 expect read_log("1 position W:W51:B2") fails BadLine { line: 1, problem: :bad_position }

@@ -2,13 +2,14 @@
 import ./attention {
   Note, doubts_are_noted, ending_is_noted, find_notes, impossible_changes_are_noted, is_record_of,
 }
+import ./outcome { Outcome }
 import ./recording { Recording }
 import ./routes { Choice }
 import ./rules { Rules }
 import ./scoresheet { Scoresheet, records }
 import ./search { Reading, read_games }
 
-pub data Game { title: Text, sheet: Scoresheet, notes: List<Note> }
+pub data Game { title: Text, sheet: Scoresheet, notes: List<Note>, outcome: Outcome? = none }
 
 spec fn is_game_of(game: Game, recording: Recording, reading: Reading) -> Bool {
   is_record_of(game.sheet, reading)
@@ -26,7 +27,7 @@ pub fn recover_games(rules: Rules, recording: Recording) -> List<Game> {
     }
   }
 
-  read_games(rules, recording).filter_map(reading => {
+  var games = read_games(rules, recording).filter_map(reading => {
     // The log's `game` line only speaks of the first. Pieces that are set up again and left aren't
     // a game.
     is_first = reading.first == 0
@@ -35,6 +36,9 @@ pub fn recover_games(rules: Rules, recording: Recording) -> List<Game> {
     if not is_first and sheet.turns.is_empty() and notes.is_empty() { return none }
     Game { title: if is_first { recording.title } else { "" }, sheet, notes }
   })
+
+  if recording.ending is some(ending) { games[games.size - 1].outcome = ending.outcome }
+  games
 }
 
 fn write_up(

@@ -306,3 +306,37 @@ test "whatever is sensed, the moves are legal, and no mismatch goes unreported" 
     and board.difference(position.occupied()).difference(captured).is_empty()
   expect is_in_place or board.is_empty() or not game.notes.is_empty()
 }
+
+// Puts a result after this many of a log's lines, at the time of the last of them.
+fn with_result(lines: [Str], count: Int) -> Text {
+  result_line = "{lines[count - 1].cut(' ').0} result 1-1"
+  "{lines[..count].join("\n")}\n{result_line}\n{lines[count..].join("\n")}"
+}
+
+test "wherever a result comes, the games are those of a log that ends there" {
+  set_time_limit(120s)
+  (rules, seed) = (each(Variant.all).rules(), each(0..12))
+  var rng = random.new(seed), hands = Hands.new(rules, seed, 0.3)
+  hands.play_game(12)
+  hands.set_up_again()
+  hands.play_game(12)
+  hands.pack_away()
+  lines = hands.log.lines()
+  count = rng.between(1, lines.size)
+
+  var expected = recover_games(rules, recording_of(rules, lines[..count].join("\n")))
+  expected[expected.size - 1].outcome = :draw
+  expect recover_games(rules, recording_of(rules, with_result(lines, count))) == expected
+}
+
+test "the last game that's listed gets the result, though the pieces are set up after it" {
+  rules = international()
+  var hands = Hands.new(rules, 0, 0.0)
+  for _ in 0..2 {
+    hands.play_game(30)
+    hands.set_up_again()
+  }
+
+  games = recover_games(rules, recording_of(rules, "{hands.log}9999 result 0-2"))
+  expect games.map(game => game.outcome) == [none, :black_wins]
+}

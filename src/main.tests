@@ -477,3 +477,79 @@ test "nor when it's slid along a column" with scenarios {
     """
   expect_report(log, report, orthogonal_json, exit_code: 1)
 }
+
+test "a result ends its game, and is printed after the summary" with scenarios {
+  log = """
+    14:00:00 game Diop - Ndiaye
+    14:00:03 lift 32
+    14:00:04 place 28
+    14:00:10 lift 19
+    14:00:11 place 23
+    14:00:20 lift 28
+    14:00:21 place 19
+    14:00:22 lift 23
+    14:05:00 result 1-1
+    14:05:10 lift 14
+    14:05:11 place 23
+    14:05:12 lift 19
+    14:06:00 lift 23
+    14:06:01 place 14
+    14:06:02 place 19
+    14:06:03 place 32
+    14:06:04 place 32
+    15:00:00 game Sarr - Fall
+    16:00:00 result 0-2
+    17:00:00 game Ba - Gueye
+    17:00:05 lift 33
+    17:00:06 place 29
+    """
+  stdout = """
+    Game 1: Diop - Ndiaye
+
+    Move  Side   Thinking  Played
+       1  White    0:04.0  32-28
+       1  Black    0:07.0  19-23
+       2  White    0:10.0  28x19 takes 23
+
+    Thinking time: White 0:14.0, Black 0:07.0
+    Final position: B:W19,31,33-50:B1-18,20
+    Result: 1-1
+
+    Game 2: Sarr - Fall
+
+    No moves.
+    Result: 0-2
+
+    Game 3: Ba - Gueye
+
+    Move  Side   Thinking  Played
+       1  White    0:06.0  33-29
+
+    Thinking time: White 0:06.0, Black 0:00.0
+    Final position: B:W29,31,32,34-50:B1-20
+
+    """
+  with_tool(() => { expect run_on(log) == CommandResult { stdout } })
+}
+
+test "a result by itself is a game with no moves" with scenarios {
+  with_tool(() => {
+    expect run_on("5 result 0-0") == CommandResult { stdout: "Game 1\n\nNo moves.\nResult: 0-0\n" }
+  })
+}
+
+test "a second result with no game line before it is refused" with scenarios {
+  log = """
+    14:00:00 game Diop - Ndiaye
+    14:00:03 lift 32
+    14:00:04 place 28
+    14:05:00 result 2-0
+    14:06:00 lift 28
+    14:06:01 place 32
+    15:00:03 lift 33
+    15:00:04 place 29
+    15:05:00 result 0-2
+    """
+  message = "line 9 of the log: the game already has a result, so a game line has to come first"
+  with_tool(() => { expect run_on(log) == refused(message) })
+}

@@ -1,4 +1,5 @@
 // What the sensors saw, from a known starting position onward.
+import ./outcome { Outcome }
 import ./position { Position }
 import ./squares { Square, Squares }
 
@@ -17,23 +18,35 @@ pub data Change {
 
 pub fn Change.places_on(self, square: Square) -> Bool { @action is :place and @square == square }
 
+// A log's `result` line.
+pub data Ending { mark: Mark, outcome: Outcome }
+
 pub type Recording {
   pub readonly title: Text,
   pub readonly clock_start: Duration?,
   pub readonly start: Position,
   pub readonly changes: List<Change> = [],
+  pub readonly ending: Ending? = none,
 }
 
 pub fn Recording.new(title: Str, clock_start: Duration?, start: Position) -> Recording {
   Recording { title, clock_start, start }
 }
 
+// A change after the result is no part of the game, and isn't kept.
 pub fn Recording.add(edit self, take mark: Mark, time: Duration, action: Action, square: Square) {
   require (@changes.last()?.time else @clock_start else time) <= time
 
+  if @ending is not none { return }
   before = @board_before(@changes.size)
   board = if action is :lift { before.removing(square) } else { before.adding(square) }
   @changes.push(Change { mark, time, action, square, board })
+}
+
+pub fn Recording.end(edit self, take ending: Ending) {
+  require @ending is none
+
+  @ending = ending
 }
 
 pub fn Recording.board_before(self, at: Int) -> Squares {

@@ -28,6 +28,7 @@ fn game_text(number: Int, game: Game) -> Text {
     "{move_list(sheet)}\n{summary(sheet)}"
   }
 
+  if game.outcome is some(outcome) { text += "Result: {outcome.score}\n" }
   if not game.notes.is_empty() { text += "\nFor the arbiter\n" }
   numbers = move_numbers(sheet)
   for note in game.notes { text += "\n{note_text(sheet, numbers[note.turn], note)}" }
