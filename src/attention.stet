@@ -1,8 +1,10 @@
 // Goes back over a recovered game, to find what an arbiter should look at.
 import ./evidence { Table }
+import ./moves { legal_moves }
 import ./oddities { Oddity, find_oddities }
+import ./outcome { Outcome }
 import ./position { Position }
-import ./recording { Change, Mark, Recording }
+import ./recording { Change, Ending, Mark, Recording }
 import ./scoresheet { Scoresheet, Turn, records }
 import ./search { Reading }
 import ./squares { Square, Squares }
@@ -14,6 +16,7 @@ pub type Concern =
   | irregular(Irregularity)
   | oddity(Oddity)
   | loose_end(LooseEnd)
+  | doubtful_result(Outcome)  // The side to move has no move left, and the other hasn't won.
 
 // How a game ends when the board doesn't match its last position.
 pub data LooseEnd {
@@ -126,6 +129,14 @@ pub fn find_notes(recording: Recording, reading: Reading, sheet: Scoresheet) -> 
   var notes = audit.doubtful_turns() + audit.impossible_changes(checked) + audit.oddities()
   if loose_end is some(note) { notes.push(note) }
   notes.sorted_by(note => note.mark.line)
+}
+
+// A side that has no move left has lost, so any other result gets a note.
+pub fn result_note(sheet: Scoresheet, ending: Ending) -> Note? {
+  last = sheet.position()
+  if ending.outcome.winner == last.to_move.opponent() { return none }
+  if not legal_moves(sheet.rules, last).is_empty() { return none }
+  Note { mark: ending.mark, turn: sheet.turns.size, concern: :doubtful_result(ending.outcome) }
 }
 
 fn Audit.doubtful_turns(self) -> List<Note> {

@@ -164,3 +164,26 @@ test "or in the middle of a slide" {
   hand.play_game(16)
   expect_lapse_reported(rules, hand.slid, rng.between(1, hand.slid.lines().size - 1), lapse)
 }
+
+// Returns those of the four results that get a note when the game ends like this.
+fn doubted_results(shorthand: Str) -> List<Str> {
+  rules = Variant.international.rules()
+  ["2-0", "1-1", "0-2", "0-0"].filter(score => {
+    game = recover_games(rules, recording_of(rules, log_of(shorthand) + "99 result {score}"))[0]
+    game.notes.last()?.concern is some(:doubtful_result(_))
+  })
+}
+
+test "a side that has no move left has to lose" {
+  expect doubted_results("W:W28:B23 -28 +19 -23") == ["1-1", "0-2", "0-0"]
+  expect doubted_results("B:W28:B23 -23 +32 -28") == ["2-0", "1-1", "0-0"]
+  expect doubted_results("-32 +28") == []
+}
+
+test "also if it's only blocked, or the game has no moves, or other notes" {
+  expect doubted_results("B:W41,47:B36") == ["1-1", "0-2", "0-0"]
+  expect doubted_results("W:W28:B23 -28 +19 -23 +1") == ["1-1", "0-2", "0-0"]
+
+  // It's the other side that's blocked.
+  expect doubted_results("W:W41,47:B36") == []
+}

@@ -1,9 +1,10 @@
 // Turns a recording into the games that are reported.
 import ./attention {
   Note, doubts_are_noted, ending_is_noted, find_notes, impossible_changes_are_noted, is_record_of,
+  result_note,
 }
 import ./outcome { Outcome }
-import ./recording { Recording }
+import ./recording { Ending, Recording }
 import ./routes { Choice }
 import ./rules { Rules }
 import ./scoresheet { Scoresheet, records }
@@ -37,8 +38,13 @@ pub fn recover_games(rules: Rules, recording: Recording) -> List<Game> {
     Game { title: if is_first { recording.title } else { "" }, sheet, notes }
   })
 
-  if recording.ending is some(ending) { games[games.size - 1].outcome = ending.outcome }
+  if recording.ending is some(ending) { games[games.size - 1].end(ending) }
   games
+}
+
+fn Game.end(edit self, ending: Ending) {
+  @outcome = ending.outcome
+  if result_note(@sheet, ending) is some(note) { @notes.push(note) }
 }
 
 fn write_up(

@@ -553,3 +553,95 @@ test "a second result with no game line before it is refused" with scenarios {
   message = "line 9 of the log: the game already has a result, so a game line has to come first"
   with_tool(() => { expect run_on(log) == refused(message) })
 }
+
+test "a doubtful result gets a note, and so does a move that a result cuts off" with scenarios {
+  log = """
+    0 game Diop - Ndiaye
+    0 position W:W28:B23
+    4 lift 28
+    5 place 19
+    6 lift 23
+    60 result 2-0
+    70 lift 19
+    0 game Sarr - Fall
+    0 position W:W28:B23
+    4 lift 28
+    5 place 19
+    6 lift 23
+    60 result 1-1
+    0 game Ba - Gueye
+    2 lift 32
+    3 place 28
+    8 lift 19
+    9 result 2-0
+    10 place 23
+    """
+  stdout = """
+    Game 1: Diop - Ndiaye
+    Starting position: W:W28:B23
+
+    Move  Side   Thinking  Played
+       1  White    0:05.0  28x19 takes 23
+
+    Thinking time: White 0:05.0, Black 0:00.0
+    Final position: B:W19:B
+    Black has no move left.
+    Result: 2-0
+
+    Game 2: Sarr - Fall
+    Starting position: W:W28:B23
+
+    Move  Side   Thinking  Played
+       1  White    0:05.0  28x19 takes 23
+
+    Thinking time: White 0:05.0, Black 0:00.0
+    Final position: B:W19:B
+    Black has no move left.
+    Result: 1-1
+
+    For the arbiter
+
+    Move 1, Black to play (line 13, at 60)
+      The result is 1-1, but Black has no move left.
+        1    .   .   .   .   .
+        6  .   .   .   .   .
+       11    .   .   .   .   .
+       16  .   .   .   w   .
+       21    .   .   .   .   .
+       26  .   .   .   .   .
+       31    .   .   .   .   .
+       36  .   .   .   .   .
+       41    .   .   .   .   .
+       46  .   .   .   .   .
+      B:W19:B
+
+    Game 3: Ba - Gueye
+
+    Move  Side   Thinking  Played
+       1  White    0:03.0  32-28
+
+    Thinking time: White 0:03.0, Black 0:00.0
+    Final position: B:W28,31,33-50:B1-20
+    Result: 2-0
+
+    For the arbiter
+
+    Move 1, Black to play (line 17, at 8)
+      The moves stop here, and the board doesn't end in this position.
+      Not explained: lift 19.
+      Left empty: 19.
+        1    b   b   b   b   b
+        6  b   b   b   b   b
+       11    b   b   b   b   b
+       16  b   b   b   b   b
+       21    .   .   .   .   .
+       26  .   .   w   .   .
+       31    w   .   w   w   w
+       36  w   w   w   w   w
+       41    w   w   w   w   w
+       46  w   w   w   w   w
+      B:W28,31,33-50:B1-20
+
+    """
+  with_tool(() => { expect run_on(log) == CommandResult { exit_code: 1, stdout } })
+}

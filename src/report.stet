@@ -102,6 +102,9 @@ fn concern_lines(concern: Concern, position: Position) -> List<Text> {
     :irregular(:removal(squares)) => ["Taken off the board with no move: {squares}. Play went on."]
     :oddity(oddity) => [oddity_text(oddity)]
     :loose_end(end) => loose_end_lines(end)
+    :doubtful_result(outcome) => [
+      "The result is {outcome.score}, but {position.to_move.title} has no move left.",
+    ]
   }
 }
 
