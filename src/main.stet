@@ -1,15 +1,17 @@
-// sensorboard --rules FILE [LOG]
+// sensorboard --rules FILE [--pdn] [LOG]
 import cli
 import io
 import system
 import ./board_log { parse_log }
 import ./games { Game, recover_games }
+import ./pdn { pdn }
 import ./report { report }
 import ./rules { parse_rules }
 
 // Recovers draughts games from a sensor board's log, or from standard input if none is named.
 data Options {
   rules: cli.File,  // the event's settings file
+  pdn: Bool,        // print the games as PDN, in place of the report
   log: cli.File?,
 }
 
@@ -35,10 +37,11 @@ fn load_games(options: Options) -> List<Game> {
 }
 
 fn main() -> u8 {
-  // It prints the report and nothing else, and exits with 1 just if some game has a note.
-  claim every load_games(_) returned games {
+  // It prints the report or the PDN and nothing else, and exits with 1 just if some game has a
+  // note.
+  claim every load_games(given) returned games {
     if io.with_stdout never failed {
-      io.printed() == report(games).bytes
+      io.printed() == (if given.pdn { pdn(games) } else { report(games) }).bytes
         and result == if games.all(game => game.notes.is_empty()) { 0 } else { 1 }
     } else {
       result == 3
@@ -53,7 +56,8 @@ fn main() -> u8 {
     return io.report(2, "sensorboard: {system.unquoted_line(e.message)}")
   }
 
-  io.with_stdout(add => add(report(games))) catch e {
+  output = if options.pdn { pdn(games) } else { report(games) }
+  io.with_stdout(add => add(output)) catch e {
     return io.report(3, "sensorboard: the output is incomplete: {e}")
   }
 

@@ -645,3 +645,106 @@ test "a doubtful result gets a note, and so does a move that a result cuts off" 
     """
   with_tool(() => { expect run_on(log) == CommandResult { exit_code: 1, stdout } })
 }
+
+fn pdn_of(log: Str) -> CommandResult { run_command("--rules rules.json --pdn", input: log) }
+
+test "PDN has the other routes, and a start with Black to move" with scenarios {
+  log = """
+    0 game Ba - Gueye
+    0 position B:WK46:B15,18,37
+    2 lift 18
+    3 place 23
+    10 lift 46
+    12 place 5
+    13 lift 37
+    14 lift 23
+    20 lift 15
+    21 place 20
+    40 result 2-0
+    """
+  stdout = """
+    [White "Ba"]
+    [Black "Gueye"]
+    [Result "2-0"]
+    [FEN "B:WK46:B15,18,37"]
+
+    1... 18-23 \{[%emt 0:00:03.0]}
+    2. 46x28x5 \{[%emt 0:00:09.0]} (2. 46x32x5)
+    2... 15-20 \{[%emt 0:00:09.0]}
+    2-0
+
+    """
+  with_tool(() => { expect pdn_of(log) == CommandResult { stdout } })
+}
+
+test "PDN has irregular turns and notes, and the report's exit code" with scenarios {
+  log = """
+    0 game Diop - Ndiaye
+    1 lift 32
+    2 place 28
+    3 lift 19
+    4 place 23
+    5 lift 37
+    6 place 32
+    7 lift 14
+    8 place 19
+    9 lift 41
+    10 place 37
+    11 place 37
+    30 result 0-2
+    0 game Sarr - Fall
+    0 position W:W28:B23
+    4 lift 28
+    5 place 19
+    6 lift 23
+    60 result 0-2
+    """
+  stdout = """
+    [White "Diop"]
+    [Black "Ndiaye"]
+    [Result "0-2"]
+
+    1. 32-28 \{[%emt 0:00:02.0]}
+    1... 19-23 \{[%emt 0:00:02.0]}
+    \{Line 7: White's piece went from 37 to 32, which isn't legal. White has to capture: 28x19.}
+    /FEN "B:W28,31-36,38-50:B1-18,20,23"/
+    2... 14-19 \{[%emt 0:00:02.0]}
+    3. 41-37 \{[%emt 0:00:02.0]}
+    \{Line 12: A placement was sensed on 37, which was occupied. The board may have missed a change.}
+    0-2
+
+    [White "Sarr"]
+    [Black "Fall"]
+    [Result "0-2"]
+    [FEN "W:W28:B23"]
+
+    1. 28x19 \{[%emt 0:00:05.0]}
+    \{Line 19: The result is 0-2, but Black has no move left.}
+    0-2
+
+    """
+  with_tool(() => { expect pdn_of(log) == CommandResult { exit_code: 1, stdout } })
+}
+
+test "PDN has the report's errors, and is empty if there are no games" with scenarios {
+  with_tool(() => {
+    expect pdn_of("0 game Diop - Ndiaye\n3 lift 32\n4 place 28\n60 result 1-0\n")
+      == refused("line 4 of the log: expected a result of 2-0, 1-1, 0-2 or 0-0")
+    expect pdn_of("# Nobody came.\n") == CommandResult {}
+  })
+}
+
+test "PDN when the settings have another start, and Black moves first" with scenarios {
+  with_tool(() => {
+    write_file("rules.json", international_json.replace("W:W31", "B:W31"))
+    expect pdn_of(log_of("-19 +23 -32 +28")).stdout.ends_with("""
+      [FEN "B:W31-50:B1-20"]
+
+      1. 19-23 \{[%emt 0:00:02.0]}
+      1... 32-28 \{[%emt 0:00:02.0]}
+      *
+
+      """)
+    expect pdn_of(log_of("W:W31-50:B1-20")).stdout.ends_with("[Result \"*\"]\n\n*\n")
+  })
+}

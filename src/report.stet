@@ -50,7 +50,7 @@ fn move_list(sheet: Scoresheet) -> Text {
 }
 
 // Returns the number of each turn, and then of the one that would come next.
-fn move_numbers(sheet: Scoresheet) -> List<Int> {
+pub fn move_numbers(sheet: Scoresheet) -> List<Int> {
   first_mover = sheet.rules.start.to_move
   var numbers: List<Int> = [1], number = 1
   for turn in sheet.turns {
@@ -80,11 +80,13 @@ fn note_text(sheet: Scoresheet, move_number: Int, note: Note) -> Text {
   (position, mark) = (sheet.position_after(note.turn), note.mark)
   heading =
     "Move {move_number}, {position.to_move.title} to play (line {mark.line}, at {mark.stamp})"
-  lines = concern_lines(note.concern, position)
-    + forced_captures(sheet.rules, position)
-    + diagram(sheet.rules.board, position)
-    + [position.fen()]
+  lines = note_sentences(sheet, note) + diagram(sheet.rules.board, position) + [position.fen()]
   "{heading}\n{lines.map(line => "  {line}\n").join("")}"
+}
+
+pub fn note_sentences(sheet: Scoresheet, note: Note) -> List<Text> {
+  position = sheet.position_after(note.turn)
+  concern_lines(note.concern, position) + forced_captures(sheet.rules, position)
 }
 
 fn concern_lines(concern: Concern, position: Position) -> List<Text> {
@@ -164,9 +166,11 @@ fn forced_captures(rules: Rules, position: Position) -> List<Text> {
   ["{position.to_move.title} has to capture: {choices.join(" or ")}."]
 }
 
+pub fn nearest_tenths(time: Duration) -> Int { (time.ms() + 50) / 100 }
+
 // Minutes and seconds, to the nearest tenth.
 fn clock_text(time: Duration) -> Text {
-  tenths = (time.ms() + 50) / 100
+  tenths = nearest_tenths(time)
   "{tenths / 600}:{(tenths / 10 % 60).zero_pad(2)}.{tenths % 10}"
 }
 

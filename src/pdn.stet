@@ -1,0 +1,73 @@
+// Writes the recovered games as PDN, which draughts databases read. The moves' numbers and times
+// and the notes' sentences are the report's.
+import printf
+import ./attention { Note }
+import ./games { Game }
+import ./report { move_numbers, nearest_tenths, note_sentences }
+import ./scoresheet { Scoresheet, Turn }
+
+type Tag = (Text, Text)
+
+// What a reader assumes if there's no FEN tag, whatever the event's settings say.
+const usual_start = "W:W31-50:B1-20"
+
+pub fn pdn(games: [Game]) -> Text { games.map(game => game_text(game)).join("\n") }
+
+fn game_text(game: Game) -> Text {
+  lines = tags_of(game).map(tag => tag_line(tag)) + [""] + move_lines(game)
+  "{lines.join("\n")}\n{score(game)}\n"
+}
+
+fn score(game: Game) -> Str { game.outcome?.score else "*" }
+
+fn tags_of(game: Game) -> List<Tag> {
+  var tags: List<Tag> = match game.title.cut_text(" - ") {
+    (white, some(black)) => [("White", white), ("Black", black)]
+    ("", none) => [("White", "?"), ("Black", "?")]
+    (title, none) => [("White", "?"), ("Black", "?"), ("Title", title)]
+  }
+
+  tags.push(("Result", score(game)))
+  start = game.sheet.start.fen()
+  if start != usual_start { tags.push(("FEN", start)) }
+  tags
+}
+
+fn tag_line(tag: Tag) -> Text {
+  (name, value) = tag
+  escaped = printf.replace_control_chars(value).replace(`\`, `\\`).replace(`"`, `\"`)
+  "[{name} \"{escaped}\"]"
+}
+
+// Returns a line for each turn, and one for each note, before the turn from its position.
+fn move_lines(game: Game) -> List<Text> {
+  sheet = game.sheet
+  numbers = move_numbers(sheet)
+  var by_position = List.filled(sheet.turns.size + 1, List<Text>())
+  for note in game.notes { by_position[note.turn].push(note_line(sheet, note)) }
+  for at, turn in sheet.turns { by_position[at].push(turn_line(sheet, numbers[at], turn)) }
+  by_position.flat_map(lines => lines)
+}
+
+fn note_line(sheet: Scoresheet, note: Note) -> Text {
+  "\{Line {note.mark.line}: {note_sentences(sheet, note).join(" ")}}"
+}
+
+fn turn_line(sheet: Scoresheet, number: Int, turn: Turn) -> Text {
+  played = turn.routes.first() else return "/FEN \"{turn.after.fen()}\"/"
+  label = if turn.side == sheet.rules.start.to_move { "{number}." } else { "{number}..." }
+  var line = "{label} {played.notation()}"
+  if turn.thinking() is some(time) { line += " \{[%emt {elapsed_text(time)}]}" }
+  for route in turn.routes[1..] { line += " ({label} {route.notation()})" }
+  line
+}
+
+// Hours, minutes and seconds, to the nearest tenth.
+fn elapsed_text(time: Duration) -> Text {
+  tenths = nearest_tenths(time)
+  (minutes, seconds) = (tenths / 600 % 60, tenths / 10 % 60)
+  "{tenths / 36_000}:{minutes.zero_pad(2)}:{seconds.zero_pad(2)}.{tenths % 10}"
+}
+
+expect [0s, 4.25s, 59.96s, 3599.95s, 101h].map(time => elapsed_text(time))
+  == ["0:00:00.0", "0:00:04.3", "0:01:00.0", "1:00:00.0", "101:00:00.0"]
