@@ -1,10 +1,10 @@
-// sensorboard --rules FILE [--pdn] [LOG]
+// sensorboard --rules FILE [--pdn [--tag NAME=VALUE]...] [LOG]
 import cli
 import io
 import system
 import ./board_log { parse_log }
 import ./games { Game, recover_games }
-import ./pdn { pdn }
+import ./pdn { GivenTags, pdn }
 import ./report { report }
 import ./rules { parse_rules }
 
@@ -12,10 +12,13 @@ import ./rules { parse_rules }
 data Options {
   rules: cli.File,  // the event's settings file
   pdn: Bool,        // print the games as PDN, in place of the report
+  tags: GivenTags,  // add this tag to each game's PDN
   log: cli.File?,
-}
+} where pdn or tags.is_empty(), "--tag needs --pdn"
 
-Options is cli.Cli { rules as "-r --rules FILE", log as "LOG" }
+Options is cli.Cli {
+  rules as "-r --rules FILE", tags as "--tag NAME=VALUE", log as "LOG"
+}
 
 type BadInput { message: Text }
 
@@ -41,7 +44,7 @@ fn main() -> u8 {
   // note.
   claim every load_games(given) returned games {
     if io.with_stdout never failed {
-      io.printed() == (if given.pdn { pdn(games) } else { report(games) }).bytes
+      io.printed() == (if given.pdn { pdn(games, given.tags) } else { report(games) }).bytes
         and result == if games.all(game => game.notes.is_empty()) { 0 } else { 1 }
     } else {
       result == 3
@@ -56,7 +59,7 @@ fn main() -> u8 {
     return io.report(2, "sensorboard: {system.unquoted_line(e.message)}")
   }
 
-  output = if options.pdn { pdn(games) } else { report(games) }
+  output = if options.pdn { pdn(games, options.tags) } else { report(games) }
   io.with_stdout(add => add(output)) catch e {
     return io.report(3, "sensorboard: the output is incomplete: {e}")
   }

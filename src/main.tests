@@ -646,7 +646,9 @@ test "a doubtful result gets a note, and so does a move that a result cuts off" 
   with_tool(() => { expect run_on(log) == CommandResult { exit_code: 1, stdout } })
 }
 
-fn pdn_of(log: Str) -> CommandResult { run_command("--rules rules.json --pdn", input: log) }
+fn pdn_of(log: Str, tags: Str = "") -> CommandResult {
+  run_command("--rules rules.json --pdn {tags}", input: log)
+}
 
 test "PDN has the other routes, and a start with Black to move" with scenarios {
   log = """
@@ -746,5 +748,94 @@ test "PDN when the settings have another start, and Black moves first" with scen
 
       """)
     expect pdn_of(log_of("W:W31-50:B1-20")).stdout.ends_with("[Result \"*\"]\n\n*\n")
+  })
+}
+
+test "the given tags come first in each game, and values are escaped" with scenarios {
+  tags = `--tag 'Event=Dakar Open' --tag 'Annotator=1=1 "x"'`
+  log = """
+    13:00:00 lift 31
+    13:00:01 place 27
+    13:00:07 lift 17
+    13:00:08.5 place 21
+    14:00:00 game Ibrahima "Ibou" Sène - N'Diaye - Thiès\\
+    14:00:03 lift 32
+    14:00:04 place 28
+    14:00:15 lift 19
+    14:00:15.7 place 23
+    14:00:18 lift 28
+    14:00:19 place 19
+    14:00:20 lift 23
+    15:00:18 lift 14
+    15:00:18.96 place 23
+    15:00:20 lift 19
+    15:10:00 result 1-1
+    15:10:05 lift 23
+    16:00:00 game Board 4
+    17:00:00 result 0-0
+    """
+  stdout = """
+    [Event "Dakar Open"]
+    [Annotator "1=1 \\"x\\""]
+    [White "?"]
+    [Black "?"]
+    [Result "*"]
+
+    1. 31-27
+    1... 17-21 \{[%emt 0:00:07.5]}
+    *
+
+    [Event "Dakar Open"]
+    [Annotator "1=1 \\"x\\""]
+    [White "Ibrahima \\"Ibou\\" Sène"]
+    [Black "N'Diaye - Thiès\\\\"]
+    [Result "1-1"]
+
+    1. 32-28 \{[%emt 0:00:04.0]}
+    1... 19-23 \{[%emt 0:00:11.7]}
+    2. 28x19 \{[%emt 0:00:03.3]}
+    2... 14x23 \{[%emt 1:00:00.0]}
+    1-1
+
+    [Event "Dakar Open"]
+    [Annotator "1=1 \\"x\\""]
+    [White "?"]
+    [Black "?"]
+    [Title "Board 4"]
+    [Result "0-0"]
+
+    0-0
+
+    """
+  with_tool(() => { expect pdn_of(log, tags) == CommandResult { stdout } })
+}
+
+test "a tag's value may be empty, and its name's case counts" with scenarios {
+  with_tool(() => {
+    expect pdn_of("0 game", "--tag Site= --tag site=x").stdout
+      .starts_with("[Site \"\"]\n[site \"x\"]\n[White ")
+  })
+}
+
+test "a tag that can't be used is refused" with scenarios {
+  (options, message) = each(
+    ("--tag Event=x", "--tag needs --pdn"),
+    ("--pdn --tag Event", "takes NAME=VALUE"),
+    ("--pdn --tag =x", "takes NAME=VALUE"),
+    ("--pdn --tag Round1=x", "ASCII letters only"),
+    ("--pdn --tag 'My Event=x'", "ASCII letters only"),
+    ("--pdn --tag Année=x", "ASCII letters only"),
+    ("--pdn --tag Event=x --tag Site=y --tag Event=x", "the same name twice"),
+    ("--pdn --tag White=x", "can't set"),
+    ("--pdn --tag Black=x", "can't set"),
+    ("--pdn --tag Title=x", "can't set"),
+    ("--pdn --tag Result=2-0", "can't set"),
+    ("--pdn --tag FEN=W:W1:B2", "can't set"),
+  )
+
+  with_tool(() => {
+    result = run_command("--rules rules.json {options}", input: log_of("-32 +28"))
+    expect result.exit_code == 2 and result.stdout == ""
+    expect result.stderr.contains(message)
   })
 }

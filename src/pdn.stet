@@ -6,15 +6,30 @@ import ./games { Game }
 import ./report { move_numbers, nearest_tenths, note_sentences }
 import ./scoresheet { Scoresheet, Turn }
 
+// A name, and its value.
 type Tag = (Text, Text)
+
+// The user's own tags, which come first in every game.
+pub type GivenTags = List<Tag>
+  where it.all(tag => is_word(tag.0)), "takes a name of ASCII letters only",
+    not it.any(tag => is_reserved(tag.0)), "can't set White, Black, Title, Result or FEN",
+    Set.of(it.map(tag => tag.0)).size == it.size, "has the same name twice"
+
+fn is_word(name: Str) -> Bool {
+  not name.is_empty() and name.bytes.all(byte => byte.is_letter())
+}
+
+fn is_reserved(name: Str) -> Bool { name is "White" | "Black" | "Title" | "Result" | "FEN" }
 
 // What a reader assumes if there's no FEN tag, whatever the event's settings say.
 const usual_start = "W:W31-50:B1-20"
 
-pub fn pdn(games: [Game]) -> Text { games.map(game => game_text(game)).join("\n") }
+pub fn pdn(games: [Game], given: GivenTags) -> Text {
+  games.map(game => game_text(game, given)).join("\n")
+}
 
-fn game_text(game: Game) -> Text {
-  lines = tags_of(game).map(tag => tag_line(tag)) + [""] + move_lines(game)
+fn game_text(game: Game, given: GivenTags) -> Text {
+  lines = (given + tags_of(game)).map(tag => tag_line(tag)) + [""] + move_lines(game)
   "{lines.join("\n")}\n{score(game)}\n"
 }
 

@@ -3,7 +3,7 @@ import ./samples { international, recording_of }
 
 fn pdn_of(log: Str) -> Text {
   rules = international()
-  pdn(recover_games(rules, recording_of(rules, log)))
+  pdn(recover_games(rules, recording_of(rules, log)), [])
 }
 
 test "a title is split at its first dash that has a space on each side" {
