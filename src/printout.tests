@@ -10,6 +10,7 @@ pub data Printout {
   totals: List<(Side, Int)> = [],
   last: Setup? = none,
   stuck: Side? = none,
+  score: Text? = none,
   notes: List<PrintedNote> = [],
 }
 
@@ -48,6 +49,7 @@ fn Printout.read_line(edit self, line: Str) {
     [] | ["No", "moves."] | ["Move", "Side", "Thinking", "Played"] | ["For", "the", "arbiter"] => {}
     ["Starting", "position:", fen] => @start = read_fen(fen)
     ["Final", "position:", fen] => @last = read_fen(fen)
+    ["Result:", score] => @score = score
     [side, "has", "no", "move", "left."] => @stuck = read_side(side)
     ["Thinking", "time:", _, _, _, _] =>
       @totals = [2, 4].map(at => (read_side(words[at]), read_time(words[at + 1].trim_suffix(","))))

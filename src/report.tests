@@ -1,9 +1,13 @@
 // These print random games and read them back. The printed moves are replayed by the model of the
-// rules, and everything else is compared with the record.
+// rules, and everything else is compared with the record. Their PDN is replayed too, and compared
+// with the report.
+import random
 import ./games { recover_games }
 import ./forks { Fork, Touches }
 import ./hands { Foul, Hands }
+import ./pdn { pdn }
 import ./printout { PrintedNote, Printout, Row, read_diagram, read_fen, read_report }
+import ./replay { replay_pdn }
 import ./rulebook { Rulebook, Setup }
 import ./samples { Variant, log_of, recording_of }
 import ./scoresheet { Turn }
@@ -16,11 +20,21 @@ fn expect_true_report(rules: Rules, log: Str) {
   expect printouts.map(printed => printed.heading)
     == List.filled_by(games.size, at => "Game {at + 1}")
   for at, game in games { expect_true_game(rules, game, printouts[at]) }
+
+  book = Rulebook.new(rules)
+  replays = replay_pdn(book, pdn(games, []))
+  expect replays.size == games.size
+  for at, replay in replays {
+    replay.expect_same_as(printouts[at], book.setup_of(rules.start))
+    expect replay.comments.map(comment => comment.0)
+      == games[at].notes.map(note => note.turn).sorted()
+  }
 }
 
 fn expect_true_game(rules: Rules, game: Game, printed: Printout) {
   (book, turns) = (Rulebook.new(rules), game.sheet.turns)
   expect printed.rows.size == turns.size and printed.notes.size == game.notes.size
+  expect printed.score == game.outcome?.score
 
   // The position and the move's number before each turn, and after the last.
   var setups: List<Setup> = [printed.start else book.setup_of(rules.start)]
@@ -127,4 +141,30 @@ test "and captures that have several routes" {
   var played = Fork.play(rules, each(0..12), touches, must_differ: each(false, true))
   played.play_on()
   expect_true_report(rules, log_of(played.shorthand))
+}
+
+test "and games that are played out, and given each result" {
+  set_time_limit(120s)
+  (rules, score) = (each(Variant.all).rules(), each("2-0", "1-1", "0-2", "0-0"))
+  var hands = Hands.new(rules, 2, 0.0)
+  hands.play_game(200)
+  expect_true_report(rules, "{hands.log}99999 result {score}")
+}
+
+// A few squares, so that random changes make moves, fouls and several notes at a time.
+const squares_in_reach: List<Int> = [38, 46, 22, 23, 32, 33, 5, 18, 27, 28, 29, 37, 41, 10]
+
+test "and whatever is sensed" {
+  set_time_limit(120s)
+  rules = Rules { ..Variant.international.rules(), capturing: :optional }
+  var rng = random.new(each(0..150)), shorthand = "W:W38,K46:B22,23,32,33,K5"
+  var board = Set.of(squares_in_reach[..7])
+  for _ in 0..rng.below(40) {
+    square = squares_in_reach[rng.below(squares_in_reach.size)]
+    is_lift = board.has(square) != rng.chance(0.1)
+    _ = if is_lift { board.swap_remove(square) } else { board.add(square) }
+    shorthand += " {if is_lift { "-" } else { "+" }}{square} {rng.below(2) * 9}s"
+  }
+
+  expect_true_report(rules, log_of(shorthand))
 }
