@@ -1,13 +1,19 @@
 #!/bin/sh
-# Tries the built program, $PROGRAM, on the README's example and on long logs.
+# Tries the built program, $PROGRAM, on the README's examples and on long logs.
 set -eu
 project=$(dirname "$0")/..
 
-# Runs the program on a log, saves what it prints in `out`, and checks its exit code.
+# Runs the program on a log and any options, saves what it prints in `out`, and checks its exit code.
 recover() {
-  code=0
-  "$PROGRAM" --rules "$project/rules/international.json" "$2" > out || code=$?
-  [ "$code" = "$1" ] || { echo "$2: expected exit code $1, but got $code"; exit 1; }
+  expected=$1 code=0
+  shift
+  "$PROGRAM" --rules "$project/rules/international.json" "$@" > out || code=$?
+  [ "$code" = "$expected" ] || { echo "$*: expected exit code $expected, but got $code"; exit 1; }
+}
+
+# Prints the README's fenced block of this kind.
+readme_block() {
+  sed -n '/^```'"$1"'$/,/^```$/p' "$project/README.md" | grep -v '^```'
 }
 
 expect_lines() {
@@ -16,7 +22,11 @@ expect_lines() {
 }
 
 recover 1 "$project/examples/round3.log"
-sed -n '/^```text$/,/^```$/p' "$project/README.md" | grep -v '^```' | diff - out
+readme_block text | diff - out
+
+readme_block log | diff - "$project/examples/round4.log"
+recover 1 "$project/examples/round4.log" --pdn --tag "Event=Dakar Open" --tag Round=4
+readme_block pdn | diff - out
 
 # A report that can't be written mustn't pass for one that was.
 if [ -c /dev/full ]; then
@@ -31,6 +41,8 @@ fi
 for _ in $(seq 500); do cat "$project/examples/round3.log"; done > many.log
 recover 1 many.log
 expect_lines 500 '37x28 takes 32'
+recover 1 many.log --pdn
+expect_lines 500 '^4\. 37x28 '
 
 # One game in which two kings go back and forth for 100,000 moves.
 awk 'BEGIN {
@@ -40,6 +52,12 @@ awk 'BEGIN {
 }' > long.log
 recover 0 long.log
 expect_lines 25000 'White .* 46-41'
+
+# The same game as PDN, with a note in every fourth move.
+awk '{ print } / place 41$/ { print } END { print $1, "result 1-1" }' long.log > noted.log
+recover 1 noted.log --pdn
+expect_lines 25000 '^[0-9]*\. 46-41 '
+expect_lines 25000 '^{Line [0-9]*: A placement was sensed on 41'
 
 # And for 20,000 moves, each slid over three squares.
 awk 'BEGIN {
@@ -57,6 +75,11 @@ expect_lines 5000 'White  *0:08.0  46-28'
 awk 'BEGIN { for (i = 0; i < 100000; i++) print i, (i % 3 ? "lift" : "place"), i * 7 % 50 + 1 }' > noise.log
 recover 1 noise.log
 expect_lines 1 'The moves stop here'
+
+# After a result, that's no part of the game.
+{ echo "0 result 0-0"; cat noise.log; } > ended.log
+recover 0 ended.log
+expect_lines 1 'No moves'
 
 # A king that has thousands of ways to take 16 pieces. Each of these needs well under a second.
 victims="2 5 11 14 22 25 26 31 34 37 41 43 47 48 52 60"
