@@ -32,6 +32,10 @@ pub fn parse_log(rules: Rules, log: [u8]) -> List<Recording> {
   recordings
 }
 
+spec fn is_game_line(bytes: [u8]) -> Bool {
+  bytes.utf8() is some(text) and text.words().list().get(1) == "game"
+}
+
 fn add_line(
   rules: Rules,
   edit recordings: List<Recording>,
@@ -39,6 +43,11 @@ fn add_line(
   line: Int,
   bytes: [u8],
 ) {
+  // After a result, only a `game` line does anything, and all it does is begin another recording.
+  claim if (old recordings).last()?.ending is not none and recordings != old recordings {
+    is_game_line(bytes) and recordings[..recordings.size - 1] == old recordings
+  }
+
   words = (bytes.utf8() else fail Problem.not_utf8).words().list()
   if words.get(1) == "game" { clock = LogClock {} }  // It may be on another day, or count from 0.
   time = clock.read(words[0])

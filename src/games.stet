@@ -3,6 +3,7 @@ import ./attention {
   Note, doubts_are_noted, ending_is_noted, find_notes, impossible_changes_are_noted, is_record_of,
   result_note,
 }
+import ./moves { legal_moves }
 import ./outcome { Outcome }
 import ./recording { Ending, Recording }
 import ./routes { Choice }
@@ -18,6 +19,20 @@ spec fn is_game_of(game: Game, recording: Recording, reading: Reading) -> Bool {
     and ending_is_noted(recording, reading, game.sheet.position(), game.notes)
 }
 
+spec fn result_is_noted(game: Game, ending: Ending) -> Bool {
+  last = game.sheet.position()
+  loss = if last.to_move is :white { "0-2" } else { "2-0" }
+  note = Note {
+    mark: ending.mark,
+    turn: game.sheet.turns.size,
+    concern: :doubtful_result(ending.outcome),
+  }
+
+  legal_moves(game.sheet.rules, last).size > 0
+    or ending.outcome.score == loss
+    or game.notes.last() == note
+}
+
 pub fn recover_games(rules: Rules, recording: Recording) -> List<Game> {
   claim every game in result { doubts_are_noted(game.sheet, game.notes) }
 
@@ -28,7 +43,34 @@ pub fn recover_games(rules: Rules, recording: Recording) -> List<Game> {
     }
   }
 
-  var games = read_games(rules, recording).filter_map(reading => {
+  // The last game gets the result, and no other has one.
+  claim every at, game in result {
+    game.outcome == if at == result.size - 1 { recording.ending?.outcome } else { none }
+  }
+
+  // A side that has no move left has lost, or there's a last note at the result's line.
+  claim if recording.ending is some(ending) {
+    result.last() is some(game) and result_is_noted(game, ending)
+  }
+
+  var games = listed_games(rules, recording)
+  ending = recording.ending else return games
+  last = games.pop() else panic("a recording's first game is always listed")
+  games + [last.ended(ending)]
+}
+
+fn listed_games(rules: Rules, recording: Recording) -> List<Game> {
+  claim every game in result {
+    doubts_are_noted(game.sheet, game.notes) and game.outcome is none
+  }
+
+  claim every reading in read_games(rules, recording) {
+    if reading.first == 0 or reading.plies.size > 0 {
+      any game in result { is_game_of(game, recording, reading) }
+    }
+  }
+
+  read_games(rules, recording).filter_map(reading => {
     // The log's `game` line only speaks of the first. Pieces that are set up again and left aren't
     // a game.
     is_first = reading.first == 0
@@ -37,14 +79,15 @@ pub fn recover_games(rules: Rules, recording: Recording) -> List<Game> {
     if not is_first and sheet.turns.is_empty() and notes.is_empty() { return none }
     Game { title: if is_first { recording.title } else { "" }, sheet, notes }
   })
-
-  if recording.ending is some(ending) { games[games.size - 1].end(ending) }
-  games
 }
 
-fn Game.end(edit self, ending: Ending) {
+fn Game.ended(take self, ending: Ending) -> Game {
+  claim result.outcome == ending.outcome and result_is_noted(result, ending)
+  claim result.sheet == old @sheet and every note in old @notes { result.notes.has(note) }
+
   @outcome = ending.outcome
   if result_note(@sheet, ending) is some(note) { @notes.push(note) }
+  self
 }
 
 fn write_up(

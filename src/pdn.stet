@@ -54,13 +54,31 @@ fn tag_line(tag: Tag) -> Text {
   "[{name} \"{escaped}\"]"
 }
 
+spec fn are_placed(sheet: Scoresheet, notes: [Note], by_position: [List<Text>]) -> Bool {
+  every note in notes {
+    0 <= note.turn < by_position.size and by_position[note.turn].has(note_line(sheet, note))
+  }
+}
+
 // Returns a line for each turn, and one for each note, before the turn from its position.
 fn move_lines(game: Game) -> List<Text> {
+  claim every note in game.notes { result.has(note_line(game.sheet, note)) }
+
   sheet = game.sheet
   numbers = move_numbers(sheet)
   var by_position = List.filled(sheet.turns.size + 1, List<Text>())
-  for note in game.notes { by_position[note.turn].push(note_line(sheet, note)) }
-  for at, turn in sheet.turns { by_position[at].push(turn_line(sheet, numbers[at], turn)) }
+  for at, note in game.notes {
+    invariant are_placed(sheet, game.notes[..at], by_position)
+
+    by_position[note.turn].push(note_line(sheet, note))
+  }
+
+  for at, turn in sheet.turns {
+    invariant are_placed(sheet, game.notes, by_position)
+
+    by_position[at].push(turn_line(sheet, numbers[at], turn))
+  }
+
   by_position.flat_map(lines => lines)
 }
 
