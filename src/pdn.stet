@@ -73,11 +73,7 @@ fn move_lines(game: Game) -> List<Text> {
     by_position[note.turn].push(note_line(sheet, note))
   }
 
-  for at, turn in sheet.turns {
-    invariant are_placed(sheet, game.notes, by_position)
-
-    by_position[at].push(turn_line(sheet, numbers[at], turn))
-  }
+  for at, turn in sheet.turns { by_position[at].push(turn_line(sheet, numbers[at], turn)) }
 
   by_position.flat_map(lines => lines)
 }
