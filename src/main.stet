@@ -14,7 +14,7 @@ data Options {
   pdn: Bool,        // print the games as PDN, in place of the report
   tags: GivenTags,  // add this tag to each game's PDN
   log: cli.File?,
-} where pdn or tags.is_empty(), "--tag needs --pdn"
+}
 
 Options is cli.Cli {
   rules as "-r --rules FILE", tags as "--tag NAME=VALUE", log as "LOG"
@@ -27,6 +27,11 @@ fn read_input(file: Path?) -> List<u8> {
 }
 
 fn load_games(options: Options) -> List<Game> {
+  // As a `where` on Options, this would stop `stet needs` from seeing which files are read.
+  if not options.pdn and not options.tags.is_empty() {
+    fail BadInput { message: "--tag needs --pdn" }
+  }
+
   (settings, log) = (read_input(options.rules.path()), read_input(options.log?.path()))
   rules = parse_rules(settings) catch e {
     fail BadInput { message: "{options.rules.text()}: {e.reason}" }
