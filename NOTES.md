@@ -1,7 +1,9 @@
 # Notes
 
 ## Open questions
-None.
+- Is it right that `--short` leaves some captures in full? The ticket shortens them all, but `46x28x5` and
+  `46x32x5` would both be `46x5`. That hides a route, against rule 3, and the PDN wouldn't say which route was
+  played, or always which pieces were taken, against rule 11. The rules were kept, as rule 13 says.
 
 ## Rules that must always hold
 1. Every printed move is legal, under the supplied rules, from the position before it.
@@ -22,6 +24,12 @@ None.
 11. Replaying the PDN gives exactly the report's moves, routes and positions, whatever a title or a tag
     contains.
 12. Every note in the report is in the PDN too.
+13. `--short` writes a capture as its first square, an `x` and its last, unless that could be read as another
+    legal capture, even one that the evidence rules out. Then it's written in full. In the report's move list,
+    the pieces after `takes` help to tell captures apart. In PDN and in notes, only the squares do.
+14. `--short` changes only how captures are written. Move numbers, thinking times, results, titles, tags, the
+    notes' other words, the errors and the exit code are the same with it and without it.
+15. Without `--short`, a capture is written with every square that it lands on.
 
 ## Other rules that a user would notice
 - The federation plays the international game, and the settings may describe others.
