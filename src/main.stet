@@ -1,9 +1,10 @@
-// sensorboard --rules FILE [--pdn [--tag NAME=VALUE]...] [LOG]
+// sensorboard --rules FILE [--short] [--pdn [--tag NAME=VALUE]...] [LOG]
 import cli
 import io
 import system
 import ./board_log { parse_log }
 import ./games { Game, recover_games }
+import ./notation { Style }
 import ./pdn { GivenTags, pdn }
 import ./report { report }
 import ./rules { parse_rules }
@@ -11,6 +12,7 @@ import ./rules { parse_rules }
 // Recovers draughts games from a sensor board's log, or from standard input if none is named.
 data Options {
   rules: cli.File,  // the event's settings file
+  short: Bool,      // write a capture as 19x26, unless that could mean another
   pdn: Bool,        // print the games as PDN, in place of the report
   tags: GivenTags,  // add this tag to each game's PDN
   log: cli.File?,
@@ -49,7 +51,9 @@ fn main() -> u8 {
   // note.
   claim every load_games(given) returned games {
     if io.with_stdout never failed {
-      io.printed() == (if given.pdn { pdn(games, given.tags) } else { report(games) }).bytes
+      style: Style = if given.short { :short } else { :full }
+      expected = if given.pdn { pdn(games, given.tags, style) } else { report(games, style) }
+      io.printed() == expected.bytes
         and result == if games.all(game => game.notes.is_empty()) { 0 } else { 1 }
     } else {
       result == 3
@@ -64,7 +68,8 @@ fn main() -> u8 {
     return io.report(2, "sensorboard: {system.unquoted_line(e.message)}")
   }
 
-  output = if options.pdn { pdn(games, options.tags) } else { report(games) }
+  style: Style = if options.short { :short } else { :full }
+  output = if options.pdn { pdn(games, options.tags, style) } else { report(games, style) }
   io.with_stdout(add => add(output)) catch e {
     return io.report(3, "sensorboard: the output is incomplete: {e}")
   }

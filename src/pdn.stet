@@ -3,6 +3,7 @@
 import printf
 import ./attention { Note }
 import ./games { Game }
+import ./notation { Style, move_texts }
 import ./report { move_numbers, nearest_tenths, note_sentences }
 import ./scoresheet { Scoresheet, Turn }
 
@@ -24,12 +25,12 @@ fn is_reserved(name: Str) -> Bool { name is "White" | "Black" | "Title" | "Resul
 // What a reader assumes if there's no FEN tag, whatever the event's settings say.
 const usual_start = "W:W31-50:B1-20"
 
-pub fn pdn(games: [Game], given: GivenTags) -> Text {
-  games.map(game => game_text(game, given)).join("\n")
+pub fn pdn(games: [Game], given: GivenTags, style: Style) -> Text {
+  games.map(game => game_text(game, given, style)).join("\n")
 }
 
-fn game_text(game: Game, given: GivenTags) -> Text {
-  lines = (given + tags_of(game)).map(tag => tag_line(tag)) + [""] + move_lines(game)
+fn game_text(game: Game, given: GivenTags, style: Style) -> Text {
+  lines = (given + tags_of(game)).map(tag => tag_line(tag)) + [""] + move_lines(game, style)
   "{lines.join("\n")}\n{score(game)}\n"
 }
 
@@ -54,40 +55,48 @@ fn tag_line(tag: Tag) -> Text {
   "[{name} \"{escaped}\"]"
 }
 
-spec fn are_placed(sheet: Scoresheet, notes: [Note], by_position: [List<Text>]) -> Bool {
+spec fn are_placed(
+  sheet: Scoresheet,
+  notes: [Note],
+  style: Style,
+  by_position: [List<Text>],
+) -> Bool {
   every note in notes {
-    0 <= note.turn < by_position.size and by_position[note.turn].has(note_line(sheet, note))
+    0 <= note.turn < by_position.size and by_position[note.turn].has(note_line(sheet, note, style))
   }
 }
 
 // Returns a line for each turn, and one for each note, before the turn from its position.
-fn move_lines(game: Game) -> List<Text> {
-  claim every note in game.notes { result.has(note_line(game.sheet, note)) }
+fn move_lines(game: Game, style: Style) -> List<Text> {
+  claim every note in game.notes { result.has(note_line(game.sheet, note, style)) }
 
   sheet = game.sheet
   numbers = move_numbers(sheet)
   var by_position = List.filled(sheet.turns.size + 1, List<Text>())
   for at, note in game.notes {
-    invariant are_placed(sheet, game.notes[..at], by_position)
+    invariant are_placed(sheet, game.notes[..at], style, by_position)
 
-    by_position[note.turn].push(note_line(sheet, note))
+    by_position[note.turn].push(note_line(sheet, note, style))
   }
 
-  for at, turn in sheet.turns { by_position[at].push(turn_line(sheet, numbers[at], turn)) }
+  for at, turn in sheet.turns {
+    by_position[at].push(turn_line(sheet, numbers[at], turn, style))
+  }
 
   by_position.flat_map(lines => lines)
 }
 
-fn note_line(sheet: Scoresheet, note: Note) -> Text {
-  "\{Line {note.mark.line}: {note_sentences(sheet, note).join(" ")}}"
+fn note_line(sheet: Scoresheet, note: Note, style: Style) -> Text {
+  "\{Line {note.mark.line}: {note_sentences(sheet, note, style).join(" ")}}"
 }
 
-fn turn_line(sheet: Scoresheet, number: Int, turn: Turn) -> Text {
-  played = turn.routes.first() else return "/FEN \"{turn.after.fen()}\"/"
+fn turn_line(sheet: Scoresheet, number: Int, turn: Turn, style: Style) -> Text {
+  routes = move_texts(sheet.rules, turn.before, turn.routes, style, :squares_only)
+  played = routes.first() else return "/FEN \"{turn.after.fen()}\"/"
   label = if turn.side == sheet.rules.start.to_move { "{number}." } else { "{number}..." }
-  var line = "{label} {played.notation()}"
+  var line = "{label} {played}"
   if turn.thinking() is some(time) { line += " \{[%emt {elapsed_text(time)}]}" }
-  for route in turn.routes[1..] { line += " ({label} {route.notation()})" }
+  for route in routes[1..] { line += " ({label} {route})" }
   line
 }
 

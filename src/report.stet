@@ -5,18 +5,19 @@ import ./attention { Concern, LooseEnd, Note }
 import ./diagram { diagram }
 import ./games { Game }
 import ./moves { Move, legal_moves }
+import ./notation { Style, move_texts }
 import ./oddities { Oddity }
 import ./position { Position, Side }
 import ./recording { Change }
 import ./rules { Rules }
 import ./scoresheet { Scoresheet }
 
-pub fn report(games: [Game]) -> Text {
+pub fn report(games: [Game], style: Style) -> Text {
   if games.is_empty() { return "The log has no games.\n" }
-  List.filled_by(games.size, at => game_text(at + 1, games[at])).join("\n")
+  List.filled_by(games.size, at => game_text(at + 1, games[at], style)).join("\n")
 }
 
-fn game_text(number: Int, game: Game) -> Text {
+fn game_text(number: Int, game: Game, style: Style) -> Text {
   sheet = game.sheet
   var text = "Game {number}"
   if not game.title.is_empty() { text += ": {printf.replace_control_chars(game.title)}" }
@@ -25,25 +26,28 @@ fn game_text(number: Int, game: Game) -> Text {
   text += if sheet.turns.is_empty() {
     "No moves.\n"
   } else {
-    "{move_list(sheet)}\n{summary(sheet)}"
+    "{move_list(sheet, style)}\n{summary(sheet)}"
   }
 
   if game.outcome is some(outcome) { text += "Result: {outcome.score}\n" }
   if not game.notes.is_empty() { text += "\nFor the arbiter\n" }
   numbers = move_numbers(sheet)
-  for note in game.notes { text += "\n{note_text(sheet, numbers[note.turn], note)}" }
+  for note in game.notes {
+    text += "\n{note_text(sheet, numbers[note.turn], note, style)}"
+  }
+
   text
 }
 
-fn move_list(sheet: Scoresheet) -> Text {
+fn move_list(sheet: Scoresheet, style: Style) -> Text {
   var rows: List<List<Text>> = [["Move", "Side", "Thinking", "Played"]]
   numbers = move_numbers(sheet)
   for at, turn in sheet.turns {
     thinking = turn.thinking().map(time => clock_text(time)) else "unknown"
-    played = turn.routes.first().map(route => move_text(route))
-      else "(irregular, leaving {turn.after.fen()})"
+    routes = move_texts(sheet.rules, turn.before, turn.routes, style, :with_captured)
+    played = routes.first() else "(irregular, leaving {turn.after.fen()})"
     rows.push(["{numbers[at]}", turn.side.title, thinking, played])
-    for index in 1..turn.routes.size { rows.push(["", "", "or", move_text(turn.routes[index])]) }
+    for index in 1..routes.size { rows.push(["", "", "or", routes[index]]) }
   }
 
   unicode.format_table(rows, [:right, :left, :right])
@@ -61,10 +65,6 @@ pub fn move_numbers(sheet: Scoresheet) -> List<Int> {
   numbers
 }
 
-fn move_text(move: Move) -> Text {
-  if move.is_capture() { "{move.notation()} takes {move.captured}" } else { move.notation() }
-}
-
 fn summary(sheet: Scoresheet) -> Text {
   totals = Side.all.map(side => "{side.title} {clock_text(sheet.thinking_time(side))}")
   last = sheet.position()
@@ -76,17 +76,18 @@ fn summary(sheet: Scoresheet) -> Text {
   text
 }
 
-fn note_text(sheet: Scoresheet, move_number: Int, note: Note) -> Text {
+fn note_text(sheet: Scoresheet, move_number: Int, note: Note, style: Style) -> Text {
   (position, mark) = (sheet.position_after(note.turn), note.mark)
   heading =
     "Move {move_number}, {position.to_move.title} to play (line {mark.line}, at {mark.stamp})"
-  lines = note_sentences(sheet, note) + diagram(sheet.rules.board, position) + [position.fen()]
+  lines =
+    note_sentences(sheet, note, style) + diagram(sheet.rules.board, position) + [position.fen()]
   "{heading}\n{lines.map(line => "  {line}\n").join("")}"
 }
 
-pub fn note_sentences(sheet: Scoresheet, note: Note) -> List<Text> {
+pub fn note_sentences(sheet: Scoresheet, note: Note, style: Style) -> List<Text> {
   position = sheet.position_after(note.turn)
-  concern_lines(note.concern, position) + forced_captures(sheet.rules, position)
+  concern_lines(note.concern, position) + forced_captures(sheet.rules, position, style)
 }
 
 fn concern_lines(concern: Concern, position: Position) -> List<Text> {
@@ -158,10 +159,10 @@ fn loose_end_lines(end: LooseEnd) -> List<Text> {
   lines
 }
 
-fn forced_captures(rules: Rules, position: Position) -> List<Text> {
+fn forced_captures(rules: Rules, position: Position, style: Style) -> List<Text> {
   moves = legal_moves(rules, position)
   if moves.is_empty() or not moves.all(move => move.is_capture()) { return [] }
-  var choices = moves.first_items(most_listed).map(move => move.notation())
+  var choices = move_texts(rules, position, moves.first_items(most_listed), style, :squares_only)
   if moves.size > most_listed { choices.push("one of {moves.size - most_listed} more") }
   ["{position.to_move.title} has to capture: {choices.join(" or ")}."]
 }

@@ -16,13 +16,13 @@ fn tenths(micros: Int) -> Int { (micros + 50_000) / 100_000 }
 
 fn expect_true_report(rules: Rules, log: Str) {
   games = recover_games(rules, recording_of(rules, log))
-  printouts = read_report(report(games))
+  printouts = read_report(report(games, :full))
   expect printouts.map(printed => printed.heading)
     == List.filled_by(games.size, at => "Game {at + 1}")
   for at, game in games { expect_true_game(rules, game, printouts[at]) }
 
   book = Rulebook.new(rules)
-  replays = replay_pdn(book, pdn(games, []))
+  replays = replay_pdn(book, pdn(games, [], :full))
   expect replays.size == games.size
   for at, replay in replays {
     replay.expect_same_as(printouts[at], book.setup_of(rules.start))
