@@ -16,12 +16,15 @@ pub data Replay {
 pub data ReplayedTurn { label: Text = "", thinking: Int? = none, routes: List<Route> = [] }
 
 // Panics at anything that README.md's form of PDN has no place for, or at a move that isn't legal.
-pub fn replay_pdn(book: Rulebook, pdn: Str) -> List<Replay> {
+// With `reads_short`, a capture may be given by its ends, if no other legal one has them.
+pub fn replay_pdn(book: Rulebook, pdn: Str, reads_short: Bool = false) -> List<Replay> {
   sections = (pdn.strip_suffix("\n") else panic("PDN ends with a line break")).split_text("\n\n")
-  sections.list().chunks(2).map(game => replay_game(book, game[0].lines(), game[1].lines()))
+  sections.list()
+    .chunks(2)
+    .map(game => replay_game(book, game[0].lines(), game[1].lines(), reads_short))
 }
 
-fn replay_game(book: Rulebook, tag_lines: [Str], lines: [Str]) -> Replay {
+fn replay_game(book: Rulebook, tag_lines: [Str], lines: [Str], reads_short: Bool) -> Replay {
   tags = tag_lines.map(line => read_tag(line))
   start = read_fen(tags.first_where(tag => tag.0 == "FEN")?.1 else "W:W31-50:B1-20")
   var replay = Replay { tags, setups: [start], score: lines[lines.size - 1] }
@@ -33,7 +36,7 @@ fn replay_game(book: Rulebook, tag_lines: [Str], lines: [Str]) -> Replay {
       replay.turns.push(ReplayedTurn {})
       replay.setups.push(read_fen(fen))
     } else {
-      turn = read_turn(book.moves(replay.setups[replay.turns.size]), line)
+      turn = read_turn(book.moves(replay.setups[replay.turns.size]), line, reads_short)
       replay.setups.push(turn.routes[0].after)
       replay.turns.push(turn)
     }
@@ -65,7 +68,7 @@ fn read_tag(line: Str) -> (Text, Text) {
   (name, value)
 }
 
-fn read_turn(legal: [Route], line: Str) -> ReplayedTurn {
+fn read_turn(legal: [Route], line: Str, reads_short: Bool) -> ReplayedTurn {
   parts = line.split_text(" (").list()
   words = parts[0].split(' ').list()
   thinking: Int? = match words {
@@ -77,7 +80,12 @@ fn read_turn(legal: [Route], line: Str) -> ReplayedTurn {
   label = "{words[0]} "
   others = parts[1..].map(part => inside(part, label, ")") else panic("not a variation"))
   routes = ([words[1]] + others).map(squares => {
-    [route] = legal.filter(route => route.notation() == squares) else panic("{squares} isn't legal")
+    var meant = legal.filter(route => route.notation() == squares)
+    if reads_short and meant.is_empty() {
+      meant = legal.filter(route => route.short_notation() == squares)
+    }
+
+    [route] = meant else panic("{squares} isn't just one legal move")
     route
   })
 

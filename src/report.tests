@@ -1,7 +1,8 @@
 // These print random games and read them back. The printed moves are replayed by the model of the
 // rules, and everything else is compared with the record. Their PDN is replayed too, and compared
-// with the report.
+// with the report. With --short, both have to be what an editor would make of the full ones.
 import random
+import ./editor { shorten_pdn, shorten_report }
 import ./games { recover_games }
 import ./forks { Fork, Touches }
 import ./hands { Foul, Hands }
@@ -16,18 +17,26 @@ fn tenths(micros: Int) -> Int { (micros + 50_000) / 100_000 }
 
 fn expect_true_report(rules: Rules, log: Str) {
   games = recover_games(rules, recording_of(rules, log))
-  printouts = read_report(report(games, :full))
+  (full_report, full_pdn) = (report(games, :full), pdn(games, [], :full))
+  printouts = read_report(full_report)
   expect printouts.map(printed => printed.heading)
     == List.filled_by(games.size, at => "Game {at + 1}")
   for at, game in games { expect_true_game(rules, game, printouts[at]) }
 
   book = Rulebook.new(rules)
-  replays = replay_pdn(book, pdn(games, [], :full))
+  replays = replay_pdn(book, full_pdn)
   expect replays.size == games.size
   for at, replay in replays {
     replay.expect_same_as(printouts[at], book.setup_of(rules.start))
     expect replay.comments.map(comment => comment.0)
       == games[at].notes.map(note => note.turn).sorted()
+  }
+
+  expect report(games, :short) == shorten_report(book, full_report, printouts, replays)
+  short_pdn = pdn(games, [], :short)
+  expect short_pdn == shorten_pdn(book, full_pdn, replays)
+  for at, replay in replay_pdn(book, short_pdn, reads_short: true) {
+    expect replay.turns == replays[at].turns and replay.setups == replays[at].setups
   }
 }
 

@@ -25,6 +25,11 @@ pub fn Route.notation(self) -> Text {
   @path.map(square => "{square}").join(if @taken.is_empty() { "-" } else { "x" })
 }
 
+pub fn Route.short_notation(self) -> Text {
+  (from, to) = @ends()
+  if @taken.is_empty() { "{from}-{to}" } else { "{from}x{to}" }
+}
+
 type Cell = (Int, Int)
 
 // `cells` has each square's row and column, in the order that they're numbered.
