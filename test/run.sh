@@ -28,6 +28,14 @@ readme_block log | diff - "$project/examples/round4.log"
 recover 1 "$project/examples/round4.log" --pdn --tag "Event=Dakar Open" --tag Round=4
 readme_block pdn | diff - out
 
+for format in "" --pdn; do
+  recover 0 "$project/examples/round5.log" $format
+  mv out full
+  recover 0 "$project/examples/round5.log" $format --short
+  diff full out | sed -n 's/^< /-/p; s/^> /+/p' >> shortened
+done
+readme_block diff | diff - shortened
+
 # A report that can't be written mustn't pass for one that was.
 if [ -c /dev/full ]; then
   code=0
@@ -95,4 +103,7 @@ for capturing in most_pieces compulsory optional; do
       { echo "$capturing, cleared at $cleared_at: too slow, or got a note"; exit 1; }
     expect_lines 412 ' takes '
   done
+
+  # They'd all be 3x25, so they stay in full.
+  timeout 8 "$PROGRAM" --rules maze.json --short maze.log | diff - out
 done
