@@ -82,3 +82,90 @@ Each was tried. README.md or NOTES.md names all but the last three.
   2 place 4`, cut from `place 45`, prints `18-4`, with exit code 0.
 - **A single jump can look like a longer capture written short.** Under Russian rules, `B:W6,7,14,15,23:BK18` has
   both `18x27` and `18x9x2x11x18x27`. A database that goes by a move's ends could confuse them.
+
+## 2027-01-08, second review, at 5081923
+Logs are written as above. The program hasn't changed since the first review, whose findings aren't repeated.
+
+### What was tried
+- 150,000 short legal games from random positions with many kings, by a separate move generator. A third had
+  random boards and settings. The habits included early clearing, slides sensed on two squares at once, a last
+  capture left uncleared, and packing with breaks. None crashed. 100 had a wrong or missing move, 36 of them with
+  no note. Some of those logs could fairly be read either way, and others led to bugs 3 and 4.
+- 15,000 tidy games, with and without packing that has a break in it. One changed (bug 3).
+- 6,000 logs that end in a capture whose routes take different pieces. 43 hid the route that was played, all of
+  them packed away with the capture uncleared (the second gap).
+- The speed of about 6,000 short games with a flying king on every square of 8 by 8 and 10 by 10 boards.
+- By hand: changes of mind, late clearing of a capture that ends where it began, odd tags, and a full disk.
+
+### Bugs, worst first
+**1. A player who tries another square and comes back has the time charged to the opponent, with no note.**
+White touches 28 and then 27, holds the piece for two minutes, and settles on 28.
+
+    0 game; 1 lift 32; 2 place 28; 3 lift 28; 4 place 27; 5 lift 27; 120 place 28; 125 lift 19; 126 place 23
+
+- Right: White took `2:00.0` and Black `0:06.0`. NOTES.md says of a move that's taken back, "if it's made again, it
+  lands the second time". Those times are printed if the piece also touches 32 before it's held.
+- Seen: White takes `0:02.0` and Black `2:04.0`, and the exit code is 0.
+- A king does the same: `0 position W:WK46:B15; 1 lift 46; 2 place 28; 3 lift 28; 4 place 32; 5 lift 32;
+  120 place 28; 125 lift 15; 126 place 20`.
+
+**2. Clearing the wrong piece turns a foul into a legal capture that wasn't played, with no note.**
+The king is set down on 8, 26 and 48, so it jumps 24, 17 and 42. White takes off 23 in place of 17, and play goes on.
+
+    0 position W:WK30:B5,17,23,24,42; 1 lift 30; 2 place 8; 3 lift 8; 4 place 26; 5 lift 26; 6 place 48
+    7 lift 24; 8 lift 23; 9 lift 42; 20 lift 5; 21 place 10; 30 lift 48; 31 place 25; 40 result 1-1
+
+- Right: a note and exit code 1, by rule 6 of NOTES.md. It also says that a route is ruled out "if the piece was
+  set down at every stop of another and not at all of its own".
+- Seen: `30x19x37x48` alone, though the king never touched 19 or 37. The exit code is 0.
+
+**3. A break while packing away changes the moves before it.**
+Four tidy moves are played. One piece is put away, and the other three a minute later.
+
+    0 position B:W6,7,K10:BK27; 1 lift 27; 2 place 13; 3 lift 10; 4 place 32; 5 lift 13; 6 place 22
+    7 lift 32; 8 place 37; 20 lift 22; 81 lift 37; 82 lift 6; 83 lift 7
+
+- Right: `27-13 10-32 13-22 32-37` and no note, as with no packing, or with no break in it. NOTES.md says that
+  packing "changes no move". Even if `lift 22` isn't counted as packing, it comes after all four moves.
+- Seen: `27-32 10x37`, neither of which was played, and a note about a piece on 22. Exit code 1.
+- It happens on a full board too. After `0 game; 1 lift 32; 2 place 28`, lift all 40 pieces in the order of their
+  squares, one every 2 seconds from time 30, with a minute's break before square 41. `32-28` is lost, and a note
+  says "Black's piece went from 1 to 28 and took 32, out of turn."
+
+**4. A slid capture becomes two invented fouls, if its victim is cleared first and the sensors overlap.**
+Black takes off 20 and slides the king from 42 to 15. It's sensed on each square just before it leaves the last.
+
+    0 position B:WK4,K20:BK9,K42; 1 lift 20; 2 place 38; 2.1 lift 42; 3 place 33; 3.1 lift 38
+    4 place 29; 4.1 lift 33; 5 place 24; 5.1 lift 29; 6 lift 24; 7 place 15; 30 lift 4; 31 place 36; 32 lift 9
+
+- Right: `1... 42x15 2. 4x36` and no note, by rules 4 and 5 of NOTES.md. That's printed if the king is carried, or
+  if 20 is cleared afterward.
+- Seen: `42x15` is gone. The notes say that Black went from 42 to 33 illegally, and then to 15 out of turn.
+  White's reply is numbered 3. Exit code 1.
+
+### Gaps for the owner to decide
+Each was tried. README.md or NOTES.md allows or names the first four.
+- **A captured king can be listed as moving further than it did.** `0 position W:WK22,34:BK50; 1 lift 22;
+  2 place 33; 60 lift 33; 61 place 44; 61.1 lift 50; 61.5 lift 44; 62 place 39; 62.5 lift 39; 63 place 28` is
+  `22-33 50x28`, with bug 4's habits. It prints `22-39`, and charges Black's minute to White. There is a note, but
+  none if the king stood on 33 for under 5 seconds.
+- **The order of packing can hide a route, and its note.** `0 position W:WK30:B31,33,34,38; 1 lift 30; 2 place 36`
+  shows two routes and exits with 1. Add `33 lift 38; 34 lift 34; 35 lift 31; 36 lift 33; 37 lift 36`, and
+  `30x39x22x36` is gone, with exit code 0.
+- **A winning capture that ends where it began vanishes if it isn't cleared**, even when every stop was sensed.
+  `0 position W:W32:B17,18,27,28; 1 lift 32; 2 place 21; 3 lift 21; 4 place 12; 5 lift 12; 6 place 23; 7 lift 23;
+  8 place 32; 20 result 2-0` has no moves and no note.
+- **A forgotten `game` line after a result loses the whole next game**, with exit code 0, unless that game has a
+  `result` or `position` line. Should many ignored changes get a warning?
+- **A 10 by 10 board can be slow, though README.md only warns of larger ones.** With rules/orthogonal.json made
+  10 by 10, and a start of `W:W71-90:B11-30`, these four moves take about 30 seconds and 320 MB. On 8 by 8, no
+  game took over about 0.1 seconds.
+
+      0 position W:WK64,81,84,90,92:B3,9,12,19,21,27,30,33,35,41,50,52,55,57,58,77,79,80,83,88
+      11 lift 84; 12 place 82; 13 lift 83; 24 lift 80; 25 place 100; 26 lift 90; 37 lift 82; 38 place 72
+      49 lift 100; 50 place 44; 51 lift 92; 52 lift 81; 53 lift 72; 54 lift 64
+
+- **A piece may be on two squares for any length of time.** `0 game; 1 place 28; 300 lift 32; 370 lift 19;
+  371 place 23`, as from a sensor that sticks, charges White `5:00.0`, with no note.
+- **A `position` line may have a man on its far row**, as when a `K` is left out. `0 position W:W3:B15;
+  5 result 0-2` exits with 0, and in `W:W3,50:B15` the king's move `3-9` is called illegal.
