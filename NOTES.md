@@ -1,9 +1,7 @@
 # Notes
 
 ## Open questions
-- Is it right that `--short` leaves some captures in full? The ticket shortens them all, but `46x28x5` and
-  `46x32x5` would both be `46x5`. That hides a route, against rule 3, and the PDN wouldn't say which route was
-  played, or always which pieces were taken, against rule 11. The rules were kept, as rule 13 says.
+None.
 
 ## Rules that must always hold
 1. Every printed move is legal, under the supplied rules, from the position before it.
