@@ -114,6 +114,32 @@ test "a game may pause for 3 hours over midnight, or count its hours past 24" wi
   })
 }
 
+test "a game may pass midnight, and then be adjourned" with scenarios {
+  log = "23:59:00 game\n23:59:58 lift 32\n0:00:01 place 28\n33:00:00 lift 19\n33:00:01 place 23"
+  with_tool(() => {
+    expect run_on(log) == CommandResult {
+      stdout: """
+        Game 1
+
+        Move  Side   Thinking  Played
+           1  White    1:01.0  32-28
+           1  Black  540:00.0  19-23
+
+        Thinking time: White 1:01.0, Black 540:00.0
+        Final position: W:W28,31,33-50:B1-18,20,23
+
+        """,
+    }
+  })
+}
+
+test "an hour past 24 that goes back is refused" with scenarios {
+  log = "23:59:00 game\n23:59:58 lift 32\n0:30:00 place 28\n24:10:00 lift 19\n24:10:01 place 23"
+  with_tool(() => {
+    expect run_on(log) == refused("line 4 of the log: the time is earlier than the one before it")
+  })
+}
+
 test "a reader that goes away ends the tool with 141" with scenarios {
   with_tool(() => {
     write_file("board.log", log_of("-32 +28"))
