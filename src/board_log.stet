@@ -84,8 +84,15 @@ const longest_gap_over_midnight = 3h
 type LogClock { latest: Duration = 0s, past_days: Duration = 0s }
 
 fn LogClock.read(edit self, stamp: Str) -> Duration {
-  // A time that goes back never adds more than 3 hours to the clock, and no other is changed.
-  claim if succeeds and parse_time(stamp) is some(written) {
+  // An hour of 24 or more counts from the game's first day, and is refused just if it goes back.
+  claim if parse_time(stamp) is some(written) and stamp.has(':') and written >= 24h {
+    if written < old @latest { fails } else { succeeds and result == written }
+  }
+
+  // Any other time adds at most 3 hours to the clock if it goes back, and is unchanged if not.
+  claim if succeeds
+      and parse_time(stamp) is some(written)
+      and (written < 24h or not stamp.has(':')) {
     if (old @past_days) + written < old @latest {
       old @latest <= result <= (old @latest) + 3h
     } else {

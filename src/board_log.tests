@@ -100,3 +100,16 @@ test "times of day are read as they passed, up to a gap of over 3 hours at midni
     expect read_log(log)[0].changes.map(change => change.time) == times
   }
 }
+
+test "an hour past 24 counts from the first day, however many midnights have passed" {
+  last = each(22, 24, 26, 46, 48, 50, 74)
+  log = List.filled_by(last / 2 + 1, n => "{n * 2 % 24}:00:00 lift 32\n").join("")
+  for hour in 24..100 {
+    adjourned = "{log}{hour}:00:00 lift 32"
+    if hour < last {
+      expect read_log(adjourned) fails BadLine { line: last / 2 + 2, problem: :out_of_order }
+    } else {
+      expect read_log(adjourned)[0].changes.last()?.time == 1h * hour
+    }
+  }
+}
