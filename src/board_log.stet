@@ -102,10 +102,14 @@ fn LogClock.read(edit self, stamp: Str) -> Duration {
 
   claim if succeeds { @latest == result }
 
-  var time = @past_days + (parse_time(stamp) else fail Problem.bad_time)
-  if stamp.has(':') and time < @latest and time + 24h - @latest <= longest_gap_over_midnight {
-    @past_days += 24h
-    time += 24h
+  var time = parse_time(stamp) else fail Problem.bad_time
+  includes_past_days = stamp.has(':') and time >= 24h
+  if not includes_past_days {
+    time += @past_days
+    if stamp.has(':') and time < @latest and time + 24h - @latest <= longest_gap_over_midnight {
+      @past_days += 24h
+      time += 24h
+    }
   }
 
   if time < @latest { fail Problem.out_of_order }
