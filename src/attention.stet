@@ -4,9 +4,9 @@ import ./moves { legal_moves }
 import ./oddities { Oddity, find_oddities }
 import ./outcome { Outcome }
 import ./position { Position }
+import ./reading { Reading }
 import ./recording { Change, Ending, Mark, Recording }
 import ./scoresheet { Scoresheet, Turn, records }
-import ./search { Reading }
 import ./squares { Square, Squares }
 import ./steps { Irregularity }
 

@@ -5,11 +5,12 @@ import ./attention {
 }
 import ./moves { legal_moves }
 import ./outcome { Outcome }
+import ./reading { Reading }
 import ./recording { Ending, Recording }
 import ./routes { Choice }
 import ./rules { Rules }
 import ./scoresheet { Scoresheet, records }
-import ./search { Reading, read_games }
+import ./search { read_games }
 
 pub data Game { title: Text, sheet: Scoresheet, notes: List<Note>, outcome: Outcome? = none }
 

@@ -2,8 +2,8 @@
 import ./evidence { Table }
 import ./grid { Grid }
 import ./moves { Move }
+import ./reading { Ply, Reading }
 import ./recording { Change, Recording }
-import ./search { Ply, Reading }
 import ./slides { Track }
 import ./squares { Square, Squares }
 

@@ -2,9 +2,9 @@
 import ./evidence { is_traced, shows_made, start_of_lifts }
 import ./moves { Move, legal_moves }
 import ./position { Position }
+import ./reading { Ply, Reading }
 import ./recording { Change, Recording }
 import ./rules { Rules }
-import ./search { Ply, Reading }
 import ./squares { Squares }
 
 // The move that the search chose for the ply at `index`, and what's known around it.

@@ -14,6 +14,7 @@ import ./evidence {
 }
 import ./moves { Move, crowned, legal_moves }
 import ./position { Position, Side }
+import ./reading { Ply, Reading }
 import ./recording { Recording }
 import ./rules { Rules }
 import ./slides { Touchdown, Track }
@@ -47,14 +48,6 @@ const rest = 2s
 // A guess is dropped once it's this far behind, or this many others are ahead.
 const cost_margin = 300
 const most_guesses = 64
-
-// `landed` and `seen` index the recording's changes. The first is when the piece arrived, and the
-// second is when the board showed the move.
-pub data Ply { step: Step, landed: Int, seen: Int }
-
-// One game, as the search read it. It followed the changes in `first..stop`, and ignored those in
-// `stop..end`.
-pub data Reading { start: Position, plies: List<Ply> = [], first: Int, stop: Int, end: Int }
 
 type Entry = played(Ply, before: Table) | stopped(at: Int) | set_up_again(first: Int)
 

@@ -1,18 +1,19 @@
 import ./samples { Variant, international, log_of, recording_of }
+import ./reading
 
-fn reading(shorthand: Str) -> Reading {
+fn reading(shorthand: Str) -> reading.Reading {
   read_games(international(), recording_of(international(), log_of(shorthand)))[0]
 }
 
-fn Ply.text(self) -> Text {
-  match @step {
+fn text_of(ply: reading.Ply) -> Text {
+  match ply.step {
     :legal(move) => move.notation()
     :irregular(:illegal_move(move)) => "({move.notation()})"
     :irregular(:removal(squares)) => "({squares})"
   }
 }
 
-fn moves_from(shorthand: Str) -> Text { reading(shorthand).plies.map(ply => ply.text()).join(" ") }
+fn moves_from(shorthand: Str) -> Text { reading(shorthand).plies.map(ply => text_of(ply)).join(" ") }
 
 test "lifting a piece and putting it back is no move" {
   expect moves_from(each("", "-32", "-32 +32", "-32 -19 +32 +19", "-32 +28 -28 +32")) == ""
@@ -40,7 +41,7 @@ test "a move that offers a piece can be taken back, and then made again or repla
   rules = Variant.orthogonal.rules()
   log = log_of("B:WK38:B36 -36 +37 20s -37 2s +36 30s -36 +35 60s -38 +34 -35")
   plies = read_games(rules, recording_of(rules, log))[0].plies
-  expect plies.map(ply => ply.text()) == ["36-35", "38x34"]
+  expect plies.map(ply => text_of(ply)) == ["36-35", "38x34"]
 }
 
 test "a slide ends where the piece comes to rest" {
@@ -60,7 +61,7 @@ test "a slide goes on after a pause, or after the piece is straightened on its w
 test "a slide may be sensed on two squares at once" {
   slide = each("+10 -5 +14 -10 +19 -14", "-5 +10 +14 -10 +19 -14")
   game = reading("{facing_kings} {slide} -19 -46 +5")
-  expect game.plies.map(ply => (ply.text(), ply.landed)) == [("5-19", 4), ("46x5", 8)]
+  expect game.plies.map(ply => (text_of(ply), ply.landed)) == [("5-19", 4), ("46x5", 8)]
 }
 
 test "a slide is followed while another piece is held up, or lies where it shouldn't" {
@@ -71,7 +72,7 @@ test "a slide is followed while another piece is held up, or lies where it shoul
 
 test "a slide that overshoots lands when it comes back" {
   game = reading("{facing_kings} -5 +10 -10 +14 -14 +19 -19 +14 -46 +5 -14")
-  expect game.plies.map(ply => (ply.text(), ply.landed)) == [("5-14", 7), ("46x5", 9)]
+  expect game.plies.map(ply => (text_of(ply), ply.landed)) == [("5-14", 7), ("46x5", 9)]
 }
 
 test "a slide that's slid back is no move, however slowly" {
@@ -161,12 +162,12 @@ test "two pieces that pass each other on a line aren't one slide" {
   rules = Rules { ..international(), capturing: :optional }
   log = log_of("W:WK46:B1,K23 -46 +28 -23 +19 -28 {each("+14 -19", "-19 +14")}")
   plies = read_games(rules, recording_of(rules, log))[0].plies
-  expect plies.map(ply => ply.text()) == ["46-28", "23-19", "28x14"]
+  expect plies.map(ply => text_of(ply)) == ["46-28", "23-19", "28x14"]
 }
 
 test "a king slides onto the square that a piece has left, as that piece is straightened" {
   game = reading("B:WK48:B30 -30 +35 -35 +30 -48 +35")
-  expect game.plies.map(ply => (ply.text(), ply.landed)) == [("30-35", 1), ("48-30", 4)]
+  expect game.plies.map(ply => (text_of(ply), ply.landed)) == [("30-35", 1), ("48-30", 4)]
 }
 
 test "a capture brushes the square that its victim came from" {
@@ -192,7 +193,7 @@ test "a long capture's pieces may all be cleared first, however slowly" {
 test "a recapture lands on a square that's only just been cleared" {
   exchange = each("-28 +19 -14 -23 +23 -19", "-28 +19 -23 +23 -19 -14 -23 +23")
   plies = reading("-32 +28 -19 +23 {exchange}").plies
-  expect plies.map(ply => ply.text()) == ["32-28", "19-23", "28x19", "14x23"]
+  expect plies.map(ply => text_of(ply)) == ["32-28", "19-23", "28x19", "14x23"]
   expect plies[3].landed == if exchange.ends_with("-19") { 8 } else { 11 }
 }
 
@@ -218,7 +219,7 @@ test "a capture that ends where it began needs its pieces cleared" {
 
 test "a capture that touches down on its last square along the way lands the second time" {
   plies = reading("W:W49:B22,23,32,33,43 -49 +38 -38 +29 -29 +18 -18 +27 -27 +38").plies
-  expect plies.map(ply => (ply.text(), ply.landed)) == [("49x38x29x18x27x38", 9)]
+  expect plies.map(ply => (text_of(ply), ply.landed)) == [("49x38x29x18x27x38", 9)]
 }
 
 test "the search stops where the changes make no sense" {
@@ -231,7 +232,7 @@ test "the last move isn't lost when the pieces are packed away" {
   rules = Rules { ..international(), capturing: :optional }
   start = "B:WK13,27,28,33,K47:B15,23,35,K44,K45"
   log = log_of("{start} -15 +20 20s -33 -20 -47 -28 -44 -27 -35 -45 -13 -23")
-  expect read_games(rules, recording_of(rules, log))[0].plies.map(ply => ply.text()) == ["15-20"]
+  expect read_games(rules, recording_of(rules, log))[0].plies.map(ply => text_of(ply)) == ["15-20"]
 }
 
 test "nor if its own last lifts run straight into the packing" {

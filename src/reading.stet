@@ -1,0 +1,11 @@
+// A game as the search read it, with each step tied to the changes that showed it.
+import ./position { Position }
+import ./steps { Step }
+
+// `landed` and `seen` index the recording's changes. The first is when the piece arrived, and the
+// second is when the board showed the move.
+pub data Ply { step: Step, landed: Int, seen: Int }
+
+// One game, as the search read it. It followed the changes in `first..stop`, and ignored those in
+// `stop..end`.
+pub data Reading { start: Position, plies: List<Ply> = [], first: Int, stop: Int, end: Int }
