@@ -504,6 +504,34 @@ test "nor when it's slid along a column" with scenarios {
   expect_report(log, report, orthogonal_json, exit_code: 1)
 }
 
+test "a player who tries another square and comes back is charged until then" with scenarios {
+  report = """
+
+    Move  Side   Thinking  Played
+       1  White    2:00.0  32-28
+       1  Black    0:06.0  19-23
+
+    Thinking time: White 2:00.0, Black 0:06.0
+    Final position: W:W28,31,33-50:B1-18,20,23
+    """
+  expect_report("W:W31-50:B1-20 1-32 2+28 3-28 4+27 5-27 120+28 125-19 126+23", report)
+}
+
+test "so is one who does that with a king, but not one who only straightens it" with scenarios {
+  (tried, white, black) = each(("4+32 5-32", "2:00.0", "0:06.0"), ("", "0:02.0", "2:04.0"))
+  report = """
+    Starting position: W:WK46:B15
+
+    Move  Side   Thinking  Played
+       1  White    {white}  46-28
+       1  Black    {black}  15-20
+
+    Thinking time: White {white}, Black {black}
+    Final position: W:WK28:B20
+    """
+  expect_report("W:WK46:B15 1-46 2+28 3-28 {tried} 120+28 125-15 126+20", report)
+}
+
 test "a result ends its game, and is printed after the summary" with scenarios {
   log = """
     14:00:00 game Diop - Ndiaye
