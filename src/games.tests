@@ -44,6 +44,15 @@ test "slid or carried, at any pace, the moves and thinking times are those that 
   expect_recovered(rules, hand.slid, hand.played)
 }
 
+test "a piece that tries other legal squares lands when it comes back" {
+  set_time_limit(120s)
+  (rules, pace, seed) = (each(Variant.all).rules(), each(Pace.all), each(0..10))
+  var hand = OneHand.new(rules, seed, pace, may_waver: true)
+  hand.play_game(1 + seed)
+  expect_recovered(rules, hand.carried, hand.played)
+  expect_recovered(rules, hand.slid, hand.played)
+}
+
 test "a slide that stands until the reply lands is listed, whatever fouls follow it" {
   set_time_limit(120s)
   (rules, pace, seed) = (each(Variant.all).rules(), each(Pace.all), each(0..60))
@@ -73,10 +82,10 @@ test "pieces that are lifted and put back between the moves change no move and n
   expect_recovered(rules, hands.log, hands.played)
 }
 
-test "each pause partway through a slide gets a note, and doesn't end the move" {
+test "each pause partway through a slide, or on a square that's tried, gets a note and ends no move" {
   set_time_limit(120s)
   (rules, seed) = (each(Variant.all).rules(), each(0..25))
-  var hand = OneHand.new(rules, seed, :calm, may_pause: true)
+  var hand = OneHand.new(rules, seed, :calm, may_pause: true, may_waver: each(false, true))
   hand.play_game(16)
   recording = recording_of(rules, hand.slid)
   game = recover_games(rules, recording)[0]

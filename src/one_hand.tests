@@ -24,6 +24,7 @@ pub type OneHand {
   rng: random.Rng,
   pace: Pace,
   may_pause: Bool,
+  may_waver: Bool,
   position: Position,
   pub readonly slid: Text,
   pub readonly carried: Text,
@@ -41,7 +42,7 @@ fn squares_of(rules: Rules) -> List<Square> {
   List.filled_by(256, n => "{n + 1}").filter_map(n => rules.board.parse_square(n))
 }
 
-pub fn OneHand.new(rules: Rules, seed: Int, pace: Pace, may_pause: Bool = false) -> OneHand {
+pub fn OneHand.new(rules: Rules, seed: Int, pace: Pace, may_pause: Bool = false, may_waver: Bool = false) -> OneHand {
   var rng = random.new(seed), position = Position.empty(:white)
   var squares = squares_of(rules)
   rng.shuffle(edit squares)
@@ -52,7 +53,7 @@ pub fn OneHand.new(rules: Rules, seed: Int, pace: Pace, may_pause: Bool = false)
   }
 
   log = "0 position {position.fen()}\n"
-  OneHand { rules, rng, pace, may_pause, position, slid: log, carried: log }
+  OneHand { rules, rng, pace, may_pause, may_waver, position, slid: log, carried: log }
 }
 
 pub fn OneHand.play_game(edit self, most_plies: Int) {
@@ -119,16 +120,13 @@ fn OneHand.play(edit self, move: Move, way: [Square]) {
     (standing, is_passing) = (square, not is_last)
     @sense("place", standing, is_passing)
     steps += 1
-    if @may_pause and is_passing and @rng.chance(0.3) {
-      @now += 5s
-      @pauses.push((@played.size, square))
-    }
-
+    if is_passing { @pause_on(square) }
     if clearing is :once_it_is_past and is_passing {
       @clear(edit uncleared, way[max(at - 1, 0)..at])
     }
   }
 
+  if @may_waver and @rng.chance(0.5) { @waver(move) }
   if @just_slid_to is some(square) and (uncleared.has(square) or not captured.has(square)) {
     @standing_slides.push(@played.size - 1)
   }
@@ -138,6 +136,30 @@ fn OneHand.play(edit self, move: Move, way: [Square]) {
   @last_landing = @now
   @clear(edit uncleared, captured)
   @position = move.applied_to(@position)
+}
+
+fn OneHand.pause_on(edit self, square: Square) {
+  if @may_pause and @rng.chance(0.3) {
+    @now += 5s
+    @pauses.push((@played.size, square))
+  }
+}
+
+// Tries the piece that has just landed on other squares that it could go to, and brings it back.
+fn OneHand.waver(edit self, move: Move) {
+  ends = legal_moves(@rules, @position)
+    .filter(other => other.from == move.from and not @position.occupied().has(other.to))
+    .map(other => other.to)
+  var tried: List<Square> = [move.to]
+  for _ in 0..@rng.between(1, 8) { tried.push(@rng.choice(ends) else return) }
+  tried.push(move.to)
+  tried.dedup()
+  for at in 1..tried.size {
+    @pause_on(tried[at - 1])
+    @sense("lift", tried[at - 1])
+    @now += Duration.from_ms(@rng.below(@pace.most_thought))
+    @sense("place", tried[at])
+  }
 }
 
 fn OneHand.squares_crossed(self, move: Move) -> List<Square> {
