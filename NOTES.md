@@ -38,6 +38,9 @@ None.
 - A move's thinking time runs from the last move's landing to its own. Clearing captures and
   straightening afterward don't move a landing. With no `game` or `position` line, the first move's time
   is unknown, and is left out of the total. A piece that's lost doesn't restart the clock.
+- If a piece lands, is set down on another square that it could legally have moved to, and comes back, with no
+  other square changing meanwhile, the move lands when it comes back. Standing 5 seconds on either square before
+  that gets its note. Only lifting it and putting it back moves no landing.
 - A long gap forward gets no note, so a mistyped hour that goes forward, or passes for midnight, is believed.
 - A piece may be sensed on its new square before it leaves the old one. But a square that's emptied and
   filled again, 2 seconds or more before the piece is lifted, was only straightened, unless later moves

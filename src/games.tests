@@ -92,12 +92,13 @@ test "each pause partway through a slide, or on a square that's tried, gets a no
   expect game.sheet.turns.map(turn => turn.thinking() else 0s)
     == hand.played.map(played => played.thinking)
 
-  // A player may pause at a stop of the route that's listed first.
+  // A player may pause at a stop of the route that's listed first, or where the piece started.
   noted = game.notes.filter(note => note.concern is :oddity(_))
   expect noted.map(note => (note.turn, change_at(recording, note.mark).square))
-    == hand.pauses.filter(
-      ((turn, square)) => not game.sheet.turns[turn].routes[0].stops.has(square)
-    )
+    == hand.pauses.filter(((turn, square)) => {
+      route = game.sheet.turns[turn].routes[0]
+      square != route.from and not route.stops.has(square)
+    })
 }
 
 test "a move that stands and is taken back gets a note, isn't listed, and moves no landing" {

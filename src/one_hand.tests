@@ -42,7 +42,13 @@ fn squares_of(rules: Rules) -> List<Square> {
   List.filled_by(256, n => "{n + 1}").filter_map(n => rules.board.parse_square(n))
 }
 
-pub fn OneHand.new(rules: Rules, seed: Int, pace: Pace, may_pause: Bool = false, may_waver: Bool = false) -> OneHand {
+pub fn OneHand.new(
+  rules: Rules,
+  seed: Int,
+  pace: Pace,
+  may_pause: Bool = false,
+  may_waver: Bool = false,
+) -> OneHand {
   var rng = random.new(seed), position = Position.empty(:white)
   var squares = squares_of(rules)
   rng.shuffle(edit squares)

@@ -12,6 +12,7 @@
 import ./evidence {
   Packing, Table, end_of_straightening, find_packing, is_traced, shows_made, shows_undone,
 }
+import ./landings { Detour, correct_landings }
 import ./moves { Move, crowned, legal_moves }
 import ./position { Position, Side }
 import ./reading { Ply, Reading }
@@ -193,6 +194,7 @@ fn Search.advance(edit self) {
   @sense()
   change = @recording.changes[@at]
   if not @is_mid_slide() and @end_of_slide() is some(end) { @slide_end = end }
+  if @end_of_second_thought() is some(end) { @slide_end = max(@slide_end, end) }
   is_at_rest = @recording.changes.get(@at + 1) is some(next) and next.time - change.time >= rest
   var stopped = @cheapest_stop()
   if @is_packing() { @charge_for_packed_stray(change.square) }
@@ -262,6 +264,23 @@ fn Search.end_of_slide(self) -> Int? {
   }
 
   tracks.filter_map(track => track.end_of_slide(@rules.board, @recording, touchdown)).max()
+}
+
+// If a piece has just made a move, and then tries another, returns the change that brings it back.
+// That counts as one slide.
+fn Search.end_of_second_thought(self) -> Int? {
+  touchdown = try Touchdown.after(@recording, @at)
+  detour = try Detour.at(@recording.changes, @at + 1, touchdown.square)
+  for guess in @guesses {
+    // If the piece was there already, it's only a stale guess that has it moving.
+    if guess.table.position.occupied().difference(guess.at_risk).has(touchdown.square) { break }
+    move = guess.replies.first_where(
+      move => move.to == touchdown.square and touchdown.could_make(move)
+    ) else continue
+    return if detour.is_second_thought(move, guess.replies) { detour.back } else { none }
+  }
+
+  none
 }
 
 // Returns the moves that the piece could be making. It asks the cheapest guess that accounts for
@@ -516,6 +535,8 @@ fn readings_of(rules: Rules, recording: Recording, trail: Trail) -> List<Reading
     while reading.plies.last() is some(last) and last.step.move() is none {
       _ = reading.plies.pop()
     }
+
+    correct_landings(rules, recording, edit reading)
   }
 
   readings

@@ -13,7 +13,9 @@ fn text_of(ply: reading.Ply) -> Text {
   }
 }
 
-fn moves_from(shorthand: Str) -> Text { reading(shorthand).plies.map(ply => text_of(ply)).join(" ") }
+fn moves_from(shorthand: Str) -> Text {
+  reading(shorthand).plies.map(ply => text_of(ply)).join(" ")
+}
 
 test "lifting a piece and putting it back is no move" {
   expect moves_from(each("", "-32", "-32 +32", "-32 -19 +32 +19", "-32 +28 -28 +32")) == ""
@@ -32,6 +34,31 @@ test "nor when the pieces that it could have captured are the first to be packed
 
 test "a move that's taken back and made again lands the second time" {
   expect reading("-32 +28 -28 +32 -32 +28").plies.map(ply => ply.landed) == [5]
+}
+
+test "so does one that tries another legal square, however it gets there and back" {
+  (shorthand, landed) = each(
+    ("-32 +28 -28 +28 -28 +27 -27 +27 -27 +28 -28 +28", 9),
+    ("-32 +28 -28 +22 -22 +27 -27 +28 -28 +23 -23 +28", 7),
+    ("-32 +28 +27 -28 +28 -27", 4),
+    ("W:WK46:B15 +41 -46 +37 -41 -37 +41 -41 +37", 7),
+    ("-32 +22 -22 +27 -27 +22 9s -19 +23", 5),
+  )
+
+  expect reading(shorthand).plies[0].landed == landed
+}
+
+test "but not if the square isn't legal for it, or another square changes meanwhile" {
+  shorthand = each(
+    "-32 +28 -28 +29 -29 +28",
+    "W:W28:B1,23 -28 +19 -19 +22 -22 +19 -23",
+    "-32 +28 +27 -27 -28 +28",
+    "-32 +28 -1 +1 -28 +27 -27 +28",
+    "-32 +28 -28 +27 -1 +1 -27 +28",
+    "-32 +28 -28 +27 -19 -27 +28 +23",
+  )
+
+  expect reading(shorthand).plies[0].landed == 1
 }
 
 test "a move that offers a piece can be taken back, and then made again or replaced" {

@@ -1,0 +1,81 @@
+// A piece can be set down on its last square more than once. The search takes the first time that
+// the board shows the move, and this finds the moves that really landed later.
+import ./evidence { shows_made }
+import ./moves { Move, legal_moves }
+import ./position { Position }
+import ./reading { Ply, Reading }
+import ./recording { Change, Recording }
+import ./rules { Rules }
+import ./squares { Square, Squares }
+
+// A piece is set down on the `tried` squares, and then where it was, at the change `back`. No other
+// square changes meanwhile. `end` is the change after all of that.
+pub data Detour { tried: Squares, back: Int, end: Int }
+
+// Follows the piece that's on `home` before the change `first`.
+pub fn Detour.at(changes: [Change], first: Int, home: Square) -> Detour? {
+  var standing = home, tried = Squares.empty()
+
+  // Each step is a lift and a placement, which may be sensed in either order.
+  for at in first..changes.size - 1 by 2 {
+    (lifted, placed) = if changes[at].action is :lift { (at, at + 1) } else { (at + 1, at) }
+    (lift, place) = (changes[lifted], changes[placed])
+    if lift.action is :place or lift.square != standing or place.action is :lift { break }
+    standing = place.square
+    if not changes[at + 1].board.has(standing) { break }
+    if standing != home {
+      tried = tried.adding(standing)
+    } else if not tried.is_empty() {
+      return Detour { tried, back: placed, end: at + 2 }
+    }
+  }
+
+  none
+}
+
+// Whether the piece that makes `move` could legally have gone to a square that it tried. Otherwise
+// it was only straightened roughly.
+pub fn Detour.is_second_thought(self, move: Move, legal: [Move]) -> Bool {
+  legal.any(other => other.from == move.from and @tried.has(other.to))
+}
+
+// A ply's position, and the changes up to the next one's landing. Its own begin at `first`.
+type Surroundings { rules: read Rules, before: Position, changes: [Change], first: Int }
+
+pub fn correct_landings(rules: Rules, recording: Recording, edit reading: Reading) {
+  var before = reading.start, first = reading.first
+  for index in 0..reading.plies.size {
+    end = reading.plies.get(index + 1)?.landed else reading.stop
+    around = Surroundings { rules, before, changes: recording.changes[..end], first }
+    edit ply = reading.plies[index]
+    around.land_after_second_thoughts(edit ply)
+    (before, first) = (ply.step.applied_to(before), ply.landed + 1)
+  }
+}
+
+fn Surroundings.land_after_second_thoughts(self, edit ply: Ply) {
+  move = copy (ply.step.move() else return)
+  var at = ply.landed + 1
+
+  // A slid piece may be sensed leaving the square before its last only once it has landed.
+  crossed = @changes[@first..ply.landed].last_where(change => change.action is :place)?.square
+  if crossed != move.to and @changes.get(at) is some(next) and next.square == crossed { at += 1 }
+
+  while Detour.at(@changes, at, move.to) is some(detour) {
+    if detour.is_second_thought(move, legal_moves(@rules, @before)) {
+      @land_at(detour.back, edit ply)
+    }
+
+    at = detour.end
+  }
+}
+
+// It does nothing unless the board shows the move again from then on.
+fn Surroundings.land_at(self, at: Int, edit ply: Ply) {
+  if at > ply.seen and ply.step.move() is some(move) {
+    wait = @changes[at..].find_where(change => shows_made(change.board, move)) else return
+    ply.seen = at + wait
+  }
+
+  ply.landed = at
+}
