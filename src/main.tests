@@ -532,6 +532,24 @@ test "so is one who does that with a king, but not one who only straightens it" 
   expect_report("W:WK46:B15 1-46 2+28 3-28 {tried} 120+28 125-15 126+20", report)
 }
 
+test "a piece that's straightened, and later captures in a circle" with scenarios {
+  log = """
+    W:W32,50:B5,17,18,27,28 1-32 2+32 60-27 61-28 62-17 63-18 64-32 66+21 68-21 70+12 72-12 74+23
+    76-23 78+32 100-5 101+10
+    """
+  report = """
+    Starting position: W:W32,50:B5,17,18,27,28
+
+    Move  Side   Thinking  Played
+       1  White    1:18.0  32x21x12x23x32 takes 17, 18, 27, 28
+       1  Black    0:23.0  5-10
+
+    Thinking time: White 1:18.0, Black 0:23.0
+    Final position: W:W32,50:B10
+    """
+  expect_report(log, report)
+}
+
 test "a result ends its game, and is printed after the summary" with scenarios {
   log = """
     14:00:00 game Diop - Ndiaye
