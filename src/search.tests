@@ -217,6 +217,11 @@ test "a long capture's pieces may all be cleared first, however slowly" {
   expect moves_from("W:WK46:B1,14,23,32,41 {slowly} 2s -1 +6") == "46x37x28x19x10 1-6"
 }
 
+test "or between its stops, before it has reached them" {
+  slowly = "-27 -28 -3 +21 -21 +32 -19 -12 -32 +23 -9 -23 +14 -14 +3".replace(" ", " 2s ")
+  expect moves_from("W:WK3:BK7,K11,K12,K26,K27,K28,9,19,22,24 {slowly}") == "3x21x32x23x14x3"
+}
+
 test "a recapture lands on a square that's only just been cleared" {
   exchange = each("-28 +19 -14 -23 +23 -19", "-28 +19 -23 +23 -19 -14 -23 +23")
   plies = reading("-32 +28 -19 +23 {exchange}").plies
