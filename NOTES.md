@@ -48,7 +48,7 @@ None.
 - A piece that's set down, lifted and set down further along its line, with no other square changing in
   between, is still making the same move, at any speed, if the longer move is legal. The move ends, and is
   timed, where the slide ends. Clearing that move's own captures as the piece reaches or passes them
-  doesn't end the slide.
+  doesn't end the slide, and nor does clearing any of them at one of its stops.
   - If the piece is lifted before the opponent's move lands, the later moves decide where it ended.
     Straightening it doesn't count, and a reply that's slid lands where its own slide ends.
   - A reply that's taken back before anything else is played hasn't landed, so the slide can still go on

@@ -147,7 +147,7 @@ fn next_step(
 }
 
 // A way for a piece to go: each square that it crosses in turn, and the pieces that it takes.
-pub data Track { from: Square, squares: List<Square>, captured: Squares }
+pub data Track { from: Square, squares: List<Square>, stops: List<Square> = [], captured: Squares }
 
 pub fn Track.of(grid: Grid, move: Move) -> Track {
   var squares = List<Square>()
@@ -158,7 +158,7 @@ pub fn Track.of(grid: Grid, move: Move) -> Track {
     }
   }
 
-  Track { from: move.from, squares, captured: move.captured }
+  Track { from: move.from, squares, stops: move.stops, captured: move.captured }
 }
 
 pub fn Track.straight(grid: Grid, from: Square, toward: Square) -> Track {
@@ -171,7 +171,8 @@ pub fn Track.leads(self, from: Square, to: Square) -> Bool {
 }
 
 // If the piece is moved on along the track, returns the change that leaves it on its last square.
-// No other square may change meanwhile, except that its captures are cleared as it reaches them.
+// No other square may change meanwhile, except that its captures are cleared as it reaches them, or
+// at one of its stops.
 pub fn Track.end_of_slide(self, grid: Grid, recording: Recording, touchdown: Touchdown) -> Int? {
   var reached = try @squares.find(touchdown.square), others = touchdown.others, end: Int? = none
   for at in touchdown.at + 1..recording.changes.size {
@@ -180,7 +181,7 @@ pub fn Track.end_of_slide(self, grid: Grid, recording: Recording, touchdown: Tou
     if ahead.is_empty() or change.board == recording.board_before(at) { break }
     if others.has(change.square) {
       is_within_reach = @squares[..=reached + 1].has(change.square)
-      if not (is_within_reach and @captured.has(change.square)) { break }
+      if not (@captured.has(change.square) and (is_within_reach or @stops.has(standing))) { break }
       others = others.removing(change.square)
       continue
     }
