@@ -60,7 +60,9 @@ None.
   can, and no piece turns straight back between jumps.
 - Crowning isn't sensed. A man is a king when the rules say so.
 - A capture that ends where it began only counts once all its pieces are off the board. Until then,
-  straightening its piece can move its landing, and wipe out the stops that were seen.
+  straightening its piece after it has landed can move its landing, and wipe out the stops that were seen. If it's
+  set down at every stop, earlier straightening changes neither its routes nor its time, whenever its captures are
+  cleared.
 - A move that's taken back isn't listed, and if it's made again, it lands the second time. If it stood
   through a great many other changes, it may be listed, with a note.
 - Packing the pieces away at the end of a log changes no move. It begins after the longest pause among the

@@ -1,6 +1,6 @@
 // A piece can be set down on its last square more than once. The search takes the first time that
 // the board shows the move, and this finds the moves that really landed later.
-import ./evidence { shows_made }
+import ./evidence { is_traced, shows_made }
 import ./moves { Move, legal_moves }
 import ./position { Position }
 import ./reading { Ply, Reading }
@@ -48,8 +48,39 @@ pub fn correct_landings(rules: Rules, recording: Recording, edit reading: Readin
     end = reading.plies.get(index + 1)?.landed else reading.stop
     around = Surroundings { rules, before, changes: recording.changes[..end], first }
     edit ply = reading.plies[index]
+    around.land_after_circuit(edit ply)
     around.land_after_second_thoughts(edit ply)
     (before, first) = (ply.step.applied_to(before), ply.landed + 1)
+  }
+}
+
+// Straightening can pass for a capture that ends where it began. If the piece goes on to be set
+// down at every stop of one, that's the move.
+fn Surroundings.land_after_circuit(self, edit ply: Ply) {
+  :legal(move) = copy ply.step else return
+  if move.from != move.to { return }
+  circuits = legal_moves(@rules, @before).filter(route => route.has_same_ends(move))
+  var touched = Squares.empty()  // Since the piece was last on its own square.
+  for at in @first..@changes.size {
+    Change { action, square, .. } = @changes[at]
+    if action is :lift { continue }
+    touched = touched.adding(square)
+    if square != move.to { continue }
+    traced = circuits.filter(route => {
+      route.stops.last() is some(stop)
+        and touched.has(stop)
+        and is_traced(@rules.board, @changes[@first..at], route)
+    })
+
+    touched = Squares.empty()
+    if traced.is_empty() { continue }
+    if at > ply.landed {
+      after = move.applied_to(@before)
+      ply.step = :legal(traced.last_where(route => route.applied_to(@before) == after) else move)
+      @land_at(at, edit ply)
+    }
+
+    return
   }
 }
 

@@ -58,7 +58,7 @@ pub fn Choice.fitting_routes(self) -> List<Move> {
 // Only a piece that was set down at every stop of one route rules another route out.
 fn Choice.fits_at_the_time(self, route: Move) -> Bool {
   ply = @reading.plies[@index]
-  has_same_ends(route, @move)
+  route.has_same_ends(@move)
     and shows_made(@recording.changes[ply.seen].board, route)
     and (@is_traced(route) or not @is_traced(@move))
 }
@@ -72,8 +72,6 @@ fn Choice.is_traced(self, route: Move) -> Bool {
 fn Choice.first_change(self) -> Int {
   if @index == 0 { @reading.first } else { @reading.plies[@index - 1].landed + 1 }
 }
-
-fn has_same_ends(a: Move, b: Move) -> Bool { a.from == b.from and a.to == b.to }
 
 // A route that leaves another position is ruled out if a piece that it spares gets cleared, or if
 // the later moves couldn't have been played from there.
@@ -156,7 +154,7 @@ fn positions_after(
   var found = Set<Position>()
   for position in positions {
     for move in legal_moves(rules, position) {
-      if has_same_ends(move, like) or (move.to == like.to and shows_made(board, move)) {
+      if move.has_same_ends(like) or (move.to == like.to and shows_made(board, move)) {
         _ = found.add(move.applied_to(position))
       }
     }
