@@ -550,6 +550,46 @@ test "a piece that's straightened, and later captures in a circle" with scenario
   expect_report(log, report)
 }
 
+test "a king that's set down along one route, and has another's pieces cleared" with scenarios {
+  log = """
+    W:WK30:B5,17,23,24,42 1-30 2+8 3-8 4+26 5-26 6+48 7-24 8-23 9-42 20-5 21+10 30-48 31+25
+    """
+  stdout = """
+    Game 1
+    Starting position: W:WK30:B5,17,23,24,42
+
+    Move  Side   Thinking  Played
+       1  White    0:06.0  30x19x37x48 takes 23, 24, 42
+       1  Black    0:15.0  5-10
+       2  White    0:10.0  48-25
+
+    Thinking time: White 0:16.0, Black 0:15.0
+    Final position: B:WK25:B10,17
+    Result: 1-1
+
+    For the arbiter
+
+    Move 1, White to play (line 7, at 6)
+      The piece was set down as in 30x8x26x48, which doesn't fit what followed.
+      White has to capture: 30x19x28x11 or 30x19x28x6 or 30x19x37x48 or 30x8x26x48.
+        1    .   .   .   .   b
+        6  .   .   .   .   .
+       11    .   .   .   .   .
+       16  .   b   .   .   .
+       21    .   .   b   b   .
+       26  .   .   .   .   W
+       31    .   .   .   .   .
+       36  .   .   .   .   .
+       41    .   b   .   .   .
+       46  .   .   .   .   .
+      W:WK30:B5,17,23,24,42
+
+    """
+  with_tool(() => {
+    expect run_on("{timed_log_of(log)}40 result 1-1") == CommandResult { exit_code: 1, stdout }
+  })
+}
+
 test "a result ends its game, and is printed after the summary" with scenarios {
   log = """
     14:00:00 game Diop - Ndiaye
