@@ -1,11 +1,12 @@
 // Goes back over a recovered game, to find what an arbiter should look at.
-import ./evidence { Table }
+import ./evidence { Table, is_traced }
 import ./moves { legal_moves }
 import ./oddities { Oddity, find_oddities }
 import ./outcome { Outcome }
 import ./position { Position }
 import ./reading { Reading }
 import ./recording { Change, Ending, Mark, Recording }
+import ./rules { Rules }
 import ./scoresheet { Scoresheet, Turn, records }
 import ./squares { Square, Squares }
 import ./steps { Irregularity }
@@ -53,6 +54,24 @@ pub spec fn doubts_are_noted(sheet: Scoresheet, notes: [Note]) -> Bool {
       any note in notes {
         note.turn == at and note.concern is :irregular(_) | :unsure_capture
       }
+    }
+  }
+}
+
+// The piece was set down at every stop of a legal route with the turn's ends, and of none that's
+// listed.
+spec fn is_ruled_out(rules: Rules, turn: Turn, on_the_way: [Change]) -> Bool {
+  turn.routes.size > 0
+    and every route in turn.routes { not is_traced(rules.board, on_the_way, route) }
+    and any route in legal_moves(rules, turn.before) {
+      (route.from, route.to) == (turn.routes[0].from, turn.routes[0].to) and is_traced(rules.board, on_the_way, route)
+    }
+}
+
+pub spec fn stops_are_noted(recording: Recording, reading: Reading, sheet: Scoresheet, notes: [Note]) -> Bool {
+  every at, turn in sheet.turns {
+    if is_ruled_out(sheet.rules, turn, reading.on_the_way(recording, at)) {
+      any note in notes { note.turn == at and note.mark == recording.changes[reading.plies[at].landed].mark }
     }
   }
 }
@@ -108,6 +127,7 @@ pub fn find_notes(recording: Recording, reading: Reading, sheet: Scoresheet) -> 
   proved require is_record_of(sheet, reading)
   require 0 <= reading.first <= reading.end <= recording.changes.size
   claim doubts_are_noted(sheet, result)
+  claim stops_are_noted(recording, reading, sheet, result)
   claim impossible_changes_are_noted(recording, reading, result)
   claim ending_is_noted(recording, reading, sheet.position(), result)
 

@@ -6,8 +6,8 @@ import ./position { Piece, Side }
 import ./rulebook { Route, Rulebook, Setup }
 import ./rules { Rules }
 
-// Where the piece is set down on its way.
-pub type Touches = nowhere | some_stops | every_stop | every_square
+// Where the piece is set down on its way. Along another route, the wrong pieces may get cleared.
+pub type Touches = nowhere | some_stops | every_stop | every_square | another_route
 
 // A move's ends, and the squares that had a piece as it landed.
 type Sighting { from: Int, to: Int, standing: Set<Int>, is_legal: Bool = true }
@@ -172,6 +172,7 @@ fn Fork.make(edit self, route: Route, touches: Touches) -> List<Int> {
     }
     :every_stop => way = route.stops()
     :every_square => way = @book.squares_passed(route)
+    :another_route => way = (@rng.choice(@routes.filter(other => other != route)) else route).stops()
   }
 
   touched = @touch(way)
@@ -192,6 +193,12 @@ pub fn Fork.fitting_routes(self) -> List<Route> {
   possible = @routes.filter(route => @could_be(route, 0))
   traced = possible.filter(route => @was_traced(route))
   if traced.is_empty() { possible } else { traced }
+}
+
+// The routes that the piece was set down along, unless one of them fits.
+pub fn Fork.unfitting_traces(self) -> List<Route> {
+  traced = @routes.filter(route => @was_traced(route))
+  if traced.any(route => @could_be(route, 0)) { [] } else { traced }
 }
 
 // Whether some legal game has this route as its move `turn`, goes on as the board saw it, and never

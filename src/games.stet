@@ -1,7 +1,7 @@
 // Turns a recording into the games that are reported.
 import ./attention {
   Note, doubts_are_noted, ending_is_noted, find_notes, impossible_changes_are_noted, is_record_of,
-  result_note,
+  result_note, stops_are_noted,
 }
 import ./moves { legal_moves }
 import ./outcome { Outcome }
@@ -16,6 +16,7 @@ pub data Game { title: Text, sheet: Scoresheet, notes: List<Note>, outcome: Outc
 
 spec fn is_game_of(game: Game, recording: Recording, reading: Reading) -> Bool {
   is_record_of(game.sheet, reading)
+    and stops_are_noted(recording, reading, game.sheet, game.notes)
     and impossible_changes_are_noted(recording, reading, game.notes)
     and ending_is_noted(recording, reading, game.sheet.position(), game.notes)
 }

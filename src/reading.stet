@@ -1,5 +1,6 @@
 // A game as the search read it, with each step tied to the changes that showed it.
 import ./position { Position }
+import ./recording { Change, Recording }
 import ./steps { Step }
 
 // `landed` and `seen` index the recording's changes. The first is when the piece arrived, and the
@@ -9,3 +10,9 @@ pub data Ply { step: Step, landed: Int, seen: Int }
 // One game, as the search read it. It followed the changes in `first..stop`, and ignored those in
 // `stop..end`.
 pub data Reading { start: Position, plies: List<Ply> = [], first: Int, stop: Int, end: Int }
+
+// The changes between the last ply's landing and this one's.
+pub fn Reading.on_the_way(self, recording: Recording, index: Int) -> List<Change> {
+  first = if index == 0 { @first } else { @plies[index - 1].landed + 1 }
+  recording.changes[first..@plies[index].landed]
+}

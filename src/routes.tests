@@ -1,5 +1,6 @@
 import ./forks { Fork, Touches }
 import ./games { recover_games }
+import ./report { note_sentences }
 import ./samples { Variant, log_of, recording_of }
 import ./search { read_games }
 
@@ -118,7 +119,8 @@ test "an illegal move rules out a route that took its piece" {
   expect routes("{fork} -22 +6 9s -18 +28 9s -29 +25", :english) == "22x13x6"
 }
 
-// Expects the model's routes, each once, and a note just if they leave different positions.
+// Expects the model's routes, each once, and a note just if they leave different positions. There's
+// another just if the piece was only set down along routes that don't fit.
 fn expect_the_models_routes(rules: Rules, played: Fork) {
   game = recover_games(rules, recording_of(rules, log_of(played.shorthand)))[0]
   fitting = played.fitting_routes()
@@ -126,6 +128,12 @@ fn expect_the_models_routes(rules: Rules, played: Fork) {
     == fitting.map(route => route.notation()).sorted()
   expect game.notes.any(note => note.turn == 0 and note.concern is :unsure_capture)
     == fitting.any(route => route.after != fitting[0].after)
+
+  sentences = game.notes.flat_map(note => note_sentences(game.sheet, note, :full))
+  named = sentences
+    .filter_map(sentence => sentence.strip_prefix("The piece was set down as in "))
+    .flat_map(rest => rest.cut(',').0.split_text(" or ").map(route => "{route}"))
+  expect named.sorted() == played.unfitting_traces().map(route => route.notation()).sorted()
 }
 
 test "the routes that are shown are just those that the model says fit" {
