@@ -28,6 +28,7 @@ None.
 14. `--short` changes only how captures are written. Move numbers, thinking times, results, titles, tags, the
     notes' other words, the errors and the exit code are the same with it and without it.
 15. Without `--short`, a capture is written with every square that it lands on.
+16. When the stops that were sensed rule out the listed capture, the arbiter is told.
 
 ## Other rules that a user would notice
 - The federation plays the international game, and the settings may describe others.
@@ -73,12 +74,16 @@ None.
   rules nothing out.
   - Only stops since the last move count. Putting the piece back starts them over, and sliding it across
     its own square doesn't. A route with no stops has none to show, so another's stops rule it out.
+  - The route that play seems to have gone on from stays in the list. If only its stops rule it out, there's a note.
   - If two pieces are lifted and one is set down, either may have made that later move.
   - What looks like straightening and clearing after the last move may be one more move.
   - Lifts that run into packing only count as clearing if they take off all the captured pieces first.
 - The arbiter gets a note for:
   - an illegal move, a move out of turn, or a piece that leaves the board, after which play went on;
   - routes that fit and leave different positions;
+  - a piece that was set down at every stop of a legal route with the listed move's ends, and of no listed route.
+    The list keeps the move that play went on from, and the note, at its landing, names each such route. A single
+    jump has no stops to show;
   - a piece that stood 5 seconds where no move explains it, other than at a stop of a capture's
     first route, or on the square that it started from;
   - a piece that's missing or stray through two moves, or captured and not cleared through three;

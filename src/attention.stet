@@ -1,6 +1,6 @@
 // Goes back over a recovered game, to find what an arbiter should look at.
 import ./evidence { Table, is_traced }
-import ./moves { legal_moves }
+import ./moves { Move, legal_moves }
 import ./oddities { Oddity, find_oddities }
 import ./outcome { Outcome }
 import ./position { Position }
@@ -12,8 +12,9 @@ import ./squares { Square, Squares }
 import ./steps { Irregularity }
 
 pub type Concern =
-  | unsure_capture             // Routes that leave different positions fit the evidence.
-  | impossible_change(Change)  // A lift from an empty square, or a placement on an occupied one.
+  | unsure_capture               // Routes that leave different positions fit the evidence.
+  | unfitting_trace(List<Move>)  // The piece took these routes, and none that's listed.
+  | impossible_change(Change)    // A lift from an empty square, or a placement on an occupied one.
   | irregular(Irregularity)
   | oddity(Oddity)
   | loose_end(LooseEnd)
@@ -64,14 +65,25 @@ spec fn is_ruled_out(rules: Rules, turn: Turn, on_the_way: [Change]) -> Bool {
   turn.routes.size > 0
     and every route in turn.routes { not is_traced(rules.board, on_the_way, route) }
     and any route in legal_moves(rules, turn.before) {
-      (route.from, route.to) == (turn.routes[0].from, turn.routes[0].to) and is_traced(rules.board, on_the_way, route)
+      (route.from, route.to) == (turn.routes[0].from, turn.routes[0].to)
+        and is_traced(rules.board, on_the_way, route)
     }
 }
 
-pub spec fn stops_are_noted(recording: Recording, reading: Reading, sheet: Scoresheet, notes: [Note]) -> Bool {
+pub spec fn stops_are_noted(
+  recording: Recording,
+  reading: Reading,
+  sheet: Scoresheet,
+  notes: [Note],
+) -> Bool {
+  opaque
   every at, turn in sheet.turns {
     if is_ruled_out(sheet.rules, turn, reading.on_the_way(recording, at)) {
-      any note in notes { note.turn == at and note.mark == recording.changes[reading.plies[at].landed].mark }
+      any note in notes {
+        note.turn == at
+          and reading.plies.get(at) is some(ply)
+          and note.mark == recording.changes.get(ply.landed)?.mark
+      }
     }
   }
 }
@@ -146,7 +158,10 @@ pub fn find_notes(recording: Recording, reading: Reading, sheet: Scoresheet) -> 
 
   // A loose end speaks for all of its changes, but pieces that are packed away don't get one.
   checked = if loose_end is none { reading.end } else { audit.settled() }
-  var notes = audit.doubtful_turns() + audit.impossible_changes(checked) + audit.oddities()
+  var notes = audit.doubtful_turns()
+    + audit.unfitting_traces()
+    + audit.impossible_changes(checked)
+    + audit.oddities()
   if loose_end is some(note) { notes.push(note) }
   notes.sorted_by(note => note.mark.line)
 }
@@ -175,6 +190,31 @@ fn Audit.doubtful_turns(self) -> List<Note> {
   }
 
   notes
+}
+
+fn Audit.unfitting_traces(self) -> List<Note> {
+  claim stops_are_noted(@recording, @reading, @sheet, result)
+
+  var notes = List<Note>()
+  for at, turn in @sheet.turns {
+    traced = unlisted_traces(@sheet.rules, turn, @reading.on_the_way(@recording, at))
+    if not traced.is_empty() {
+      mark = @recording.changes[@reading.plies[at].landed].mark
+      notes.push(Note { mark, turn: at, concern: :unfitting_trace(traced) })
+    }
+  }
+
+  notes
+}
+
+// Returns the legal routes with the turn's ends that were traced, unless a listed one was.
+fn unlisted_traces(rules: Rules, turn: Turn, on_the_way: [Change]) -> List<Move> {
+  claim (result.size > 0) == is_ruled_out(rules, turn, on_the_way)
+
+  listed = turn.routes.first() else return []
+  if turn.routes.any(route => is_traced(rules.board, on_the_way, route)) { return [] }
+  legal_moves(rules, turn.before)
+    .filter(route => route.has_same_ends(listed) and is_traced(rules.board, on_the_way, route))
 }
 
 fn Audit.impossible_changes(self, end: Int) -> List<Note> {

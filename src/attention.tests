@@ -46,6 +46,14 @@ test "routes need an arbiter only if they leave different positions" {
   expect notes("W:W22,29:B4,9,10,17,18 -22 +6", :english) == ["unsure_capture after 0: place 6"]
 }
 
+test "a single jump has no stops to show, so another route's rule it out" {
+  start = "B:W6,7,14,15,23:BK18"
+  around = "-18 +9 -9 +2 -2 +11 -11 +18 -18 +27"
+  expect notes("{start} -18 +27 {each("-23 9s -6 +1", "-6 -7 -14 -15 -23")}", :russian) == []
+  expect notes("{start} {around} -23 9s -6 +1", :russian) is [note]
+    and note.starts_with("unfitting_trace")
+}
+
 test "a move that stood for a while and was taken back" {
   expect notes("-32 +28 3s -28 +32 -33 +29") == []
   expect notes("-32 +28 20s -28 +32 -33 +29") == ["stray 28 for 21s, 0 moves after 0: place 28"]

@@ -63,7 +63,7 @@ fn as_read(route: Route, shows_taken: Bool) -> Text {
 fn long_captures(text: Str) -> List<Text> {
   text.words()
     .filter(word => word.count("x") > 1)
-    .map(word => "{word.trim_chars(ascii_set(".)}"))}")
+    .map(word => "{word.trim_chars(ascii_set(".,)}"))}")
 }
 
 // Puts the next of `forms` in place of each capture of several jumps, and changes nothing else.

@@ -20,6 +20,7 @@ pub type Fork {
   routes: List<Route>,  // All that have the first capture's ends.
   standing: Set<Int>,
   pub readonly shorthand: Text,
+  pub readonly miscleared: Route? = none,  // Play went on from this, though the piece took another.
   touched: List<Int> = [],  // Where the first capture's piece was set down before it landed.
   sightings: List<Sighting> = [],
   uncleared: List<Int> = [],
@@ -40,6 +41,7 @@ pub fn Fork.play(rules: Rules, seed: Int, touches: Touches, must_differ: Bool) -
   if from != to and fork.rng.chance(0.3) { fork.try_out(other) }
   touched = fork.make(played, touches)
   fork.touched.append(touched)
+  if touches is :another_route { fork.miscleared = played }
 
   fork
 }
@@ -172,7 +174,8 @@ fn Fork.make(edit self, route: Route, touches: Touches) -> List<Int> {
     }
     :every_stop => way = route.stops()
     :every_square => way = @book.squares_passed(route)
-    :another_route => way = (@rng.choice(@routes.filter(other => other != route)) else route).stops()
+    :another_route =>
+      way = (@rng.choice(@routes.filter(other => other != route)) else route).stops()
   }
 
   touched = @touch(way)

@@ -58,7 +58,20 @@ pub fn recover_games(rules: Rules, recording: Recording) -> List<Game> {
   var games = listed_games(rules, recording)
   ending = recording.ending else return games
   last = games.pop() else panic("a recording's first game is always listed")
-  games + [last.ended(ending)]
+  spec unended = last
+  ended = last.ended(ending)
+  prove every reading in read_games(rules, recording) {
+    if is_game_of(unended, recording, reading) { is_game_of(ended, recording, reading) }
+  } by {
+    more_notes_lose_nothing(unended, ended, recording, reading)
+  }
+
+  games + [ended]
+}
+
+proof fn more_notes_lose_nothing(game: Game, more: Game, recording: Recording, reading: Reading) {
+  require more.sheet == game.sheet and every note in game.notes { more.notes.has(note) }
+  claim if is_game_of(game, recording, reading) { is_game_of(more, recording, reading) }
 }
 
 fn listed_games(rules: Rules, recording: Recording) -> List<Game> {
@@ -79,7 +92,9 @@ fn listed_games(rules: Rules, recording: Recording) -> List<Game> {
     sheet = write_up(rules, recording, reading, if is_first { recording.clock_start } else { none })
     notes = find_notes(recording, reading, sheet)
     if not is_first and sheet.turns.is_empty() and notes.is_empty() { return none }
-    Game { title: if is_first { recording.title } else { "" }, sheet, notes }
+    game = Game { title: if is_first { recording.title } else { "" }, sheet, notes }
+    prove is_game_of(game, recording, reading)
+    game
   })
 }
 

@@ -1144,6 +1144,15 @@ test "routes that take different pieces are short in the move list, but not in P
   })
 }
 
+test "a note names each route that was traced, in full even with --short" with scenarios {
+  log = log_of("W:WK16:B11,21,23,30,38 -16 +27 -27 +32 -32 +43 -43 +25 -11 -23 -30")
+  options = each("", "--pdn")
+  with_tool(() => {
+    expect short_of(log, options).stdout
+      .contains("set down as in 16x27x43x25 or 16x32x43x25, which doesn't fit what followed.")
+  })
+}
+
 test "--help lists --short" with scenarios {
   with_tool(() => { expect run_command("--help").stdout.contains("--short") })
 }

@@ -14,5 +14,7 @@ pub data Reading { start: Position, plies: List<Ply> = [], first: Int, stop: Int
 // The changes between the last ply's landing and this one's.
 pub fn Reading.on_the_way(self, recording: Recording, index: Int) -> List<Change> {
   first = if index == 0 { @first } else { @plies[index - 1].landed + 1 }
-  recording.changes[first..@plies[index].landed]
+  var changes = List<Change>()
+  for at in first..@plies[index].landed { changes.push(recording.changes[at]) }
+  changes
 }

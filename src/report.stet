@@ -87,14 +87,19 @@ fn note_text(sheet: Scoresheet, move_number: Int, note: Note, style: Style) -> T
 
 pub fn note_sentences(sheet: Scoresheet, note: Note, style: Style) -> List<Text> {
   position = sheet.position_after(note.turn)
-  concern_lines(note.concern, position) + forced_captures(sheet.rules, position, style)
+  concern_lines(sheet.rules, note.concern, position, style)
+    + forced_captures(sheet.rules, position, style)
 }
 
-fn concern_lines(concern: Concern, position: Position) -> List<Text> {
+fn concern_lines(rules: Rules, concern: Concern, position: Position, style: Style) -> List<Text> {
   match concern {
     :unsure_capture => [
       "The routes that fit leave different positions. The list goes on from the first.",
     ]
+    :unfitting_trace(routes) => {
+      traced = move_texts(rules, position, routes, style, :squares_only).join(" or ")
+      ["The piece was set down as in {traced}, which doesn't fit what followed."]
+    }
     :impossible_change(Change { action: :lift, square, .. }) => [
       "A lift was sensed from {square}, which was empty. The board may have missed a change.",
     ]
