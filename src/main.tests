@@ -590,6 +590,42 @@ test "a king that's set down along one route, and has another's pieces cleared" 
   })
 }
 
+test "nine pieces that are straightened while another is held" with scenarios {
+  straightened = List.filled_by(9, n => "{12 + n * 4}-{n + 1} {14 + n * 4}+{n + 1}").join(" ")
+  log = """
+    W:W31-50:B1-20 1-33 2+28 10-19 {straightened} 48+23 60-28 61+19 62-23 70-13 71+24 72-19 80-32
+    81+27 90-18 91+23
+    """
+  report = """
+
+    Move  Side   Thinking  Played
+       1  White    0:02.0  33-28
+       1  Black    0:46.0  19-23
+       2  White    0:13.0  28x19 takes 23
+       2  Black    0:10.0  13x24 takes 19
+       3  White    0:10.0  32-27
+       3  Black    0:10.0  18-23
+
+    Thinking time: White 0:25.0, Black 1:06.0
+    Final position: W:W27,31,34-50:B1-12,14-17,20,23,24
+    """
+  expect_report(log, report)
+}
+
+test "a sensor that flickers while a piece is held" with scenarios {
+  flickers = List.filled_by(120, n => "{11 + n / 10}.{n % 10}{["-", "+"][n % 2]}5").join(" ")
+  report = """
+
+    Move  Side   Thinking  Played
+       1  White    0:02.0  33-28
+       1  Black    0:22.0  19-23
+
+    Thinking time: White 0:02.0, Black 0:22.0
+    Final position: W:W28,31,32,34-50:B1-18,20,23
+    """
+  expect_report("W:W31-50:B1-20 1-33 2+28 10-19 {flickers} 24+23", report)
+}
+
 test "a result ends its game, and is printed after the summary" with scenarios {
   log = """
     14:00:00 game Diop - Ndiaye
