@@ -53,6 +53,15 @@ test "a piece that tries other legal squares lands when it comes back" {
   expect_recovered(rules, hand.slid, hand.played)
 }
 
+test "straightening other pieces while one is held changes no move and no time" {
+  set_time_limit(120s)
+  (rules, pace, seed) = (each(Variant.all).rules(), each(Pace.all), each(0..8))
+  var hand = OneHand.new(rules, seed, pace, may_waver: seed % 2 == 1, may_fidget: true)
+  hand.play_game(1 + seed)
+  expect_recovered(rules, hand.carried, hand.played)
+  expect_recovered(rules, hand.slid, hand.played)
+}
+
 test "a slide that stands until the reply lands is listed, whatever fouls follow it" {
   set_time_limit(120s)
   (rules, pace, seed) = (each(Variant.all).rules(), each(Pace.all), each(0..60))

@@ -25,6 +25,7 @@ pub type OneHand {
   pace: Pace,
   may_pause: Bool,
   may_waver: Bool,
+  may_fidget: Bool,
   position: Position,
   pub readonly slid: Text,
   pub readonly carried: Text,
@@ -48,6 +49,7 @@ pub fn OneHand.new(
   pace: Pace,
   may_pause: Bool = false,
   may_waver: Bool = false,
+  may_fidget: Bool = false,
 ) -> OneHand {
   var rng = random.new(seed), position = Position.empty(:white)
   var squares = squares_of(rules)
@@ -59,7 +61,7 @@ pub fn OneHand.new(
   }
 
   log = "0 position {position.fen()}\n"
-  OneHand { rules, rng, pace, may_pause, may_waver, position, slid: log, carried: log }
+  OneHand { rules, rng, pace, may_pause, may_waver, may_fidget, position, slid: log, carried: log }
 }
 
 pub fn OneHand.play_game(edit self, most_plies: Int) {
@@ -123,6 +125,7 @@ fn OneHand.play(edit self, move: Move, way: [Square]) {
     if clearing is :as_it_reaches_them { @clear(edit uncleared, [square]) }
     if not is_last and (uncleared.has(square) or not is_slid) { continue }
     @sense("lift", standing, is_passing)
+    @fidget(move, uncleared, is_passing)
     (standing, is_passing) = (square, not is_last)
     @sense("place", standing, is_passing)
     steps += 1
@@ -132,7 +135,7 @@ fn OneHand.play(edit self, move: Move, way: [Square]) {
     }
   }
 
-  if @may_waver and @rng.chance(0.5) { @waver(move) }
+  if @may_waver and @rng.chance(0.5) { @waver(move, uncleared) }
   if @just_slid_to is some(square) and (uncleared.has(square) or not captured.has(square)) {
     @standing_slides.push(@played.size - 1)
   }
@@ -152,7 +155,7 @@ fn OneHand.pause_on(edit self, square: Square) {
 }
 
 // Tries the piece that has just landed on other squares that it could go to, and brings it back.
-fn OneHand.waver(edit self, move: Move) {
+fn OneHand.waver(edit self, move: Move, uncleared: [Square]) {
   ends = legal_moves(@rules, @position)
     .filter(other => other.from == move.from and not @position.occupied().has(other.to))
     .map(other => other.to)
@@ -163,8 +166,21 @@ fn OneHand.waver(edit self, move: Move) {
   for at in 1..tried.size {
     @pause_on(tried[at - 1])
     @sense("lift", tried[at - 1])
+    @fidget(move, uncleared)
     @now += Duration.from_ms(@rng.below(@pace.most_thought))
     @sense("place", tried[at])
+  }
+}
+
+// Straightens any of the other pieces, a few times or many, while the move's own is in hand.
+fn OneHand.fidget(edit self, move: Move, uncleared: [Square], is_passing: Bool = false) {
+  if not @may_fidget { return }
+  var others = @position.occupied().difference(move.captured).removing(move.from).list()
+  others.extend(uncleared)
+  for _ in 0..[0, 1, 2, 9, 60][@rng.below(5)] {
+    square = @rng.choice(others) else return
+    @sense("lift", square, is_passing)
+    @sense("place", square, is_passing)
   }
 }
 

@@ -79,6 +79,20 @@ awk 'BEGIN {
 recover 0 slid.log
 expect_lines 5000 'White  *0:08.0  46-28'
 
+# A sensor flickers 20,000 times at each ~, while a piece is held. This needs well under a second.
+echo "-28 ~1 +10 -23 -14 -1 ~50 +1 -1 ~10 +6" | awk '{
+  print "0 position W:W28,50:B1,14,23"
+  for (i = 1; i <= NF; i++) {
+    square = substr($i, 2)
+    if ($i ~ /^~/) for (n = 0; n < 40000; n++) print i, (n % 2 ? "place" : "lift"), square
+    else print i, ($i ~ /^-/ ? "lift" : "place"), square
+  }
+}' > flicker.log
+timeout 3 "$PROGRAM" --rules "$project/rules/international.json" flicker.log > out ||
+  { echo "a flickering sensor: too slow, or got a note"; exit 1; }
+expect_lines 1 'White  *0:03.0  28x19x10'
+expect_lines 1 'Black  *0:08.0  1-6'
+
 # A board that has gone haywire.
 awk 'BEGIN { for (i = 0; i < 100000; i++) print i, (i % 3 ? "lift" : "place"), i * 7 % 50 + 1 }' > noise.log
 recover 1 noise.log
