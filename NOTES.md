@@ -1,11 +1,14 @@
 # Notes
 
 ## Open questions
-None.
+- Is this exception to rule 2 acceptable? If a captured piece hasn't been cleared, and the held piece could land
+  on its square, straightening it leaves the same changes as clearing it and landing there. Rule 4 needs that
+  landing to count, so the later moves decide, and the move may be timed or listed as ending there.
 
 ## Rules that must always hold
 1. Every printed move is legal, under the supplied rules, from the position before it.
-2. Lifting a piece and putting it back is never a move.
+2. Lifting a piece and putting it back is never a move, and doing so to other pieces while one is held changes
+   no move or time, however often and at any pace.
 3. When two capture routes fit the evidence, both are shown.
 4. Sliding pieces, straightening them and clearing captures early, late or in any order don't change
    which moves are recovered.
@@ -57,6 +60,9 @@ None.
 - A piece that's sensed on another square of its line is slid or taken back, with no time limit, even if
   it was only straightened roughly. The note for standing 5 seconds tells the arbiter.
 - A captured piece that's cleared and then put back counts as not cleared.
+- Straightening while a piece is held is no evidence of a route or a pause. But if the very next change lifts one
+  of those pieces again, its last straightening may be the held piece set down in its place. A piece that stands on
+  a stop of its capture counts as held.
 - A capture that's begun has to be finished. A flying piece has to land where it can capture on, if it
   can, and no piece turns straight back between jumps.
 - Crowning isn't sensed. A man is a king when the rules say so.

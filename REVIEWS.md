@@ -1,4 +1,6 @@
 # Reviews
+Bugs 1 to 3 of the first review, and 1 and 2 of the second, have been fixed. The others are open. The owner has
+agreed that `--short` leaves a capture in full when another has the same ends.
 
 ## 2027-01-08, at 1ea160f
 Logs are written here with `;` between lines. They use rules/international.json, unless others are named.

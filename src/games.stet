@@ -123,7 +123,17 @@ fn write_up(
     (board, ended) = (recording.changes[ply.seen].board, recording.changes[ply.landed].time)
     match ply.step {
       :legal(move) => {
-        choice = Choice { rules, recording, reading, index, before: sheet.position(), move }
+        on_the_way = reading.on_the_way(recording, index)
+        choice = Choice {
+          rules,
+          recording,
+          reading,
+          index,
+          before: sheet.position(),
+          move,
+          on_the_way,
+        }
+
         routes = choice.fitting_routes()
 
         // allow(slow-guard): this is the check that keeps an illegal move out of the report.

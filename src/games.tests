@@ -58,8 +58,16 @@ test "straightening other pieces while one is held changes no move and no time" 
   (rules, pace, seed) = (each(Variant.all).rules(), each(Pace.all), each(0..8))
   var hand = OneHand.new(rules, seed, pace, may_waver: seed % 2 == 1, may_fidget: true)
   hand.play_game(1 + seed)
-  expect_recovered(rules, hand.carried, hand.played)
   expect_recovered(rules, hand.slid, hand.played)
+
+  // If a capture is straightened and then cleared, its captor seems to have paused in its place.
+  game = recover_games(rules, recording_of(rules, hand.carried))[0]
+  expect_played(game, hand.played)
+  for note in game.notes {
+    expect note.concern is :unsure_capture
+      or (note.concern is :oddity(oddity)
+        and hand.played[note.turn].move.captured.has(oddity.square))
+  }
 }
 
 test "a slide that stands until the reply lands is listed, whatever fouls follow it" {

@@ -49,6 +49,7 @@ pub fn find_oddities(
   var passing = Squares.empty()
   plies = reading.plies
   for at in reading.first..end {
+    if reading.idle.has(at) { continue }
     change = recording.changes[at]
     is_landing = plies.get(turn)?.landed == at
 

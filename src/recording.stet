@@ -52,3 +52,13 @@ pub fn Recording.end(edit self, take ending: Ending) {
 pub fn Recording.board_before(self, at: Int) -> Squares {
   if at == 0 { @start.occupied() } else { @changes[at - 1].board }
 }
+
+// Each run of the changes that are dropped has to leave the board as it found it.
+pub fn Recording.without(self, dropped: Set<Int>) -> Recording {
+  var rest = Recording { title: @title, clock_start: @clock_start, start: @start, ending: @ending }
+  for at, change in @changes {
+    if not dropped.has(at) { rest.changes.push(change) }
+  }
+
+  rest
+}

@@ -15,13 +15,13 @@ pub data Choice {
   index: Int,
   before: Position,
   move: read Move,
+  on_the_way: List<Change>,
 }
 
 // Returns the routes that fit, beginning with the one that the search chose.
 pub fn Choice.fitting_routes(self) -> List<Move> {
   require 0 <= @index < @reading.plies.size
   require 0
-    <= @first_change()
     <= @reading.plies[@index].landed
     <= @reading.plies[@index].seen
     < @recording.changes.size
@@ -63,15 +63,7 @@ fn Choice.fits_at_the_time(self, route: Move) -> Bool {
     and (@is_traced(route) or not @is_traced(@move))
 }
 
-fn Choice.is_traced(self, route: Move) -> Bool {
-  changes = @recording.changes[@first_change()..@reading.plies[@index].landed]
-  is_traced(@rules.board, changes, route)
-}
-
-// The change after the last move landed.
-fn Choice.first_change(self) -> Int {
-  if @index == 0 { @reading.first } else { @reading.plies[@index - 1].landed + 1 }
-}
+fn Choice.is_traced(self, route: Move) -> Bool { is_traced(@rules.board, @on_the_way, route) }
 
 // A route that leaves another position is ruled out if a piece that it spares gets cleared, or if
 // the later moves couldn't have been played from there.

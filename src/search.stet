@@ -9,14 +9,19 @@
 // No guess pays partway through a slide, however long and slow it is, just as none would if the
 // piece were carried. And later changes don't decide a legal slide whose piece stands until the
 // opponent's move lands. That one is settled, and only the guesses that make it go on.
+//
+// Nor does a guess pay for straightening while a piece is held. It takes a reading to tell that
+// from a landing where a captured piece stood, so a recording that has any is then read again
+// without it.
 import ./evidence {
   Packing, Table, end_of_straightening, find_packing, is_traced, shows_made, shows_undone,
 }
+import ./fidgets { Fidget, idle_changes, renumbered }
 import ./landings { Detour, correct_landings }
 import ./moves { Move, crowned, legal_moves }
 import ./position { Position, Side }
 import ./reading { Ply, Reading }
-import ./recording { Recording }
+import ./recording { Change, Recording }
 import ./rules { Rules }
 import ./slides { Touchdown, Track }
 import ./squares { Square, Squares, most_squares }
@@ -125,6 +130,17 @@ fn Guess.is_taken_back(self, board: Squares) -> Bool {
     and not @replies.any(reply => reply.captured.has(move.to) and not board.has(reply.from))
 }
 
+// How many pieces are off the board, other than any that may be captured.
+fn Guess.in_hand(self, board: Squares) -> Int {
+  @table.missing(board).difference(@at_risk).count() - @table.strays(board).count()
+}
+
+// Whether a change that seems to put a piece back may well be a landing.
+fn Guess.may_land_by(self, change: Change) -> Bool {
+  @table.uncleared.has(change.square)
+    or @replies.any(reply => reply.to == change.square and shows_made(change.board, reply))
+}
+
 // A way for a guess to go on. It only becomes a Guess if it's worth working out the replies.
 type Branch { table: Table, trail: Trail }
 
@@ -149,18 +165,27 @@ type Search {
   settled_at: Int = -1,    // The change that ended the latest slide to be settled.
   guesses: List<Guess>,    // The cheapest is first.
   stopped: Trail? = none,  // The cheapest guess that has given up.
+  fidgets: List<Fidget> = [],
 }
 
 // Returns a game, and one more for each time that the pieces are set up again.
 pub fn read_games(rules: Rules, recording: Recording) -> List<Reading> {
+  (readings, fidgets) = read_once(rules, recording)
+  idle = idle_changes(recording, fidgets, readings)
+  if idle.is_empty() { return readings }
+  renumbered(read_once(rules, recording.without(idle)).0, recording, idle)
+}
+
+fn read_once(rules: Rules, recording: Recording) -> (List<Reading>, List<Fidget>) {
   first = Guess.new(rules, Table.new(recording.start), Trail { cost: 0, history: none })
   var search = Search { rules, recording, packing: find_packing(recording), guesses: [first] }
   while search.at < recording.changes.size {
     search.skip_straightening()
     search.advance()
+    search.skip_fidgeting()
   }
 
-  readings_of(rules, recording, search.best_trail())
+  (readings_of(rules, recording, search.best_trail()), search.fidgets)
 }
 
 fn Search.sense(edit self) {
@@ -179,18 +204,86 @@ fn Search.skip_straightening(edit self) {
   straightened = @guesses.first()?.table else return
   if not straightened.mismatches(@recording.board_before(@at)).is_empty() { return }
   end = end_of_straightening(@recording, @at) else return
+  if Fidget.at(@recording, @at + 1) is some(fidget) { @fidgets.push(fidget) }
+  var seen = Set<(Square, Squares)>()  // A sensor that flickers only repeats itself.
   while @at < end {
     @sense()
-    pending = @guesses.flat_map(guess => {
-      @legal_branches(guess, if guess.table == straightened { disguised_cost } else { 0 })
-    })
+    change = @recording.changes[@at]
+    if seen.add((change.square, change.board)) {
+      pending = @guesses.flat_map(guess => {
+        @legal_branches(guess, if guess.table == straightened { disguised_cost } else { 0 })
+      })
 
-    @guesses = cheapest_guesses(@merge(replace(edit @guesses, []), pending))
+      @guesses = cheapest_guesses(@merge(replace(edit @guesses, []), pending))
+    }
+
     @at += 1
   }
 }
 
-fn Search.advance(edit self) {
+// Unless it's seen to go on, the piece that's held may land on any square that's filled again. So
+// moves are looked for the first time that each one is, and guesses pay if a landing is likely.
+fn Search.skip_fidgeting(edit self) {
+  fidget = Fidget.at(@recording, @at) else return
+  if not @is_piece_held_during(fidget) { return }
+  if @is_still_held_after(fidget) { @at = fidget.end }
+  is_set_down_next = @is_set_down_after(fidget)
+  var seen = Set<(Square, Squares)>(), may_have_landed = not is_set_down_next
+  while @at < fidget.end {
+    (change, next) = (@recording.changes[@at], @recording.changes.get(@at + 1))
+
+    // After a landing, a piece that isn't put straight back may be making the next move.
+    if may_have_landed and change.action is :lift and next?.square != change.square { break }
+    if change.action is :lift or not seen.add((change.square, change.board)) {
+      @sense()
+      @at += 1
+    } else if @guesses.first() is some(best) and best.may_land_by(change) {
+      @advance()
+      if not is_set_down_next { break }
+      may_have_landed = true
+    } else {
+      @advance(is_free: true)
+    }
+  }
+
+  @fidgets.push(Fidget { ..fidget, end: @at })
+}
+
+// A piece that's set down at a stop of its capture counts as still in hand.
+fn Search.is_piece_held_during(self, fidget: Fidget) -> Bool {
+  Change { action, square, board, .. } = @recording.changes[@at - 1]
+  best = @guesses.first() else return false
+  if action is :lift {
+    // The best guess may have the piece as captured, or as lost.
+    is_lost =
+      best.trail.history?.entry is some(:played(Ply { step: :irregular(:removal(_)), .. }, _))
+    is_lifted = best.table.missing(board).has(square) and best.table.strays(board).is_empty()
+    if is_lifted or is_lost or @is_set_down_after(fidget) { return true }
+  }
+
+  best.in_hand(board) > 0
+    or best.replies.any(move => move.stops.has(square) and not board.has(move.from))
+}
+
+// Whether a piece is set down next, or once some of its captures have been cleared.
+fn Search.is_set_down_after(self, fidget: Fidget) -> Bool {
+  (best, later) = (@guesses[0], @recording.changes[fidget.end..])
+  at = later.find_where(change => change.action is :place or not best.at_risk.has(change.square))
+    else return false
+  later[at].action is :place
+    and (at == 0 or best.table.strays(later[at].board).has(later[at].square))
+}
+
+// Whether the only piece in hand goes on to touch a free square, and so can't have landed yet.
+fn Search.is_still_held_after(self, fidget: Fidget) -> Bool {
+  (best, later) = (@guesses[0], @recording.changes[fidget.end..].first_items(3))
+  [touch, ..] = later else return false
+  best.table.strays(touch.board).has(touch.square)
+    and best.in_hand(touch.board) <= 0
+    and later.first_where(change => change.action is :lift)?.square == touch.square
+}
+
+fn Search.advance(edit self, is_free: Bool = false) {
   @sense()
   change = @recording.changes[@at]
   if not @is_mid_slide() and @end_of_slide() is some(end) { @slide_end = end }
@@ -215,7 +308,7 @@ fn Search.advance(edit self) {
   }
 
   var guesses = @merge(replace(edit @guesses, []), pending)
-  if not @is_mid_slide() {
+  if not (is_free or @is_mid_slide()) {
     for edit guess in guesses { guess.charge(change.board, is_at_rest) }
     square_cost = mismatch_cost + if is_at_rest { resting_mismatch_cost } else { 0 }
     if not @is_packing() { stopped.cost += ignored_squares * square_cost }

@@ -235,6 +235,36 @@ test "a captured piece that's straightened isn't the recapture landing" {
   expect reading("{straightened} -14 30s -23 +23 -19").plies[3].landed == 10
 }
 
+test "a recapture is told from the straightening around it" {
+  held = "-32 +28 -19 +23 -28 +19 -14 -1 +1 -23 -2 +2 +23 -3 +3 -23 +23 -19"
+  expect reading(held).plies.map(ply => (text_of(ply), ply.landed)).last() == ("14x23", 12)
+}
+
+test "a captured piece that's straightened isn't the landing of one that then slides there" {
+  plies = reading("W:W28,50:BK40,23 -28 +19 -40 -23 +23 +34 -34 +29 -23 -29 +23").plies
+  expect plies.map(ply => (text_of(ply), ply.landed)) == [("28x19", 1), ("40-23", 10)]
+}
+
+test "any piece may be straightened, at any point while one is in hand" {
+  (shorthand, fidget, moves) = each(
+    ("-32 -19 +28 [] +23", "-1 +1", "32-28 19-23"),
+    ("-32 [] +28", "-1 -2 +1 +2", "32-28"),
+    ("-32 +28 -19 +23 -28 +19 -13 [] +24 -19 -23", "-23 +23", "32-28 19-23 28x19 13x24"),
+    ("W:W28:B1,14,23 -28 +19 [] -19 +10 -23 -14", "-1 +1", "28x19x10"),
+    ("-32 [] +32", "-1 +1", ""),
+  )
+
+  expect moves_from(shorthand.replace("[]", "{fidget} 9s ".repeat(50))) == moves
+}
+
+test "even if the one in hand could have been captured by the last move" {
+  rules = Variant.english.rules()
+  (from, to, capture) = each((18, 23, "22x13x6"), (17, 21, "22x15x6"))
+  log = log_of("W:W22,29:B4,9,10,17,18 -22 +6 -{from} {"-4 +4 9s ".repeat(50)} +{to}")
+  plies = read_games(rules, recording_of(rules, log))[0].plies
+  expect plies.map(ply => text_of(ply)) == [capture, "{from}-{to}"]
+}
+
 test "a late clearing and two moves aren't passed over as straightening" {
   late = each("-39 9s -50 +39", "9s -50 -39 +39")
   expect moves_from("W:WK22,26,32,37:B30,39,45 -22 +50 -30 +35 {late} 2s +50 -45 -26 +21")

@@ -1,4 +1,5 @@
 // Follows a piece that's sensed on the squares that it crosses.
+import ./evidence { end_of_straightening }
 import ./grid { Grid }
 import ./moves { Move }
 import ./position { Position }
@@ -172,14 +173,24 @@ pub fn Track.leads(self, from: Square, to: Square) -> Bool {
 
 // If the piece is moved on along the track, returns the change that leaves it on its last square.
 // No other square may change meanwhile, except that its captures are cleared as it reaches them, or
-// at one of its stops.
+// at one of its stops, and that other pieces are straightened while it's held.
 pub fn Track.end_of_slide(self, grid: Grid, recording: Recording, touchdown: Touchdown) -> Int? {
   var reached = try @squares.find(touchdown.square), others = touchdown.others, end: Int? = none
+  var straightened = touchdown.at
   for at in touchdown.at + 1..recording.changes.size {
+    if at <= straightened { continue }
     (change, standing) = (recording.changes[at], @squares[reached])
     ahead = @squares[reached + 1..]
     if ahead.is_empty() or change.board == recording.board_before(at) { break }
     if others.has(change.square) {
+      is_held = recording.board_before(at) == others
+      if is_held
+          and change.square != ahead[0]
+          and end_of_straightening(recording, at) is some(last) {
+        straightened = last
+        continue
+      }
+
       is_within_reach = @squares[..=reached + 1].has(change.square)
       if not (@captured.has(change.square) and (is_within_reach or @stops.has(standing))) { break }
       others = others.removing(change.square)
