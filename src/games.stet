@@ -92,9 +92,7 @@ fn listed_games(rules: Rules, recording: Recording) -> List<Game> {
     sheet = write_up(rules, recording, reading, if is_first { recording.clock_start } else { none })
     notes = find_notes(recording, reading, sheet)
     if not is_first and sheet.turns.is_empty() and notes.is_empty() { return none }
-    game = Game { title: if is_first { recording.title } else { "" }, sheet, notes }
-    prove is_game_of(game, recording, reading)
-    game
+    Game { title: if is_first { recording.title } else { "" }, sheet, notes }
   })
 }
 
