@@ -7,11 +7,16 @@ import ./recording { Recording }
 // The changes in `first..end` only lift pieces and put them back.
 pub data Fidget { first: Int, end: Int }
 
-// Returns the longest that begins at this change.
-pub fn Fidget.at(recording: Recording, first: Int) -> Fidget? {
-  var end = first
-  while end_of_straightening(recording, end) is some(last) and last > end { end = last + 1 }
-  if end > first { Fidget { first, end } } else { none }
+// For each change, and the recording's end, returns the longest fidget that could begin there.
+pub fn possible_fidgets(recording: Recording) -> List<Fidget?> {
+  var found: List<Fidget?> = List.filled(recording.changes.size + 1, none)
+  for first in reverse 0..recording.changes.size {
+    if end_of_straightening(recording, first) is some(last) and last > first {
+      found[first] = Fidget { first, end: found[last + 1]?.end else (last + 1) }
+    }
+  }
+
+  found
 }
 
 // Returns the fidgets' changes that no move needs. Clearing a captured piece, and setting the held

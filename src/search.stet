@@ -16,7 +16,7 @@
 import ./evidence {
   Packing, Table, end_of_straightening, find_packing, is_traced, shows_made, shows_undone,
 }
-import ./fidgets { Fidget, idle_changes, renumbered }
+import ./fidgets { Fidget, idle_changes, possible_fidgets, renumbered }
 import ./landings { Detour, correct_landings }
 import ./moves { Move, crowned, legal_moves }
 import ./position { Position, Side }
@@ -158,14 +158,15 @@ type Search {
   rules: read Rules,
   recording: read Recording,
   packing: Packing?,
+  possible_fidgets: List<Fidget?>,
   at: Int = 0,  // The change that's being explained.
   placed_at: List<Int> = List.filled(most_squares + 1, -1),
   lifted_at: List<Int> = List.filled(most_squares + 1, -1),
-  slide_end: Int = 0,      // The change that ends the latest slide.
-  settled_at: Int = -1,    // The change that ended the latest slide to be settled.
-  guesses: List<Guess>,    // The cheapest is first.
-  stopped: Trail? = none,  // The cheapest guess that has given up.
-  fidgets: List<Fidget> = [],
+  slide_end: Int = 0,          // The change that ends the latest slide.
+  settled_at: Int = -1,        // The change that ended the latest slide to be settled.
+  guesses: List<Guess>,        // The cheapest is first.
+  stopped: Trail? = none,      // The cheapest guess that has given up.
+  fidgets: List<Fidget> = [],  // Those that came while a piece was held.
 }
 
 // Returns a game, and one more for each time that the pieces are set up again.
@@ -178,7 +179,14 @@ pub fn read_games(rules: Rules, recording: Recording) -> List<Reading> {
 
 fn read_once(rules: Rules, recording: Recording) -> (List<Reading>, List<Fidget>) {
   first = Guess.new(rules, Table.new(recording.start), Trail { cost: 0, history: none })
-  var search = Search { rules, recording, packing: find_packing(recording), guesses: [first] }
+  var search = Search {
+    rules,
+    recording,
+    packing: find_packing(recording),
+    possible_fidgets: possible_fidgets(recording),
+    guesses: [first],
+  }
+
   while search.at < recording.changes.size {
     search.skip_straightening()
     search.advance()
@@ -197,6 +205,14 @@ fn Search.sense(edit self) {
   }
 }
 
+// Goes past this many changes, without looking for moves or charging for them.
+fn Search.pass(edit self, count: Int) {
+  for _ in 0..count {
+    @sense()
+    @at += 1
+  }
+}
+
 // If the board matches the best guess, no guess pays for pieces that are only lifted and put back,
 // however many they are and however long they're held. Moves are still looked for, since one to a
 // captured piece's square looks the same, if the reply is then sensed on the square that it left.
@@ -204,7 +220,7 @@ fn Search.skip_straightening(edit self) {
   straightened = @guesses.first()?.table else return
   if not straightened.mismatches(@recording.board_before(@at)).is_empty() { return }
   end = end_of_straightening(@recording, @at) else return
-  if Fidget.at(@recording, @at + 1) is some(fidget) { @fidgets.push(fidget) }
+  if @possible_fidgets[@at + 1] is some(fidget) { @fidgets.push(fidget) }
   var seen = Set<(Square, Squares)>()  // A sensor that flickers only repeats itself.
   while @at < end {
     @sense()
@@ -224,7 +240,7 @@ fn Search.skip_straightening(edit self) {
 // Unless it's seen to go on, the piece that's held may land on any square that's filled again. So
 // moves are looked for the first time that each one is, and guesses pay if a landing is likely.
 fn Search.skip_fidgeting(edit self) {
-  fidget = Fidget.at(@recording, @at) else return
+  fidget = @possible_fidgets[@at] else return
   if not @is_piece_held_during(fidget) { return }
   if @is_still_held_after(fidget) { @at = fidget.end }
   is_set_down_next = @is_set_down_after(fidget)
@@ -235,10 +251,14 @@ fn Search.skip_fidgeting(edit self) {
     // After a landing, a piece that isn't put straight back may be making the next move.
     if may_have_landed and change.action is :lift and next?.square != change.square { break }
     if change.action is :lift or not seen.add((change.square, change.board)) {
-      @sense()
-      @at += 1
+      @pass(1)
     } else if @guesses.first() is some(best) and best.may_land_by(change) {
       @advance()
+      while @at + 1 < fidget.end
+          and @recording.changes[@at..=@at + 1].all(again => again.square == change.square) {
+        @pass(2)
+      }
+
       if not is_set_down_next { break }
       may_have_landed = true
     } else {

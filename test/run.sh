@@ -79,8 +79,8 @@ awk 'BEGIN {
 recover 0 slid.log
 expect_lines 5000 'White  *0:08.0  46-28'
 
-# A sensor flickers 20,000 times at each ~, while a piece is held. This needs well under a second.
-echo "-28 ~1 +10 -23 -14 -1 ~50 +1 -1 ~10 +6" | awk '{
+# A sensor flickers 20,000 times at each ~, mostly while a piece is held. This needs under a second.
+echo "-28 ~1 +10 -23 -14 -1 ~50 +1 -1 ~10 +6 ~50 ~6 ~10" | awk '{
   print "0 position W:W28,50:B1,14,23"
   for (i = 1; i <= NF; i++) {
     square = substr($i, 2)
