@@ -3,7 +3,7 @@ import ./games { recover_games }
 import ./hands { Hands }
 import ./one_hand { OneHand, Pace }
 import ./rules { Rules }
-import ./samples { Variant, change_at, log_of, recording_of }
+import ./samples { Variant, change_at, games_of, log_of, recording_of }
 import ./witness { expect_arbiter_told }
 
 // Describes each note by its concern, its turn and its first change.
@@ -177,7 +177,7 @@ test "or in the middle of a slide" {
 fn doubted_results(shorthand: Str) -> List<Str> {
   rules = Variant.international.rules()
   ["2-0", "1-1", "0-2", "0-0"].filter(score => {
-    game = recover_games(rules, recording_of(rules, log_of(shorthand) + "99 result {score}"))[0]
+    game = games_of(rules, log_of(shorthand) + "99 result {score}")[0]
     game.notes.last()?.concern is some(:doubtful_result(_))
   })
 }

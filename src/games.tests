@@ -2,7 +2,10 @@ import random
 import ./hands { Foul, Hands, Played }
 import ./moves { Move, legal_moves }
 import ./one_hand { OneHand, Pace }
-import ./samples { Variant, change_at, international, log_of, position_of, recording_of }
+import ./samples {
+  Variant, change_at, games_of, international, log_of, position_of, recording_of, small_world,
+  squares_in_reach,
+}
 import ./squares { Square, Squares }
 import ./witness { expect_arbiter_told }
 
@@ -11,7 +14,7 @@ test "random games are recovered through untidy hands" {
   (rules, untidiness, seed) = (each(Variant.all).rules(), each(0.0, 0.3, 0.6), each(0..12))
   var hands = Hands.new(rules, seed, untidiness)
   hands.play_game(200)
-  games = recover_games(rules, recording_of(rules, hands.log))
+  games = games_of(rules, hands.log)
   expect games.size == 1 and games[0].sheet.turns.size == hands.played.size
   expect games[0].notes.is_empty()
   for at, turn in games[0].sheet.turns {
@@ -23,7 +26,7 @@ test "random games are recovered through untidy hands" {
 
 // Expects just these moves and thinking times, and no note except that two routes fit.
 fn expect_recovered(rules: Rules, log: Str, played: [Played]) {
-  games = recover_games(rules, recording_of(rules, log))
+  games = games_of(rules, log)
   expect games.size == 1 and games[0].notes.all(note => note.concern is :unsure_capture)
   expect_played(games[0], played)
 }
@@ -61,7 +64,7 @@ test "straightening other pieces while one is held changes no move and no time" 
   expect_recovered(rules, hand.slid, hand.played)
 
   // If a capture is straightened and then cleared, its captor seems to have paused in its place.
-  game = recover_games(rules, recording_of(rules, hand.carried))[0]
+  game = games_of(rules, hand.carried)[0]
   expect_played(game, hand.played)
   for note in game.notes {
     expect note.concern is :unsure_capture
@@ -80,7 +83,7 @@ test "a slide that stands until the reply lands is listed, whatever fouls follow
     if hand.commit_foul() { hand.play_game(1) }
   }
 
-  turns = recover_games(rules, recording_of(rules, hand.slid))[0].sheet.turns
+  turns = games_of(rules, hand.slid)[0].sheet.turns
   for at in hand.standing_slides.filter(at => at < legal_turns) {
     landed = hand.played[..=at].sum(played => played.thinking.ms())
     expect turns.any(turn => turn.routes.has(hand.played[at].move) and turn.ended.ms() == landed)
@@ -158,7 +161,7 @@ test "games that follow each other in one log are told apart" {
     hands.set_up_again()
   }
 
-  games = recover_games(rules, recording_of(rules, hands.log))
+  games = games_of(rules, hands.log)
   expect games.map(game => game.sheet.turns.size) == played.map(moves => moves.size)
   for number, game in games {
     for at, turn in game.sheet.turns { expect turn.routes.has(played[number][at].move) }
@@ -175,7 +178,7 @@ test "an illegal move in a random game is reported, and costs no other move" {
   cheat = hands.cheat() else panic("a man can go sideways this early")
   hands.play_game(12)
 
-  games = recover_games(rules, recording_of(rules, hands.log))
+  games = games_of(rules, hands.log)
   expect games.size == 1 and games[0].sheet.turns.size == hands.played.size
   expect games[0].notes.map(note => (note.turn, note.concern))
     == [(seed, :irregular(:illegal_move(cheat)))]
@@ -255,7 +258,7 @@ test "a move out of turn or a lost piece gets a note, unless the board agrees wi
 }
 
 fn thinking_times(rules: Rules, log: Str) -> List<Duration?> {
-  turns = recover_games(rules, recording_of(rules, log))[0].sheet.turns
+  turns = games_of(rules, log)[0].sheet.turns
   turns.filter(turn => not turn.routes.is_empty()).map(turn => turn.thinking())
 }
 
@@ -280,11 +283,6 @@ test "wherever a piece is lost, each move is timed from the landing of the move 
     == hands.played.map(played => played.thinking)
 }
 
-// A few squares, so that random changes often make moves. White's man on 38 can capture in a
-// circle.
-const small_world = "W:W38,K46:B22,23,32,33,K5"
-const squares_in_reach: List<Int> = [38, 46, 22, 23, 32, 33, 5, 18, 27, 28, 29, 37, 41, 10]
-
 type Touch { square: u8, is_followed_by_a_pause: Bool }
 type Touches = List<Touch> where it.size <= 40
 
@@ -308,7 +306,7 @@ test "pieces that are only lifted and put back, in any order, never move" (touch
   var shorthand =
     small_world + shorthand_of(touches, home.list().map(square => Int(square)), edit board)
   for square in home.difference(board).list() { shorthand += " +{square}" }
-  games = recover_games(rules, recording_of(rules, log_of(shorthand)))
+  games = games_of(rules, log_of(shorthand))
   expect games.map(game => game.sheet.turns.size) == [0]
 }
 
@@ -316,7 +314,7 @@ test "whatever is sensed, the moves are legal, and no mismatch goes unreported" 
   rules = Rules { ..international(), capturing: :optional }
   var position = position_of(rules, small_world), board = position.occupied()
   log = log_of(small_world + shorthand_of(touches, squares_in_reach, edit board))
-  game = recover_games(rules, recording_of(rules, log))[0]
+  game = games_of(rules, log)[0]
 
   var captured = Squares.empty()
   for at, turn in game.sheet.turns {
@@ -351,9 +349,9 @@ test "wherever a result comes, the games are those of a log that ends there" {
   lines = hands.log.lines()
   count = rng.between(1, lines.size)
 
-  var expected = recover_games(rules, recording_of(rules, lines[..count].join("\n")))
+  var expected = games_of(rules, lines[..count].join("\n"))
   expected[expected.size - 1].outcome = :draw
-  expect recover_games(rules, recording_of(rules, with_result(lines, count))) == expected
+  expect games_of(rules, with_result(lines, count)) == expected
 }
 
 test "the last game that's listed gets the result, though the pieces are set up after it" {
@@ -364,6 +362,6 @@ test "the last game that's listed gets the result, though the pieces are set up 
     hands.set_up_again()
   }
 
-  games = recover_games(rules, recording_of(rules, "{hands.log}9999 result 0-2"))
+  games = games_of(rules, "{hands.log}9999 result 0-2")
   expect games.map(game => game.outcome) == [none, :black_wins]
 }

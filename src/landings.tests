@@ -1,8 +1,7 @@
 import random
-import ./games { recover_games }
 import ./position { Piece }
 import ./rulebook { Route, Rulebook, Setup }
-import ./samples { Variant, log_of, recording_of }
+import ./samples { Variant, games_of, log_of }
 import ./scoresheet { Turn }
 
 // Scatters Black's pieces around one of White's, until it has a capture that ends where it began.
@@ -20,7 +19,7 @@ fn find_circuit(book: Rulebook, edit rng: random.Rng) -> (Setup, Route) {
 }
 
 fn first_turn(rules: Rules, shorthand: Str) -> Turn {
-  recover_games(rules, recording_of(rules, log_of(shorthand)))[0].sheet.turns[0]
+  games_of(rules, log_of(shorthand))[0].sheet.turns[0]
 }
 
 test "earlier straightening changes neither the routes nor the time of a circuit that's traced" {

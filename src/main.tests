@@ -1,6 +1,6 @@
 // These tests run the real main on a simulated machine.
 import server/scenarios { CommandResult, run_command, start_command, write_file }
-import ./samples { international_json, log_of, orthogonal_json, timed_log_of }
+import ./samples { international_json, log_of, orthogonal_json }
 
 fn with_tool(scene: fn()) {
   scenarios.run(main, autostart: false, () => {
@@ -164,7 +164,7 @@ test "a position that needs an arbiter is drawn, and the exit code is 1" with sc
     result = run_on(log_of("W:W32,K46:BK5,23 -32 +28 -23"))
     expect result.exit_code == 1
     expect result.stdout.cut_text("For the arbiter\n\n").1 == """
-      Move 1, Black to play (line 5, at 3)
+      Move 1, Black to play (line 4, at 3)
         The moves stop here, and the board doesn't end in this position.
         Not explained: lift 23.
         Left empty: 23.
@@ -220,7 +220,7 @@ test "each kind of note is put in words" with scenarios {
 fn expect_report(log: Str, report: Str, settings: [u8] = international_json, exit_code: u8 = 0) {
   with_tool(() => {
     write_file("rules.json", settings)
-    expect run_on(timed_log_of(log)) == CommandResult { exit_code, stdout: "Game 1\n{report}\n" }
+    expect run_on(log_of(log)) == CommandResult { exit_code, stdout: "Game 1\n{report}\n" }
   })
 }
 
@@ -586,7 +586,7 @@ test "a king that's set down along one route, and has another's pieces cleared" 
 
     """
   with_tool(() => {
-    expect run_on("{timed_log_of(log)}40 result 1-1") == CommandResult { exit_code: 1, stdout }
+    expect run_on("{log_of(log)}40 result 1-1") == CommandResult { exit_code: 1, stdout }
   })
 }
 
@@ -994,11 +994,11 @@ fn short_of(log: Str, options: Str = "") -> CommandResult {
 
 // An opening that ends in 19x28x37x26.
 fn triple_capture_log(title: Str) -> Text {
-  changes = timed_log_of("""
+  log = log_of("""
     1-32 2+28 3-18 4+23 10-37 11+32 12-23 13+29 23-34 24+23 25-29 26-17 27+22 28-28 29+17 30-22
     35-19 36+26 37-23 38-32 39-31
     """)
-  "0 game {title}\n{changes}90 result 0-2\n"
+  log.replace("game", "game {title}") + "90 result 0-2\n"
 }
 
 test "--short writes a capture by its ends, and the captured pieces follow" with scenarios {
@@ -1051,7 +1051,7 @@ test "--short shortens PDN's captures, but no title or tag" with scenarios {
 }
 
 test "a king's capture is short with --short, and only then" with scenarios {
-  log = timed_log_of("""
+  log = log_of("""
     W:WK46,45:B37,22,12,5 1-46 2+28 3-28 4+17 5-17 6+3 7-22 8-37 9-12 16-5 17+10 18-3 19+26
     """)
   stdout = """
@@ -1074,7 +1074,7 @@ test "a king's capture is short with --short, and only then" with scenarios {
 }
 
 test "--short shortens the captures in a note" with scenarios {
-  log = timed_log_of("""
+  log = log_of("""
     W:W32,33,50:B28,18,19,1 1-50 2+44 23-44 24+50 25-33 26+24 27-28 28-19 29-18 30-1 31+6
     """)
   stdout = """
@@ -1112,7 +1112,7 @@ test "--short shortens the captures in a note" with scenarios {
 }
 
 test "--short shortens them in PDN's notes too" with scenarios {
-  log = timed_log_of("""
+  log = log_of("""
     W:W32,33,50:B28,18,19,1 1-50 2+44 23-44 24+50 25-32 26+14 27-28 28-19 29-1 30+6
     """)
   stdout = """
@@ -1134,7 +1134,7 @@ test "--short shortens them in PDN's notes too" with scenarios {
 }
 
 test "--short works along rows and columns" with scenarios {
-  log = timed_log_of("W:W41,48:B33,26,9 1-41 2+27 3-33 4-26 5-9 6+17")
+  log = log_of("W:W41,48:B33,26,9 1-41 2+27 3-33 4-26 5-9 6+17")
   stdout = """
     [White "?"]
     [Black "?"]

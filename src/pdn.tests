@@ -1,11 +1,10 @@
-import ./games { recover_games }
 import ./replay { Replay, replay_pdn }
 import ./rulebook { Rulebook }
-import ./samples { international, log_of, recording_of }
+import ./samples { games_of, international, log_of }
 
 fn pdn_of(log: Str) -> Text {
   rules = international()
-  pdn(recover_games(rules, recording_of(rules, log)), [], :full)
+  pdn(games_of(rules, log), [], :full)
 }
 
 test "a title is split at its first dash that has a space on each side" {
@@ -56,7 +55,7 @@ test "no title or tag changes the game that's replayed, and each reads back" (
 ) {
   (rules, title, value) = (international(), text_of(in_title), text_of(in_tag))
   book = Rulebook.new(rules)
-  game = recover_games(rules, recording_of(rules, log_of("-32 +28 -19 +23 +23")))[0]
+  game = games_of(rules, log_of("-32 +28 -19 +23 +23"))[0]
   plain = replay_pdn(book, pdn([game], [], :full))[0]
   titled = Game { ..game, title }
   replays = replay_pdn(book, pdn([titled, titled], [("Event", value)], :full))

@@ -3,20 +3,19 @@
 // with the report. With --short, both have to be what an editor would make of the full ones.
 import random
 import ./editor { shorten_pdn, shorten_report }
-import ./games { recover_games }
 import ./forks { Fork, Touches }
 import ./hands { Foul, Hands }
 import ./pdn { pdn }
 import ./printout { PrintedNote, Printout, Row, read_diagram, read_fen, read_report }
 import ./replay { replay_pdn }
 import ./rulebook { Rulebook, Setup }
-import ./samples { Variant, log_of, recording_of }
+import ./samples { Variant, games_of, log_of, small_world, squares_in_reach }
 import ./scoresheet { Turn }
 
 fn tenths(micros: Int) -> Int { (micros + 50_000) / 100_000 }
 
 fn expect_true_report(rules: Rules, log: Str) {
-  games = recover_games(rules, recording_of(rules, log))
+  games = games_of(rules, log)
   (full_report, full_pdn) = (report(games, :full), pdn(games, [], :full))
   printouts = read_report(full_report)
   expect printouts.map(printed => printed.heading)
@@ -160,14 +159,11 @@ test "and games that are played out, and given each result" {
   expect_true_report(rules, "{hands.log}99999 result {score}")
 }
 
-// A few squares, so that random changes make moves, fouls and several notes at a time.
-const squares_in_reach: List<Int> = [38, 46, 22, 23, 32, 33, 5, 18, 27, 28, 29, 37, 41, 10]
-
 test "and whatever is sensed" {
   set_time_limit(120s)
   rules = Rules { ..Variant.international.rules(), capturing: :optional }
-  var rng = random.new(each(0..150)), shorthand = "W:W38,K46:B22,23,32,33,K5"
-  var board = Set.of(squares_in_reach[..7])
+  var rng = random.new(each(0..150)), shorthand: Text = small_world
+  var board = Set.of(read_fen(small_world).pieces.keys())
   for _ in 0..rng.below(40) {
     square = squares_in_reach[rng.below(squares_in_reach.size)]
     is_lift = board.has(square) != rng.chance(0.1)

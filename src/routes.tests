@@ -1,7 +1,6 @@
 import ./forks { Fork, Touches }
-import ./games { recover_games }
 import ./report { note_sentences }
-import ./samples { Variant, log_of, recording_of }
+import ./samples { Variant, games_of, log_of, recording_of }
 import ./search { read_games }
 
 // Returns the routes that fit the first move.
@@ -104,7 +103,7 @@ test "nor is one that was touched before the last move" {
   rules = Rules { ..Variant.russian.rules(), capturing: :optional }
   tried = each("-22 +31 -31 +20 -20 +11 -11 +22", "-22 +11 -11 +20 -20 +31 -31 +22")
   log = log_of("W:W15,16,25,26,27,32:BK22 {tried} -32 +28 9s -22 +29 -15 -16 -25 -26 -27")
-  turns = recover_games(rules, recording_of(rules, log))[0].sheet.turns
+  turns = games_of(rules, log)[0].sheet.turns
   expect turns[1].routes.map(route => route.notation()).sorted()
     == ["22x11x20x31x22x29", "22x31x20x11x18x29", "22x31x20x11x22x29"]
 }
@@ -122,7 +121,7 @@ test "an illegal move rules out a route that took its piece" {
 // Expects the model's routes, each once, and a note just if they leave different positions. There's
 // another just if the piece was only set down along routes that don't fit.
 fn expect_the_models_routes(rules: Rules, played: Fork) {
-  game = recover_games(rules, recording_of(rules, log_of(played.shorthand)))[0]
+  game = games_of(rules, log_of(played.shorthand))[0]
   var fitting = played.fitting_routes()
 
   // The capture that play really went on from may head the list, whatever the stops say.
@@ -175,7 +174,7 @@ test "no route is hidden by a last reply that could be taken for no move" {
   rules = each(Variant.all).rules()
   var played = Fork.play(rules, each(0..100), :nowhere, must_differ: true)
   played.reply_in_disguise()
-  game = recover_games(rules, recording_of(rules, log_of(played.shorthand)))[0]
+  game = games_of(rules, log_of(played.shorthand))[0]
   shown = game.sheet.turns[0].routes.map(route => route.notation())
   for route in played.fitting_routes() { expect shown.has(route.notation()) }
 }

@@ -1,11 +1,11 @@
+import ./reading { Ply }
 import ./samples { Variant, international, log_of, recording_of }
-import ./reading
 
-fn reading(shorthand: Str) -> reading.Reading {
-  read_games(international(), recording_of(international(), log_of(shorthand)))[0]
+fn reading_of(shorthand: Str, rules: Rules = international()) -> Reading {
+  read_games(rules, recording_of(rules, log_of(shorthand)))[0]
 }
 
-fn text_of(ply: reading.Ply) -> Text {
+fn text_of(ply: Ply) -> Text {
   match ply.step {
     :legal(move) => move.notation()
     :irregular(:illegal_move(move)) => "({move.notation()})"
@@ -13,8 +13,8 @@ fn text_of(ply: reading.Ply) -> Text {
   }
 }
 
-fn moves_from(shorthand: Str) -> Text {
-  reading(shorthand).plies.map(ply => text_of(ply)).join(" ")
+fn moves_from(shorthand: Str, rules: Rules = international()) -> Text {
+  reading_of(shorthand, rules).plies.map(ply => text_of(ply)).join(" ")
 }
 
 test "lifting a piece and putting it back is no move" {
@@ -33,7 +33,7 @@ test "nor when the pieces that it could have captured are the first to be packed
 }
 
 test "a move that's taken back and made again lands the second time" {
-  expect reading("-32 +28 -28 +32 -32 +28").plies.map(ply => ply.landed) == [5]
+  expect reading_of("-32 +28 -28 +32 -32 +28").plies.map(ply => ply.landed) == [5]
 }
 
 test "so does one that tries another legal square, however it gets there and back" {
@@ -45,7 +45,7 @@ test "so does one that tries another legal square, however it gets there and bac
     ("-32 +22 -22 +27 -27 +22 9s -19 +23", 5),
   )
 
-  expect reading(shorthand).plies[0].landed == landed
+  expect reading_of(shorthand).plies[0].landed == landed
 }
 
 test "but not if the square isn't legal for it, or another square changes meanwhile" {
@@ -58,17 +58,16 @@ test "but not if the square isn't legal for it, or another square changes meanwh
     "-32 +28 -28 +27 -19 -27 +28 +23",
   )
 
-  expect reading(shorthand).plies[0].landed == 1
+  expect reading_of(shorthand).plies[0].landed == 1
 }
 
 test "a move that offers a piece can be taken back, and then made again or replaced" {
-  again = reading("-32 +28 -19 +23 20s -23 +19 -19 +23 9s -28 +19 -23")
+  again = reading_of("-32 +28 -19 +23 20s -23 +19 -19 +23 9s -28 +19 -23")
   expect again.plies.map(ply => ply.landed) == [1, 7, 9]
 
   rules = Variant.orthogonal.rules()
-  log = log_of("B:WK38:B36 -36 +37 20s -37 2s +36 30s -36 +35 60s -38 +34 -35")
-  plies = read_games(rules, recording_of(rules, log))[0].plies
-  expect plies.map(ply => text_of(ply)) == ["36-35", "38x34"]
+  shorthand = "B:WK38:B36 -36 +37 20s -37 2s +36 30s -36 +35 60s -38 +34 -35"
+  expect moves_from(shorthand, rules) == "36-35 38x34"
 }
 
 test "a slide ends where the piece comes to rest" {
@@ -87,7 +86,7 @@ test "a slide goes on after a pause, or after the piece is straightened on its w
 
 test "a slide may be sensed on two squares at once" {
   slide = each("+10 -5 +14 -10 +19 -14", "-5 +10 +14 -10 +19 -14")
-  game = reading("{facing_kings} {slide} -19 -46 +5")
+  game = reading_of("{facing_kings} {slide} -19 -46 +5")
   expect game.plies.map(ply => (text_of(ply), ply.landed)) == [("5-19", 4), ("46x5", 8)]
 }
 
@@ -98,7 +97,7 @@ test "a slide is followed while another piece is held up, or lies where it shoul
 }
 
 test "a slide that overshoots lands when it comes back" {
-  game = reading("{facing_kings} -5 +10 -10 +14 -14 +19 -19 +14 -46 +5 -14")
+  game = reading_of("{facing_kings} -5 +10 -10 +14 -14 +19 -19 +14 -46 +5 -14")
   expect game.plies.map(ply => (text_of(ply), ply.landed)) == [("5-14", 7), ("46x5", 9)]
 }
 
@@ -187,13 +186,12 @@ test "nor is a piece that's held up during a slide the reply" {
 
 test "two pieces that pass each other on a line aren't one slide" {
   rules = Rules { ..international(), capturing: :optional }
-  log = log_of("W:WK46:B1,K23 -46 +28 -23 +19 -28 {each("+14 -19", "-19 +14")}")
-  plies = read_games(rules, recording_of(rules, log))[0].plies
-  expect plies.map(ply => text_of(ply)) == ["46-28", "23-19", "28x14"]
+  shorthand = "W:WK46:B1,K23 -46 +28 -23 +19 -28 {each("+14 -19", "-19 +14")}"
+  expect moves_from(shorthand, rules) == "46-28 23-19 28x14"
 }
 
 test "a king slides onto the square that a piece has left, as that piece is straightened" {
-  game = reading("B:WK48:B30 -30 +35 -35 +30 -48 +35")
+  game = reading_of("B:WK48:B30 -30 +35 -35 +30 -48 +35")
   expect game.plies.map(ply => (text_of(ply), ply.landed)) == [("30-35", 1), ("48-30", 4)]
 }
 
@@ -224,7 +222,7 @@ test "or between its stops, before it has reached them" {
 
 test "a recapture lands on a square that's only just been cleared" {
   exchange = each("-28 +19 -14 -23 +23 -19", "-28 +19 -23 +23 -19 -14 -23 +23")
-  plies = reading("-32 +28 -19 +23 {exchange}").plies
+  plies = reading_of("-32 +28 -19 +23 {exchange}").plies
   expect plies.map(ply => text_of(ply)) == ["32-28", "19-23", "28x19", "14x23"]
   expect plies[3].landed == if exchange.ends_with("-19") { 8 } else { 11 }
 }
@@ -232,16 +230,16 @@ test "a recapture lands on a square that's only just been cleared" {
 test "a captured piece that's straightened isn't the recapture landing" {
   straightened = "-32 +28 -19 +23 -28 +19 -23 +23 60s"
   expect moves_from("{straightened} -14") == "32-28 19-23 28x19"
-  expect reading("{straightened} -14 30s -23 +23 -19").plies[3].landed == 10
+  expect reading_of("{straightened} -14 30s -23 +23 -19").plies[3].landed == 10
 }
 
 test "a recapture is told from the straightening around it" {
   held = "-32 +28 -19 +23 -28 +19 -14 -1 +1 -23 -2 +2 +23 -3 +3 -23 +23 -19"
-  expect reading(held).plies.map(ply => (text_of(ply), ply.landed)).last() == ("14x23", 12)
+  expect reading_of(held).plies.map(ply => (text_of(ply), ply.landed)).last() == ("14x23", 12)
 }
 
 test "a captured piece that's straightened isn't the landing of one that then slides there" {
-  plies = reading("W:W28,50:BK40,23 -28 +19 -40 -23 +23 +34 -34 +29 -23 -29 +23").plies
+  plies = reading_of("W:W28,50:BK40,23 -28 +19 -40 -23 +23 +34 -34 +29 -23 -29 +23").plies
   expect plies.map(ply => (text_of(ply), ply.landed)) == [("28x19", 1), ("40-23", 10)]
 }
 
@@ -260,9 +258,8 @@ test "any piece may be straightened, at any point while one is in hand" {
 test "even if the one in hand could have been captured by the last move" {
   rules = Variant.english.rules()
   (from, to, capture) = each((18, 23, "22x13x6"), (17, 21, "22x15x6"))
-  log = log_of("W:W22,29:B4,9,10,17,18 -22 +6 -{from} {"-4 +4 9s ".repeat(50)} +{to}")
-  plies = read_games(rules, recording_of(rules, log))[0].plies
-  expect plies.map(ply => text_of(ply)) == [capture, "{from}-{to}"]
+  shorthand = "W:W22,29:B4,9,10,17,18 -22 +6 -{from} {"-4 +4 9s ".repeat(50)} +{to}"
+  expect moves_from(shorthand, rules) == "{capture} {from}-{to}"
 }
 
 test "a late clearing and two moves aren't passed over as straightening" {
@@ -275,31 +272,31 @@ test "a capture that ends where it began needs its pieces cleared" {
   circle = "W:W38:B5,22,23,32,33"
   expect moves_from("{circle} -38 +38") == ""
   expect moves_from("{circle} -38 +38 -22 -23 -32 -33 +22 +23 +32 +33") == ""
-  expect reading("{circle} -38 +38 -5 +10 -22 -33 -23 -32").plies.map(ply => ply.step.move()?.to)
+  expect reading_of("{circle} -38 +38 -5 +10 -22 -33 -23 -32").plies.map(ply => ply.step.move()?.to)
     == [38, 10]
 }
 
 test "a capture that touches down on its last square along the way lands the second time" {
-  plies = reading("W:W49:B22,23,32,33,43 -49 +38 -38 +29 -29 +18 -18 +27 -27 +38").plies
+  plies = reading_of("W:W49:B22,23,32,33,43 -49 +38 -38 +29 -29 +18 -18 +27 -27 +38").plies
   expect plies.map(ply => (text_of(ply), ply.landed)) == [("49x38x29x18x27x38", 9)]
 }
 
 test "the search stops where the changes make no sense" {
   sweep = List.filled_by(15, n => "-{n + 1}").join(" ")
-  game = reading("-32 +28 -19 +23 {sweep}")
+  game = reading_of("-32 +28 -19 +23 {sweep}")
   expect game.plies.size == 2 and 4 <= game.stop < 12
 }
 
 test "the last move isn't lost when the pieces are packed away" {
   rules = Rules { ..international(), capturing: :optional }
   start = "B:WK13,27,28,33,K47:B15,23,35,K44,K45"
-  log = log_of("{start} -15 +20 20s -33 -20 -47 -28 -44 -27 -35 -45 -13 -23")
-  expect read_games(rules, recording_of(rules, log))[0].plies.map(ply => text_of(ply)) == ["15-20"]
+  shorthand = "{start} -15 +20 20s -33 -20 -47 -28 -44 -27 -35 -45 -13 -23"
+  expect moves_from(shorthand, rules) == "15-20"
 }
 
 test "nor if its own last lifts run straight into the packing" {
   cleared = "-22 -23 -32 -33".replace(" ", each(" ", " 3s "))
-  circle = reading("W:W38,46:B5,22,23,32,33 -38 +38 {cleared} -5 -46 -38")
+  circle = reading_of("W:W38,46:B5,22,23,32,33 -38 +38 {cleared} -5 -46 -38")
   expect circle.plies.map(ply => ply.step.move()?.to) == [38]
   expect moves_from("W:WK46:B15 +41 -46 +37 -41 +32 -37 -32 -15") == "46-32"
   expect moves_from("W:W28,46:B10,14,23 -28 +19 -23 9s +23 -14 -19 -46 -10 -23") == "28x19 14x23"
@@ -308,8 +305,8 @@ test "nor if its own last lifts run straight into the packing" {
 test "nor is an exchange that leaves the same squares occupied until its capture is cleared" {
   exchange = "-30 +24 -35 +30 -24 +35 -30"
   rules = Rules { ..international(), capturing: :optional }
-  log = log_of("B:WK15,16,35:B5,K25,K30,K44 {exchange} 20s -25 -35 -15 -16 -44 -5")
-  expect read_games(rules, recording_of(rules, log))[0].plies.size == 3
+  shorthand = "B:WK15,16,35:B5,K25,K30,K44 {exchange} 20s -25 -35 -15 -16 -44 -5"
+  expect reading_of(shorthand, rules).plies.size == 3
 }
 
 test "moves that return to an earlier position aren't lost" {
