@@ -39,6 +39,8 @@ test "settings that can't be used are refused" with scenarios {
   with_tool(() => {
     write_file("bad.json", international_json.replace(`"rows": 10`, `"rows": 17`))
     expect run_command("--rules bad.json") == refused(`bad.json: "board.rows": must be 3 to 16`)
+    write_file("rules.json", international_json.replace(`"capturing": "most_pieces",`, ""))
+    expect run_on(log_of("-32 +28")) == refused(`rules.json: "capturing": is needed`)
     expect run_command("--rules x") == refused("x: no such file or folder")
   })
 }

@@ -1,6 +1,7 @@
 // The command's reports of games in which pieces are straightened, or tried on other squares.
-import server/scenarios
-import /src/main { expect_report }
+import server/scenarios { CommandResult }
+import /src/main { expect_report, run_on, with_tool }
+import /src/samples { log_of }
 
 test "a piece that's straightened, and later captures in a circle" with scenarios {
   log = """
@@ -54,6 +55,24 @@ test "a sensor that flickers while a piece is held" with scenarios {
     Final position: W:W28,31,32,34-50:B1-18,20,23
     """
   expect_report("W:W31-50:B1-20 1-33 2+28 10-19 {flickers} 24+23", report)
+}
+
+// This is the exception to rule 2 in NOTES.md.
+test "straightening an uncleared piece can pass for the held one landing there" with scenarios {
+  log = log_of("-32 +28 -19 +23 -28 +19 -14 -23 +23 40-23 +23 -19")
+  stdout = """
+    [White "?"]
+    [Black "?"]
+    [Result "*"]
+
+    1. 32-28 \{[%emt 0:00:02.0]}
+    1... 19-23 \{[%emt 0:00:02.0]}
+    2. 28x19 \{[%emt 0:00:02.0]}
+    2... 14x23 \{[%emt 0:00:03.0]}
+    *
+
+    """
+  with_tool(() => { expect run_on(log, "--pdn") == CommandResult { stdout } })
 }
 
 test "a player who tries another square and comes back is charged until then" with scenarios {

@@ -83,6 +83,66 @@ test "PDN has irregular turns and notes, and the report's exit code" with scenar
   })
 }
 
+test "PDN's move numbers go on after a move out of turn" with scenarios {
+  log = log_of("-32 +28 12-37 +32 23-16 +21 34-35 +30 45-11 +16")
+  stdout = """
+    [White "?"]
+    [Black "?"]
+    [Result "*"]
+
+    1. 32-28 \{[%emt 0:00:02.0]}
+    \{Line 5: White's piece went from 37 to 32, out of turn.}
+    /FEN "B:W28,31-36,38-50:B1-20"/
+    1... 16-21 \{[%emt 0:00:11.0]}
+    2. 35-30 \{[%emt 0:00:11.0]}
+    2... 11-16 \{[%emt 0:00:11.0]}
+    *
+
+    """
+  with_tool(() => {
+    expect run_on(log, "--pdn") == CommandResult { exit_code: 1, stdout }
+  })
+}
+
+test "PDN has the note for an uncleared piece straight after its capture" with scenarios {
+  log = log_of("W:W28,46:B1,23 -28 +19 -1 +6 -46 +41 -6 +11")
+  stdout = """
+    [White "?"]
+    [Black "?"]
+    [Result "*"]
+    [FEN "W:W28,46:B1,23"]
+
+    1. 28x19 \{[%emt 0:00:02.0]}
+    \{Line 3: The captured piece on 23 stayed on the board for 0:06.0, through 3 moves.}
+    1... 1-6 \{[%emt 0:00:02.0]}
+    2. 46-41 \{[%emt 0:00:02.0]}
+    2... 6-11 \{[%emt 0:00:02.0]}
+    *
+
+    """
+  with_tool(() => {
+    expect run_on(log, "--pdn") == CommandResult { exit_code: 1, stdout }
+  })
+}
+
+test "PDN has a note about the starting position before the first move" with scenarios {
+  log = log_of("-1 -32 +28 -20 +25 +1")
+  stdout = """
+    [White "?"]
+    [Black "?"]
+    [Result "*"]
+
+    \{Line 2: The piece on 1 was off the board for 0:05.0, through 2 moves.}
+    1. 32-28 \{[%emt 0:00:03.0]}
+    1... 20-25 \{[%emt 0:00:02.0]}
+    *
+
+    """
+  with_tool(() => {
+    expect run_on(log, "--pdn") == CommandResult { exit_code: 1, stdout }
+  })
+}
+
 test "PDN has the report's errors, and is empty if there are no games" with scenarios {
   with_tool(() => {
     expect run_on("0 game Diop - Ndiaye\n3 lift 32\n4 place 28\n60 result 1-0\n", "--pdn")

@@ -50,8 +50,36 @@ test "a log with several games" with scenarios {
     }
 
     expect run_on("1 lift 32\n2 place 28").stdout.contains("White   unknown  32-28")
-    expect run_on("") == CommandResult { stdout: "The log has no games.\n" }
   })
+}
+
+test "a log with no games says so" with scenarios {
+  log = each("", "# Nobody came.\n")
+  with_tool(() => {
+    expect run_on(log) == CommandResult { stdout: "The log has no games.\n" }
+  })
+}
+
+test "straightening and packing away leave no trace in the report" with scenarios {
+  log = log_of("-32 -19 +32 +19")
+    + "0 game\n"
+    + log_of("W:W32,33:B1,2 -33 +33 -32 +28 14-1 -28 -33 -2")
+  stdout = """
+    Game 1
+
+    No moves.
+
+    Game 2
+    Starting position: W:W32,33:B1,2
+
+    Move  Side   Thinking  Played
+       1  White    0:04.0  32-28
+
+    Thinking time: White 0:04.0, Black 0:00.0
+    Final position: B:W28,33:B1,2
+
+    """
+  with_tool(() => { expect run_on(log) == CommandResult { stdout } })
 }
 
 test "both routes are printed when both fit" with scenarios {

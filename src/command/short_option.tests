@@ -179,6 +179,23 @@ test "--short hides no route, whether both fit, one was traced or a note lists t
   })
 }
 
+test "--short keeps both ways around a circle in full" with scenarios {
+  log = log_of("W:W38:B5,22,23,32,33 -38 +38 -22 -33 -32 -23")
+  stdout = """
+    Game 1
+    Starting position: W:W38:B5,22,23,32,33
+
+    Move  Side   Thinking  Played
+       1  White    0:02.0  38x29x18x27x38 takes 22, 23, 32, 33
+                       or  38x27x18x29x38 takes 22, 23, 32, 33
+
+    Thinking time: White 0:02.0, Black 0:00.0
+    Final position: B:W38:B5
+
+    """
+  with_tool(() => { expect run_on(log, "--short") == CommandResult { stdout } })
+}
+
 test "routes that take different pieces are short in the move list, but not in PDN" with scenarios {
   log = log_of("W:WK2,50:B13,18,24,25,29,32,34,40 -2 +27")
   with_tool(() => {
