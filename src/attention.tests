@@ -69,13 +69,13 @@ test "a player may pause in the middle of a capture" {
   expect notes("W:W28:B1,23,14 -28 +19 20s -19 +10 -23 -14") == []
 }
 
-test "but not partway through a slide" {
+test "a pause partway through a slide gets a note" {
   (start, finish) = ("B:WK46,36:BK5,15 -5 +10 -10 +14", "-14 +19 -46 +5 -19")
   expect notes("{start} 3s {finish}") == []
   expect notes("{start} 4s {finish}") == ["stray 14 for 5s, 0 moves after 0: place 14"]
 }
 
-test "nor where a captured piece has just been cleared" {
+test "a pause where a captured piece has just been cleared gets a note" {
   expect notes("W:W28:BK34,23 -28 +19 -23 -34 +29 -29 +23 9s -23 +18")
     == ["stray 23 for 10s, 0 moves after 1: place 23"]
   expect notes("W:WK32:B1,23 -23 -32 +28 -28 +23 9s -23 +19")
@@ -155,7 +155,7 @@ test "the arbiter is told of changes that the board missed in a random game" {
   expect_lapse_reported(rules, hands.log, rng.between(1, hands.log.lines().size - 1), lapse)
 }
 
-test "even among a game's last changes, whether or not it's then packed away" {
+test "the arbiter is told of a missed change near a game's end, whether or not it's packed away" {
   set_time_limit(120s)
   (rules, seed, from_end) = (each(Variant.all).rules(), each(0..3), each(1..=8))
   var hands = Hands.new(rules, seed, 0.3)
@@ -165,7 +165,7 @@ test "even among a game's last changes, whether or not it's then packed away" {
   expect_lapse_reported(rules, hands.log, line, :once)
 }
 
-test "or in the middle of a slide" {
+test "the arbiter is told of changes that the board missed in the middle of a slide" {
   set_time_limit(120s)
   (rules, lapse, seed) = (each(Variant.all).rules(), each(Lapse.all), each(0..24))
   var rng = random.new(seed), hand = OneHand.new(rules, seed, Pace.all[seed % 4])
@@ -188,7 +188,7 @@ test "a side that has no move left has to lose" {
   expect doubted_results("-32 +28") == []
 }
 
-test "also if it's only blocked, or the game has no moves, or other notes" {
+test "a result is doubted even if the side is only blocked, or the game has no moves or other notes" {
   expect doubted_results("B:W41,47:B36") == ["1-1", "0-2", "0-0"]
   expect doubted_results("W:W28:B23 -28 +19 -23 +1") == ["1-1", "0-2", "0-0"]
 

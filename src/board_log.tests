@@ -48,7 +48,7 @@ test "a line that can't be read is refused, by its number" {
   expect read_log("5 lift 32\n{text}") fails BadLine { line: 2, problem }
 }
 
-test "so is one that can't follow a result" {
+test "a line that can't follow a result is refused, by its number" {
   (text, problem) = each(
     ("9 result 2-0", Problem.after_result),
     ("9 position W:W1:B2", Problem.after_result),

@@ -211,7 +211,7 @@ const misread_fouls: List<(Variant, Foul, Int)> = [
   (:russian, :shirked_capture, 10),
 ]
 
-test "so is one by any piece, under any rules, at any point in the game" {
+test "an illegal move by any piece, under any rules, is reported and costs no other move" {
   set_time_limit(120s)
   (variant, foul, seed) =
     (each(Variant.all), each(Foul.wrong_square, Foul.shirked_capture), each(0..16))

@@ -120,7 +120,7 @@ test "the moves match the model's, under any rules" (
   expect_the_models_moves(rules, scattered(rules, side, seed))
 }
 
-test "and in each kind of draughts, on its own board and on odd ones" {
+test "the moves match the model's in each kind of draughts, on its own board and on odd ones" {
   usual = each(Variant.all).rules()
   (rows, columns) = each((usual.board.rows, usual.board.columns), (7, 9), (8, 5), (3, 16))
   rules = Rules { ..usual, board: Grid { ..usual.board, rows, columns } }

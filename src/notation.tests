@@ -17,7 +17,7 @@ test "a quiet move between the same squares doesn't keep a capture long" {
   expect short_moves_to(43, rules, "W:WK41:B26,33,35") == ["41-43", "41x43"]
 }
 
-test "nor does another piece's capture that ends on the same square" {
+test "another piece's capture that ends on the same square doesn't keep a capture long" {
   expect short_moves_to(14, Variant.english.rules(), "W:W30,32:B17,18,25,27") == ["30x14", "32x14"]
 }
 

@@ -133,7 +133,7 @@ test "whole games, one after another, are printed as they were recorded" {
   expect_true_report(rules, hands.log)
 }
 
-test "so are games with a foul, and their notes" {
+test "games with a foul, and their notes, are printed as they were recorded" {
   set_time_limit(120s)
   (rules, seed) = (each(Variant.all).rules(), each(0..4))
   var hands = Hands.new(rules, seed, 0.3)
@@ -143,7 +143,7 @@ test "so are games with a foul, and their notes" {
   expect_true_report(rules, if seed % 3 == 0 { hands.log.trim_prefix("0 game") } else { hands.log })
 }
 
-test "and captures that have several routes" {
+test "captures that have several routes are printed as they were recorded" {
   set_time_limit(120s)
   (rules, touches) = (each(Variant.all).rules(), each(Touches.nowhere, Touches.some_stops))
   var played = Fork.play(rules, each(0..12), touches, must_differ: each(false, true))
@@ -151,7 +151,7 @@ test "and captures that have several routes" {
   expect_true_report(rules, log_of(played.shorthand))
 }
 
-test "and games that are played out, and given each result" {
+test "games that are played out, and given each result, are printed as they were recorded" {
   set_time_limit(120s)
   (rules, score) = (each(Variant.all).rules(), each("2-0", "1-1", "0-2", "0-0"))
   var hands = Hands.new(rules, 2, 0.0)
@@ -159,7 +159,7 @@ test "and games that are played out, and given each result" {
   expect_true_report(rules, "{hands.log}99999 result {score}")
 }
 
-test "and whatever is sensed" {
+test "whatever is sensed, the games are printed as they were recorded" {
   set_time_limit(120s)
   rules = Rules { ..Variant.international.rules(), capturing: :optional }
   var rng = random.new(each(0..150)), shorthand: Text = small_world

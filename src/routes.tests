@@ -57,7 +57,7 @@ test "pieces that are packed away aren't being cleared" {
   expect routes("{fork} -22 +6 -17 -9 20s -10 -18 -6 -29 -4", :english) == "22x13x6"
 }
 
-test "or else by the moves that follow" {
+test "routes whose pieces aren't cleared are told apart by the moves that follow" {
   expect routes("{fork} -22 +6 -4 +8", :english) == "22x13x6 22x15x6"
   expect routes("{fork} -22 +6 -18 +23", :english) == "22x13x6"
 }
@@ -69,11 +69,11 @@ test "what's cleared tells routes apart even if an illegal move follows" {
   expect routes("{fork} -22 +6 {illegal} {later}", :english) == "22x13x6 22x15x6"
 }
 
-test "both are shown if either of two lifted pieces could have made the reply" {
+test "both routes are shown if either of two lifted pieces could have made the reply" {
   expect routes("{fork} -22 +6 -9 -10 +14", :english) == "22x13x6 22x15x6"
 }
 
-test "or if the last reply looks like a piece being straightened while captures are cleared" {
+test "both routes are shown if the last reply looks like straightening while captures are cleared" {
   start = "W:WK30,20:B12,K31,3,26,17,11,K15,4"
   expect routes("{start} -30 +21 3s -15 -11 +15", :brazilian) == "30x16x7x21 30x19x10x21"
   expect routes("{start} -30 +21 3s -15 +15 -11", :brazilian) == "30x16x7x21"
@@ -99,7 +99,7 @@ test "a square that's touched while the piece is still at home isn't its stop" {
   expect routes("W:WK46:B1,37,19 +28 -28 -46 +14 -37 -19") == "46x23x14 46x28x14 46x32x14"
 }
 
-test "nor is one that was touched before the last move" {
+test "a square that was touched before the last move isn't a stop" {
   rules = Rules { ..Variant.russian.rules(), capturing: :optional }
   tried = each("-22 +31 -31 +20 -20 +11 -11 +22", "-22 +11 -11 +20 -20 +31 -31 +22")
   log = log_of("W:W15,16,25,26,27,32:BK22 {tried} -32 +28 9s -22 +29 -15 -16 -25 -26 -27")
@@ -150,7 +150,7 @@ test "the routes that are shown are just those that the model says fit" {
   expect_the_models_routes(rules, played)
 }
 
-test "and an illegal move after the capture changes nothing about that" {
+test "the routes that are shown are the model's when an illegal move follows the capture" {
   set_time_limit(120s)
   rules = each(Variant.all).rules()
   var played = Fork.play(rules, each(0..60), :nowhere, must_differ: true)
@@ -159,7 +159,7 @@ test "and an illegal move after the capture changes nothing about that" {
   expect_the_models_routes(rules, played)
 }
 
-test "nor does packing the pieces away" {
+test "the routes that are shown are the model's when the pieces are packed away" {
   set_time_limit(120s)
   rules = each(Variant.all).rules()
   var played = Fork.play(rules, each(0..60), :nowhere, must_differ: true)

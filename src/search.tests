@@ -23,12 +23,12 @@ test "lifting a piece and putting it back is no move" {
   expect moves_from("-32 +28 -28 +28 -19 +19 -18 +23") == "32-28 18-23"
 }
 
-test "nor is lifting every piece, and holding them for a while" {
+test "lifting every piece, and holding them for a while, is no move" {
   circle = "W:W38,K46:B22,23,32,33,K5"
   expect moves_from("{circle} -32 -22 -5 -38 -23 9s -46 9s +38 +32 9s +5 9s +22 +23 +46") == ""
 }
 
-test "nor when the pieces that it could have captured are the first to be packed away" {
+test "straightening is no capture when the pieces that it could take are the first packed away" {
   expect moves_from("W:W38,46:B5,22,23,32,33 -38 +38 60s -22 -23 -32 -33 -5 -46 -38") == ""
 }
 
@@ -36,7 +36,7 @@ test "a move that's taken back and made again lands the second time" {
   expect reading_of("-32 +28 -28 +32 -32 +28").plies.map(ply => ply.landed) == [5]
 }
 
-test "so does one that tries another legal square, however it gets there and back" {
+test "a piece that tries another legal square lands again, however it gets there and back" {
   (shorthand, landed) = each(
     ("-32 +28 -28 +28 -28 +27 -27 +27 -27 +28 -28 +28", 9),
     ("-32 +28 -28 +22 -22 +27 -27 +28 -28 +23 -23 +28", 7),
@@ -48,7 +48,7 @@ test "so does one that tries another legal square, however it gets there and bac
   expect reading_of(shorthand).plies[0].landed == landed
 }
 
-test "but not if the square isn't legal for it, or another square changes meanwhile" {
+test "a landing stands if the square that's tried isn't legal, or another square changes meanwhile" {
   shorthand = each(
     "-32 +28 -28 +29 -29 +28",
     "W:W28:B1,23 -28 +19 -19 +22 -22 +19 -23",
@@ -118,7 +118,7 @@ test "a piece stops short if the longer move isn't legal" {
     == "46-32 (32-23) 1-6 28-22"
 }
 
-test "or if the later moves couldn't follow the longer one" {
+test "a piece stops short if the later moves couldn't follow the longer move" {
   // The captor is sensed arriving before it has left.
   expect moves_from("B:WK5,36:BK10,15 -10 +14 -14 +19 -5 -15 +20") == "10-14 5x19 15-20"
 
@@ -142,27 +142,27 @@ test "a slide stands once the reply lands, however the piece got there" {
   expect moves_from("W:WK46,36:B1,2 {slide} -1 +6 -32 +47 -2 +7") == "46-32 1-6 (32-47) 2-7"
 }
 
-test "and however the reply did" {
+test "a slide stands once the reply lands, however the reply got there" {
   reply = each("+6 -1", "-2 +8 -8 +2 -1 +6", "-1 +7 -7 +6", "-1 -32 +32 +6")
   expect moves_from("{slid_to_32} {reply} -32 +47 -2 +7") == "46-32 1-6 (32-47) 2-7"
   expect moves_from("W:WK46,36:BK1,2 -46 +41 -41 +32 -1 +7 -7 +12 -32 +47") == "46-32 1-12 (32-47)"
 }
 
-test "even if its own side moves out of turn first" {
+test "a slide stands even if its own side moves out of turn before the reply" {
   expect moves_from("{slid_to_32} -36 +31 -1 +6 -32 +47 9s -2 +7 9s -31 +26")
     == "46-32 (36-31) 1-6 (32-47) 2-7 31-26"
 }
 
-test "or if a foul puts the pieces back where they were" {
+test "a slide stands even if a foul puts the pieces back where they were" {
   expect moves_from("{slid_to_32} -1 +6 -32 +46 -6 +1") == "46-32 1-6 32-46 (6-1)"
 }
 
-test "a slid capture stands too" {
+test "a slid capture stands once the reply lands" {
   capture = each("-37 -46 +41 -41 +37 -37 +32 -32 +28", "-46 +32 -32 +28 -37")
   expect moves_from("W:WK46,36:B1,2,37 {capture} -1 +6 -28 +49") == "46x28 1-6 (28-49)"
 }
 
-test "so does a slide whose piece is captured, and not yet cleared" {
+test "a slide stands if its piece is captured, and not yet cleared" {
   expect moves_from("W:WK46,36:B19,23 -46 +37 -37 +32 -32 +28 -23 +32") == "46-28 23x32"
 }
 
@@ -171,7 +171,7 @@ test "a reply that's taken back at once settles nothing" {
   expect moves_from("{slid_to_32} -1 +6 -6 +1 -32 +46 -36 +31") == "36-31"
 }
 
-test "nor does one that's still sliding when the piece is lifted" {
+test "a reply that's still sliding when the slid piece is lifted settles nothing" {
   dragged = "-5 +10 -10 +14 -14 +19"
   expect moves_from("B:W15,36:BK5,1 {dragged} -15 +10 -19 -10 +4 -1 +6") == "5-10 15x4 1-6"
 }
@@ -180,7 +180,7 @@ test "a piece that's straightened as the reply arrives hasn't slid on" {
   expect moves_from("W:WK46,36:B1,2 -46 +28 -28 +7 -1 +28 9s -36 +31") == "46-28 1-7 36-31"
 }
 
-test "nor is a piece that's held up during a slide the reply" {
+test "a piece that's held up during a slide isn't the reply" {
   expect moves_from("W:WK46,36:B1,2 +41 -46 +37 -41 -1 +32 -37 +1 -2 +7") == "46-32 2-7"
 }
 
@@ -215,7 +215,7 @@ test "a long capture's pieces may all be cleared first, however slowly" {
   expect moves_from("W:WK46:B1,14,23,32,41 {slowly} 2s -1 +6") == "46x37x28x19x10 1-6"
 }
 
-test "or between its stops, before it has reached them" {
+test "a long capture's pieces may be cleared between its stops, before it has reached them" {
   slowly = "-27 -28 -3 +21 -21 +32 -19 -12 -32 +23 -9 -23 +14 -14 +3".replace(" ", " 2s ")
   expect moves_from("W:WK3:BK7,K11,K12,K26,K27,K28,9,19,22,24 {slowly}") == "3x21x32x23x14x3"
 }
@@ -255,7 +255,7 @@ test "any piece may be straightened, at any point while one is in hand" {
   expect moves_from(shorthand.replace("[]", "{fidget} 9s ".repeat(50))) == moves
 }
 
-test "even if the one in hand could have been captured by the last move" {
+test "a piece may be straightened while the one in hand could have been captured by the last move" {
   rules = Variant.english.rules()
   (from, to, capture) = each((18, 23, "22x13x6"), (17, 21, "22x15x6"))
   shorthand = "W:W22,29:B4,9,10,17,18 -22 +6 -{from} {"-4 +4 9s ".repeat(50)} +{to}"
@@ -294,7 +294,7 @@ test "the last move isn't lost when the pieces are packed away" {
   expect moves_from(shorthand, rules) == "15-20"
 }
 
-test "nor if its own last lifts run straight into the packing" {
+test "the last move isn't lost if its own last lifts run straight into the packing" {
   cleared = "-22 -23 -32 -33".replace(" ", each(" ", " 3s "))
   circle = reading_of("W:W38,46:B5,22,23,32,33 -38 +38 {cleared} -5 -46 -38")
   expect circle.plies.map(ply => ply.step.move()?.to) == [38]
@@ -302,7 +302,7 @@ test "nor if its own last lifts run straight into the packing" {
   expect moves_from("W:W28,46:B10,14,23 -28 +19 -23 9s +23 -14 -19 -46 -10 -23") == "28x19 14x23"
 }
 
-test "nor is an exchange that leaves the same squares occupied until its capture is cleared" {
+test "packing doesn't lose an exchange that leaves the same squares occupied until it's cleared" {
   exchange = "-30 +24 -35 +30 -24 +35 -30"
   rules = Rules { ..international(), capturing: :optional }
   shorthand = "B:WK15,16,35:B5,K25,K30,K44 {exchange} 20s -25 -35 -15 -16 -44 -5"

@@ -98,7 +98,7 @@ pub Squares is Shown {
   fn text(self) -> Text { @list().map(square => "{square}").join(", ") }
 }
 
-test "it behaves as a set" (left: List<Square>, right: List<Square>, square: Square) {
+test "Squares behaves as a set" (left: List<Square>, right: List<Square>, square: Square) {
   (a, b) = (Squares.of(left), Squares.of(right))
   (model_a, model_b) = (Set.of(left), Set.of(right))
   expect a.has(square) == left.has(square)

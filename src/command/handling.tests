@@ -88,7 +88,7 @@ test "a player who tries another square and comes back is charged until then" wi
   expect_report("W:W31-50:B1-20 1-32 2+28 3-28 4+27 5-27 120+28 125-19 126+23", report)
 }
 
-test "so is one who does that with a king, but not one who only straightens it" with scenarios {
+test "trying a king on another square is charged, but straightening it isn't" with scenarios {
   (tried, white, black) = each(("4+32 5-32", "2:00.0", "0:06.0"), ("", "0:02.0", "2:04.0"))
   report = """
     Starting position: W:WK46:B15

@@ -122,7 +122,7 @@ test "--short shortens the captures in a note" with scenarios {
   })
 }
 
-test "--short shortens them in PDN's notes too" with scenarios {
+test "--short shortens the captures in PDN's notes" with scenarios {
   log = log_of("""
     W:W32,33,50:B28,18,19,1 1-50 2+44 23-44 24+50 25-32 26+14 27-28 28-19 29-1 30+6
     """)

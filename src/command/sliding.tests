@@ -175,7 +175,7 @@ test "a slid king isn't cut short to hide a move to a wrong square" with scenari
   expect_report(log, report, exit_code: 1)
 }
 
-test "nor to hide a capture that it missed" with scenarios {
+test "a slid king isn't cut short to hide a capture that it missed" with scenarios {
   log = """
     W:WK48,36:BK4,15 1.3-48 1.8+42 2.0-42 2.3+37 2.5-37 2.9+31 4.2-4 4.6+9 5.6-31 5.9+26 6.5-15
     6.9+20
@@ -212,7 +212,7 @@ test "nor to hide a capture that it missed" with scenarios {
   expect_report(log, report, exit_code: 1)
 }
 
-test "nor one that the opponent missed" with scenarios {
+test "a slid king isn't cut short to hide a capture that the opponent missed" with scenarios {
   log = """
     B:WK19,36:BK4,15 1.0-4 1.4+9 1.7-9 2.0+13 2.9-19 3.3+23 3.7-23 4.1+28 4.8-13 5.2+18 5.6-18
     6.0+22 6.8-28 7.4+6 8.0-22
@@ -249,7 +249,7 @@ test "nor one that the opponent missed" with scenarios {
   expect_report(log, report, exit_code: 1)
 }
 
-test "nor when it's slid along a column" with scenarios {
+test "a king that's slid along a column isn't cut short to hide a foul" with scenarios {
   log = """
     W:WK57,56:B16,24 1.0-57 1.3+49 1.6-49 1.9+41 2.2-41 2.5+33 3.3-24 3.7+23 4.5-33 4.9+51 5.8-16
     6.2+15
