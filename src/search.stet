@@ -26,6 +26,7 @@ import ./rules { Rules }
 import ./slides { Touchdown, Track }
 import ./squares { Square, Squares, most_squares }
 import ./steps { Step }
+import ./trail { Trail }
 
 // The costs only matter against each other.
 const mismatch_cost = 2  // For each square that's wrong, after each change.
@@ -54,32 +55,6 @@ const rest = 2s
 // A guess is dropped once it's this far behind, or this many others are ahead.
 const cost_margin = 300
 const most_guesses = 64
-
-type Entry = played(Ply, before: Table) | stopped(at: Int) | set_up_again(first: Int)
-
-// Guesses share the entries that they have in common.
-type History { entry: Entry, earlier: Frozen<History>? }
-
-type Trail { cost: Int, history: Frozen<History>? }
-
-fn Trail.then(self, take entry: Entry, cost: Int) -> Trail {
-  Trail { cost: @cost + cost, history: Frozen.of(History { entry, earlier: @history }) }
-}
-
-fn Trail.last_landing(self) -> Int {
-  match @history?.entry {
-    none => -1
-    some(:played(ply, _)) => ply.landed
-    some(:set_up_again(first)) => first - 1
-    some(:stopped(_)) => panic("a guess that has given up makes no more moves")
-  }
-}
-
-// Whether the last step took a piece between this move's two ends, legally or not.
-fn Trail.ends_with(self, move: Move) -> Bool {
-  some(:played(ply, _)) = @history?.entry else return false
-  ply.step.move() is some(last) and (last.from, last.to) == (move.from, move.to)
-}
 
 type Guess {
   table: Table,
@@ -124,8 +99,7 @@ fn Guess.charge(edit self, board: Squares, is_at_rest: Bool) {
 
 // A reply that's capturing the piece can look the same, as it passes over the piece's old square.
 fn Guess.is_taken_back(self, board: Squares) -> Bool {
-  some(:played(ply, _)) = @trail.history?.entry else return false
-  :legal(move) = ply.step else return false
+  some(:legal(move)) = @trail.last_step() else return false
   shows_undone(board, move)
     and not @replies.any(reply => reply.captured.has(move.to) and not board.has(reply.from))
 }
@@ -147,11 +121,10 @@ type Branch { table: Table, trail: Trail }
 // The guess without its last move, if the board is just as it was before that. The guess that never
 // made the move is no substitute, since it has paid for all the time that the move stood.
 fn Guess.retracted(self, board: Squares) -> Branch? {
-  history = try @trail.history
-  :played(_, before) = history.entry else return none
-  if not (@is_taken_back(board) and before.mismatches(board).is_empty()) { return none }
-  trail = Trail { cost: @trail.cost + taken_back_cost, history: history.earlier }
-  Branch { table: before, trail }
+  if not @is_taken_back(board) { return none }
+  (trail, table) = try @trail.before_last_ply()
+  if not table.mismatches(board).is_empty() { return none }
+  Branch { table, trail: trail.charged(taken_back_cost) }
 }
 
 type Search {
@@ -178,7 +151,7 @@ pub fn read_games(rules: Rules, recording: Recording) -> List<Reading> {
 }
 
 fn read_once(rules: Rules, recording: Recording) -> (List<Reading>, List<Fidget>) {
-  first = Guess.new(rules, Table.new(recording.start), Trail { cost: 0, history: none })
+  first = Guess.new(rules, Table.new(recording.start), Trail.new())
   var search = Search {
     rules,
     recording,
@@ -193,7 +166,9 @@ fn read_once(rules: Rules, recording: Recording) -> (List<Reading>, List<Fidget>
     search.skip_fidgeting()
   }
 
-  (readings_of(rules, recording, search.best_trail()), search.fidgets)
+  var readings = search.best_trail().readings(rules, recording)
+  for edit reading in readings { correct_landings(rules, recording, edit reading) }
+  (readings, search.fidgets)
 }
 
 fn Search.sense(edit self) {
@@ -275,8 +250,7 @@ fn Search.is_piece_held_during(self, fidget: Fidget) -> Bool {
   best = @guesses.first() else return false
   if action is :lift {
     // The best guess may have the piece as captured, or as lost.
-    is_lost =
-      best.trail.history?.entry is some(:played(Ply { step: :irregular(:removal(_)), .. }, _))
+    is_lost = best.trail.last_step() is some(:irregular(:removal(_)))
     is_lifted = best.table.missing(board).has(square) and best.table.strays(board).is_empty()
     if is_lifted or is_lost or @is_set_down_after(fidget) { return true }
   }
@@ -413,7 +387,7 @@ fn Search.tracks_through(self, touchdown: Touchdown) -> List<Track> {
       .filter(track => track.squares.has(touchdown.square))
     accounts_for_it = not found.is_empty() or guess.table.position.occupied().has(touchdown.square)
     tracks.append(found)
-    is_irregular = guess.trail.history?.entry is some(:played(Ply { step: :irregular(_), .. }, _))
+    is_irregular = guess.trail.last_step() is some(:irregular(_))
     if accounts_for_it and not is_irregular and least is none { least = guess.trail.cost }
   }
 
@@ -606,51 +580,7 @@ fn Search.is_stale_arrival(self, guess: Guess, move: Move) -> Bool {
 
 fn Search.best_trail(self) -> Trail {
   board = @recording.board_before(@at)
-  var trails = @guesses.map(guess => {
-    Trail { ..guess.trail, cost: guess.trail.cost + guess.final_cost(board) }
-  })
-
+  var trails = @guesses.map(guess => guess.trail.charged(guess.final_cost(board)))
   if @stopped is some(stopped) { trails.push(stopped) }
   trails.min_by(trail => trail.cost) else panic("a search always has a guess or a stop")
-}
-
-// Returns the entries in the order that they happened.
-fn Trail.entries(self) -> List<Entry> {
-  var entries = List<Entry>(), remaining = @history
-  while remaining is some(history) {
-    entries.push(history.entry)
-    remaining = history.earlier
-  }
-
-  entries.reverse()
-  entries
-}
-
-fn readings_of(rules: Rules, recording: Recording, trail: Trail) -> List<Reading> {
-  end = recording.changes.size
-  var readings = List<Reading>()
-  var current = Reading { start: recording.start, first: 0, stop: end, end }
-  for entry in trail.entries() {
-    match entry {
-      :played(ply, _) => current.plies.push(ply)
-      :stopped(at) => current.stop = at
-      :set_up_again(first) => {
-        current.end = first
-        readings.push(replace(edit current, Reading { start: rules.start, first, stop: end, end }))
-      }
-    }
-  }
-
-  readings.push(current)
-
-  // Pieces that are taken off after the last move are the end of the game, and not a step in it.
-  for edit reading in readings {
-    while reading.plies.last() is some(last) and last.step.move() is none {
-      _ = reading.plies.pop()
-    }
-
-    correct_landings(rules, recording, edit reading)
-  }
-
-  readings
 }
