@@ -247,7 +247,7 @@ fn Audit.last_table(self) -> Table { @tables[@tables.size - 1] }
 
 // Returns the change after which the board never matches the game's last position again.
 fn Audit.settled(self) -> Int {
-  after_last_move = @reading.plies.last().map(ply => ply.landed + 1) else @reading.first
+  after_last_move = @reading.turn_start(@reading.plies.size)
   for at in reverse after_last_move..@reading.stop {
     if @last_table().mismatches(@recording.changes[at].board).is_empty() { return at + 1 }
   }

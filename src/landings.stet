@@ -43,14 +43,15 @@ pub fn Detour.is_second_thought(self, move: Move, legal: [Move]) -> Bool {
 type Surroundings { rules: read Rules, before: Position, changes: [Change], first: Int }
 
 pub fn correct_landings(rules: Rules, recording: Recording, edit reading: Reading) {
-  var before = reading.start, first = reading.first
+  var before = reading.start
   for index in 0..reading.plies.size {
+    first = reading.turn_start(index)
     end = reading.plies.get(index + 1)?.landed else reading.stop
     around = Surroundings { rules, before, changes: recording.changes[..end], first }
     edit ply = reading.plies[index]
     around.land_after_circuit(edit ply)
     around.land_after_second_thoughts(edit ply)
-    (before, first) = (ply.step.applied_to(before), ply.landed + 1)
+    before = ply.step.applied_to(before)
   }
 }
 

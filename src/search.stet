@@ -59,7 +59,7 @@ const most_guesses = 64
 type Guess {
   table: Table,
   trail: Trail,
-  landed: Int,  // When the last piece arrived. The next has to arrive later.
+  turn_start: Int,  // The next move's piece can't arrive before this change.
   replies: Frozen<List<Move>>,
   at_risk: Squares,  // What the replies could capture, which may be lifted before the move is made.
   was_taken_back: Bool = false,
@@ -69,8 +69,11 @@ fn Guess.new(rules: Rules, table: Table, take trail: Trail) -> Guess {
   replies = legal_moves(rules, table.position)
   var at_risk = Squares.empty()
   for reply in replies { at_risk = at_risk.union(reply.captured) }
-  Guess { table, landed: trail.last_landing(), trail, replies: Frozen.of(replies), at_risk }
+  Guess { table, turn_start: trail.turn_start(), trail, replies: Frozen.of(replies), at_risk }
 }
+
+// Whether its last move landed after this change.
+fn Guess.has_moved_since(self, at: Int) -> Bool { @turn_start > at + 1 }
 
 fn Guess.uncleared_cost(self, board: Squares) -> Int {
   @table.uncleared.intersection(board).count() * final_uncleared_cost
@@ -297,7 +300,7 @@ fn Search.advance(edit self, is_free: Bool = false) {
 
     // The piece may have landed already, and only been straightened roughly since.
     @guesses.retain(guess => {
-      guess.landed > start and guess.trail.ends_with(move) and not guess.was_taken_back
+      guess.has_moved_since(start) and guess.trail.ends_with(move) and not guess.was_taken_back
     })
   }
 
@@ -419,7 +422,7 @@ fn Search.slide_to_settle(self) -> (Move, Int)? {
 // `start`. To one that has missed a move, other hands' work can look like a slide.
 fn Search.is_likeliest_before(self, guess: Guess, from: Square, start: Int) -> Bool {
   // A piece that only got there since the last move is already partway through a slide.
-  if not @recording.board_before(guess.landed + 1).has(from) { return false }
+  if not @recording.board_before(guess.turn_start).has(from) { return false }
 
   // What's sensed arriving before the piece has left may be another that was in the air.
   if @recording.changes[start].action is :place
@@ -428,8 +431,8 @@ fn Search.is_likeliest_before(self, guess: Guess, from: Square, start: Int) -> B
   }
 
   // Another guess may need that very change for its last move.
-  likeliest = @guesses.filter(other => other.landed <= start).min_by(other => {
-    other.table.strays(@recording.board_before(max(start, other.landed + 1))).count()
+  likeliest = @guesses.filter(other => not other.has_moved_since(start)).min_by(other => {
+    other.table.strays(@recording.board_before(max(start, other.turn_start))).count()
   })
 
   likeliest?.table == guess.table
@@ -499,7 +502,7 @@ fn Search.legal_branches(self, guess: Guess, extra_cost: Int = 0) -> List<Branch
   board = @recording.changes[@at].board
   var branches = List<Branch>()
   for move in guess.replies {
-    if not shows_made(board, move) or @placed_at[move.to] <= guess.landed { continue }
+    if not shows_made(board, move) or @placed_at[move.to] < guess.turn_start { continue }
     landed = @landing(move)
     var cost = move_cost + extra_cost
     if landed != @placed_at[move.to] { cost += overlap_cost }
@@ -510,7 +513,7 @@ fn Search.legal_branches(self, guess: Guess, extra_cost: Int = 0) -> List<Branch
       cost -= unpacked_bonus * max(move.captured.count(), 1)
     }
 
-    on_the_way = @recording.changes[guess.landed + 1..landed]
+    on_the_way = @recording.changes[guess.turn_start..landed]
     if is_traced(@rules.board, on_the_way, move) { cost -= traced_bonus }
     branches.push(@branch(guess, :legal(move), landed, cost))
   }
@@ -521,14 +524,14 @@ fn Search.legal_branches(self, guess: Guess, extra_cost: Int = 0) -> List<Branch
 fn Search.branches(self, guess: Guess) -> List<Branch> {
   board = @recording.changes[@at].board
   var branches = @legal_branches(guess)
-  is_settled = guess.landed <= @settled_at
+  is_settled = not guess.has_moved_since(@settled_at)
   if not is_settled and guess.retracted(board) is some(branch) { branches.push(branch) }
 
   missing = guess.table.missing(board)
   if missing.is_empty() { return branches }
   var arrivals = board.difference(guess.table.position.occupied())
     .list()
-    .filter(square => @placed_at[square] > guess.landed)
+    .filter(square => @placed_at[square] >= guess.turn_start)
 
   // A captured piece that's straightened before it's cleared mustn't hide the one that moved.
   if arrivals.size > 1 {
@@ -574,7 +577,7 @@ fn Search.landing(self, move: Move) -> Int { max(@placed_at[move.to], @lifted_at
 // Whether the move's last square was emptied and filled again, well before its piece was lifted.
 fn Search.is_stale_arrival(self, guess: Guess, move: Move) -> Bool {
   changes = @recording.changes
-  @lifted_at[move.to] > guess.landed
+  @lifted_at[move.to] >= guess.turn_start
     and changes[@landing(move)].time - changes[@placed_at[move.to]].time >= rest
 }
 

@@ -29,11 +29,12 @@ pub fn Trail.last_step(self) -> read Step? {
   ply.step
 }
 
-pub fn Trail.last_landing(self) -> Int {
+// The first change since the last landing, or else since the game began.
+pub fn Trail.turn_start(self) -> Int {
   match @last_entry() {
-    none => -1
-    some(:played(ply, _)) => ply.landed
-    some(:set_up_again(first)) => first - 1
+    none => 0
+    some(:played(ply, _)) => ply.end()
+    some(:set_up_again(first)) => first
     some(:stopped(_)) => panic("a guess that has given up makes no more moves")
   }
 }
