@@ -157,7 +157,7 @@ pub fn find_notes(recording: Recording, reading: Reading, sheet: Scoresheet) -> 
   loose_end = audit.loose_end()
 
   // A loose end speaks for all of its changes, but pieces that are packed away don't get one.
-  checked = if loose_end is none { reading.end } else { audit.settled() }
+  checked = if loose_end is none { reading.end } else { audit.first_unexplained() }
   var notes = audit.doubtful_turns()
     + audit.unfitting_traces()
     + audit.impossible_changes(checked)
@@ -237,16 +237,17 @@ fn Audit.impossible_changes(self, end: Int) -> List<Note> {
 }
 
 fn Audit.oddities(self) -> List<Note> {
-  find_oddities(@sheet.rules.board, @recording, @reading, @tables, @settled()).map(oddity => {
-    mark = @recording.changes[oddity.since].mark
-    Note { mark, turn: oddity.turn, concern: :oddity(oddity) }
-  })
+  find_oddities(@sheet.rules.board, @recording, @reading, @tables, @first_unexplained())
+    .map(oddity => {
+      mark = @recording.changes[oddity.since].mark
+      Note { mark, turn: oddity.turn, concern: :oddity(oddity) }
+    })
 }
 
 fn Audit.last_table(self) -> Table { @tables[@tables.size - 1] }
 
-// Returns the change after which the board never matches the game's last position again.
-fn Audit.settled(self) -> Int {
+// Returns the change from which the board never matches the game's last position again.
+fn Audit.first_unexplained(self) -> Int {
   after_last_move = @reading.turn_start(@reading.plies.size)
   for at in reverse after_last_move..@reading.stop {
     if @last_table().mismatches(@recording.changes[at].board).is_empty() { return at + 1 }
@@ -257,11 +258,11 @@ fn Audit.settled(self) -> Int {
 
 // A game needs no note if it ends with its last position on the board, or is only packed away.
 fn Audit.loose_end(self) -> Note? {
-  (settled, end) = (@settled(), @reading.end)
-  (table, changes) = (@last_table(), @recording.changes[settled..end])
+  (first, end) = (@first_unexplained(), @reading.end)
+  (table, changes) = (@last_table(), @recording.changes[first..end])
   board = @recording.board_before(end)
   is_packed_away = board.is_empty() and changes.all(change => change.action is :lift)
-  if table.mismatches(@recording.board_before(settled)).is_empty()
+  if table.mismatches(@recording.board_before(first)).is_empty()
       and (changes.is_empty() or is_packed_away) {
     return none
   }
@@ -273,6 +274,6 @@ fn Audit.loose_end(self) -> Note? {
     is_set_up_again: board == @sheet.rules.start.occupied(),
   }
 
-  mark = @recording.changes[min(settled, end - 1)].mark
+  mark = @recording.changes[min(first, end - 1)].mark
   Note { mark, turn: @sheet.turns.size, concern: :loose_end(loose_end) }
 }

@@ -121,17 +121,7 @@ fn write_up(
     (board, ended) = (recording.changes[ply.seen].board, recording.changes[ply.landed].time)
     match ply.step {
       :legal(move) => {
-        on_the_way = reading.on_the_way(recording, index)
-        choice = Choice {
-          rules,
-          recording,
-          reading,
-          index,
-          before: sheet.position(),
-          move,
-          on_the_way,
-        }
-
+        choice = Choice { rules, recording, reading, index, before: sheet.position(), move }
         routes = choice.fitting_routes()
 
         // allow(slow-guard): this is the check that keeps an illegal move out of the report.

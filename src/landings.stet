@@ -87,7 +87,7 @@ fn Surroundings.land_after_circuit(self, edit ply: Ply) {
 
 fn Surroundings.land_after_second_thoughts(self, edit ply: Ply) {
   move = copy (ply.step.move() else return)
-  var at = ply.landed + 1
+  var at = ply.end()
 
   // A slid piece may be sensed leaving the square before its last only once it has landed.
   crossed = @changes[@first..ply.landed].last_where(change => change.action is :place)?.square

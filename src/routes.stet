@@ -15,7 +15,6 @@ pub data Choice {
   index: Int,
   before: Position,
   move: read Move,
-  on_the_way: List<Change>,
 }
 
 // Returns the routes that fit, beginning with the one that the search chose.
@@ -26,20 +25,22 @@ pub fn Choice.fitting_routes(self) -> List<Move> {
     <= @reading.plies[@index].seen
     < @recording.changes.size
   claim result.size > 0 and result[0] == @move
+
+  spec sensed = @reading.on_the_way(@recording, @index)
   claim every route in legal_moves(@rules, @before) {
-    if @fits_at_the_time(route) and @fits_what_followed(route) { result.has(route) }
+    if @fits_at_the_time(route, sensed) and @fits_what_followed(route) { result.has(route) }
   }
 
   // Only routes between the same two squares are shown beside it, and a traced one is never joined
   // by one that isn't.
   claim every route in result {
     (route.from, route.to) == (@move.from, @move.to)
-      and (@is_traced(route) or not @is_traced(@move))
+      and (@is_traced(route, sensed) or not @is_traced(@move, sensed))
   }
 
   // Without a trace of the chosen route, no route that the sensors couldn't tell from it is hidden.
   spec ply = @reading.plies[@index]
-  claim if shows_made(@recording.changes[ply.seen].board, @move) and not @is_traced(@move) {
+  claim if shows_made(@recording.changes[ply.seen].board, @move) and not @is_traced(@move, sensed) {
     every route in legal_moves(@rules, @before) {
       if (route.from, route.to, route.captured, route.piece)
           == (@move.from, @move.to, @move.captured, @move.piece) {
@@ -48,22 +49,25 @@ pub fn Choice.fitting_routes(self) -> List<Move> {
     }
   }
 
+  on_the_way = @reading.on_the_way(@recording, @index)
   others = legal_moves(@rules, @before).filter(route => {
-    route != @move and @fits_at_the_time(route) and @fits_what_followed(route)
+    route != @move and @fits_at_the_time(route, on_the_way) and @fits_what_followed(route)
   })
 
   [@move] + others
 }
 
 // Only a piece that was set down at every stop of one route rules another route out.
-fn Choice.fits_at_the_time(self, route: Move) -> Bool {
+fn Choice.fits_at_the_time(self, route: Move, on_the_way: [Change]) -> Bool {
   ply = @reading.plies[@index]
   route.has_same_ends(@move)
     and shows_made(@recording.changes[ply.seen].board, route)
-    and (@is_traced(route) or not @is_traced(@move))
+    and (@is_traced(route, on_the_way) or not @is_traced(@move, on_the_way))
 }
 
-fn Choice.is_traced(self, route: Move) -> Bool { is_traced(@rules.board, @on_the_way, route) }
+fn Choice.is_traced(self, route: Move, on_the_way: [Change]) -> Bool {
+  is_traced(@rules.board, on_the_way, route)
+}
 
 // A route that leaves another position is ruled out if a piece that it spares gets cleared, or if
 // the later moves couldn't have been played from there.
@@ -100,7 +104,7 @@ fn Choice.fits_the_end(self, rival: Position, followed: Position) -> Bool {
   if spares_only(rival, followed, board) { return true }
   if not spares_only(rival, followed, @recording.changes[@last_ply().seen].board) { return false }
 
-  afterward = @recording.changes[@last_ply().landed + 1..@reading.stop]
+  afterward = @recording.changes[@last_ply().end()..@reading.stop]
   legal_moves(@rules, rival).any(move => {
     shows_made(board, move)
       and spares_only(move.applied_to(rival), followed, board)

@@ -9,8 +9,7 @@ fn routes(shorthand: Str, variant: Variant = :international) -> Text {
   recording = recording_of(rules, log_of(shorthand))
   reading = read_games(rules, recording)[0]
   :legal(move) = reading.plies[0].step else return "irregular"
-  on_the_way = reading.on_the_way(recording, 0)
-  choice = Choice { rules, recording, reading, index: 0, before: recording.start, move, on_the_way }
+  choice = Choice { rules, recording, reading, index: 0, before: recording.start, move }
   choice.fitting_routes().map(route => route.notation()).sorted().join(" ")
 }
 
