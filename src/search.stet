@@ -13,10 +13,10 @@
 // Nor does a guess pay for straightening while a piece is held. It takes a reading to tell that
 // from a landing where a captured piece stood, so a recording that has any is then read again
 // without it.
-import ./evidence {
-  Packing, Table, end_of_straightening, find_packing, is_traced, shows_made, shows_undone,
-}
+import ./costs
+import ./evidence { Packing, Table, end_of_straightening, find_packing, is_traced, shows_made }
 import ./fidgets { Fidget, idle_changes, possible_fidgets, renumbered }
+import ./guesses { Branch, Guess }
 import ./landings { Detour, correct_landings }
 import ./moves { Move, crowned, legal_moves }
 import ./position { Position, Side }
@@ -28,107 +28,9 @@ import ./squares { Square, Squares, most_squares }
 import ./steps { Step }
 import ./trail { Trail }
 
-// The costs only matter against each other.
-const mismatch_cost = 2  // For each square that's wrong, after each change.
-const resting_mismatch_cost = 8  // And this as well, if the board then stays that way for a `rest`.
-const taken_back_cost = 10  // After each change, once the last move has been seen undone.
-const move_cost = 4  // For each move, so that noise isn't read as moves that cancel out.
-const untidy_move_cost = 6  // And for each square that's wrong as it's made.
-const overlap_cost = 3  // For a move that was sensed arriving before it was sensed leaving.
-
-// And this, if what arrived was probably a captured piece going back.
-const stale_arrival_cost = 40
-const traced_bonus = 8  // Taken off for a capture whose piece was set down at every stop.
-const cut_short_cost = 25  // For a step partway through a slide. It's less than a loose end costs.
-const disguised_cost = 25  // For a move that looks just like straightening.
-const final_mismatch_cost = 35  // For each square that's still wrong at the end.
-const final_uncleared_cost = 1  // For each captured piece that's still there at the end.
-const irregular_cost = 60  // For something that the rules don't allow.
-const out_of_turn_cost = 4  // And this as well, if it's a move by the wrong side.
-const stop_cost = 90  // For giving up on the game.
-const ignored_squares = 4  // From then on, each change costs as if this many squares were wrong.
-const packed_stray_cost = 30  // For a stray that's packed away. It's less than leaving it costs.
-const unpacked_bonus = 10  // Taken off for each lift that a move needs, and that could be packing.
-
-const rest = 2s
-
 // A guess is dropped once it's this far behind, or this many others are ahead.
 const cost_margin = 300
 const most_guesses = 64
-
-type Guess {
-  table: Table,
-  trail: Trail,
-  turn_start: Int,  // The next move's piece can't arrive before this change.
-  replies: Frozen<List<Move>>,
-  at_risk: Squares,  // What the replies could capture, which may be lifted before the move is made.
-  was_taken_back: Bool = false,
-}
-
-fn Guess.new(rules: Rules, table: Table, take trail: Trail) -> Guess {
-  replies = legal_moves(rules, table.position)
-  var at_risk = Squares.empty()
-  for reply in replies { at_risk = at_risk.union(reply.captured) }
-  Guess { table, turn_start: trail.turn_start(), trail, replies: Frozen.of(replies), at_risk }
-}
-
-// Whether its last move landed after this change.
-fn Guess.has_moved_since(self, at: Int) -> Bool { @turn_start > at + 1 }
-
-fn Guess.uncleared_cost(self, board: Squares) -> Int {
-  @table.uncleared.intersection(board).count() * final_uncleared_cost
-}
-
-fn Guess.final_cost(self, board: Squares) -> Int {
-  @table.mismatches(board).count() * final_mismatch_cost + @uncleared_cost(board)
-}
-
-// Charges the guess for the board as it is after a change.
-fn Guess.charge(edit self, board: Squares, is_at_rest: Bool) {
-  // While hands are moving, a piece that's missing may be a capture that was cleared early.
-  wrong = @table.mismatches(board)
-  unexplained = wrong.difference(@at_risk).count()
-  @trail.cost += unexplained * mismatch_cost
-
-  // At rest those do count, but as one, since a single move takes them all.
-  if is_at_rest {
-    @trail.cost += min(wrong.count(), unexplained + 1) * resting_mismatch_cost
-  }
-
-  // This isn't fatal, since a reply can brush the piece's old square while it's being straightened.
-  if @is_taken_back(board) { @was_taken_back = true }
-  if @was_taken_back { @trail.cost += taken_back_cost }
-}
-
-// A reply that's capturing the piece can look the same, as it passes over the piece's old square.
-fn Guess.is_taken_back(self, board: Squares) -> Bool {
-  some(:legal(move)) = @trail.last_step() else return false
-  shows_undone(board, move)
-    and not @replies.any(reply => reply.captured.has(move.to) and not board.has(reply.from))
-}
-
-// How many pieces are off the board, other than any that may be captured.
-fn Guess.in_hand(self, board: Squares) -> Int {
-  @table.missing(board).difference(@at_risk).count() - @table.strays(board).count()
-}
-
-// Whether a change that seems to put a piece back may well be a landing.
-fn Guess.may_land_by(self, change: Change) -> Bool {
-  @table.uncleared.has(change.square)
-    or @replies.any(reply => reply.to == change.square and shows_made(change.board, reply))
-}
-
-// A way for a guess to go on. It only becomes a Guess if it's worth working out the replies.
-type Branch { table: Table, trail: Trail }
-
-// The guess without its last move, if the board is just as it was before that. The guess that never
-// made the move is no substitute, since it has paid for all the time that the move stood.
-fn Guess.retracted(self, board: Squares) -> Branch? {
-  if not @is_taken_back(board) { return none }
-  (trail, table) = try @trail.before_last_ply()
-  if not table.mismatches(board).is_empty() { return none }
-  Branch { table, trail: trail.charged(taken_back_cost) }
-}
 
 type Search {
   rules: read Rules,
@@ -205,7 +107,7 @@ fn Search.skip_straightening(edit self) {
     change = @recording.changes[@at]
     if seen.add((change.square, change.board)) {
       pending = @guesses.flat_map(guess => {
-        @legal_branches(guess, if guess.table == straightened { disguised_cost } else { 0 })
+        @legal_branches(guess, if guess.table == straightened { costs.disguised } else { 0 })
       })
 
       @guesses = cheapest_guesses(@merge(replace(edit @guesses, []), pending))
@@ -285,7 +187,8 @@ fn Search.advance(edit self, is_free: Bool = false) {
   change = @recording.changes[@at]
   if not @is_mid_slide() and @end_of_slide() is some(end) { @slide_end = end }
   if @end_of_second_thought() is some(end) { @slide_end = max(@slide_end, end) }
-  is_at_rest = @recording.changes.get(@at + 1) is some(next) and next.time - change.time >= rest
+  is_at_rest =
+    @recording.changes.get(@at + 1) is some(next) and next.time - change.time >= costs.rest
   var stopped = @cheapest_stop()
   if @is_packing() { @charge_for_packed_stray(change.square) }
   var pending = @guesses.flat_map(guess => @branches(guess))
@@ -307,8 +210,8 @@ fn Search.advance(edit self, is_free: Bool = false) {
   var guesses = @merge(replace(edit @guesses, []), pending)
   if not (is_free or @is_mid_slide()) {
     for edit guess in guesses { guess.charge(change.board, is_at_rest) }
-    square_cost = mismatch_cost + if is_at_rest { resting_mismatch_cost } else { 0 }
-    if not @is_packing() { stopped.cost += ignored_squares * square_cost }
+    square_cost = costs.mismatch + if is_at_rest { costs.resting_mismatch } else { 0 }
+    if not @is_packing() { stopped.cost += costs.ignored_squares * square_cost }
   }
 
   guesses = cheapest_guesses(guesses)
@@ -335,7 +238,7 @@ fn Search.is_mid_slide(self) -> Bool { @at < @slide_end }
 fn Search.charge_for_packed_stray(edit self, square: Square) {
   board = @recording.board_before(@at)
   for edit guess in @guesses {
-    if guess.table.strays(board).has(square) { guess.trail.cost += packed_stray_cost }
+    if guess.table.strays(board).has(square) { guess.trail.cost += costs.packed_stray }
   }
 }
 
@@ -379,7 +282,7 @@ fn Search.end_of_second_thought(self) -> Int? {
 fn Search.tracks_through(self, touchdown: Touchdown) -> List<Track> {
   var tracks = List<Track>(), least: Int? = none
   for guess in @guesses {
-    if least is some(cost) and guess.trail.cost > cost + move_cost { break }
+    if least is some(cost) and guess.trail.cost > cost + costs.move { break }
 
     // A guess that has more strays than the cheapest has missed a move.
     strays = guess.table.strays(touchdown.others)
@@ -478,7 +381,7 @@ fn Search.cheapest_stop(self) -> Trail {
 // A game that's packed away is judged as if the log had ended there.
 fn Search.cost_of_stopping(self, guess: Guess) -> Int {
   board = @recording.board_before(@at)
-  if @is_packing() { guess.final_cost(board) } else { stop_cost + guess.uncleared_cost(board) }
+  if @is_packing() { guess.final_cost(board) } else { costs.stop + guess.uncleared_cost(board) }
 }
 
 // Adds the branches, and any that follow from them at once, keeping the cheapest for each table.
@@ -504,17 +407,17 @@ fn Search.legal_branches(self, guess: Guess, extra_cost: Int = 0) -> List<Branch
   for move in guess.replies {
     if not shows_made(board, move) or @placed_at[move.to] < guess.turn_start { continue }
     landed = @landing(move)
-    var cost = move_cost + extra_cost
-    if landed != @placed_at[move.to] { cost += overlap_cost }
-    if @is_stale_arrival(guess, move) { cost += stale_arrival_cost }
+    var cost = costs.move + extra_cost
+    if landed != @placed_at[move.to] { cost += costs.overlap }
+    if @is_stale_arrival(guess, move) { cost += costs.stale_arrival }
     if @is_packing()
         and @packing?.follows_a_pause == false
         and not shows_made(@recording.board_before(@at), move) {
-      cost -= unpacked_bonus * max(move.captured.count(), 1)
+      cost -= costs.unpacked_bonus * max(move.captured.count(), 1)
     }
 
     on_the_way = @recording.changes[guess.turn_start..landed]
-    if is_traced(@rules.board, on_the_way, move) { cost -= traced_bonus }
+    if is_traced(@rules.board, on_the_way, move) { cost -= costs.traced_bonus }
     branches.push(@branch(guess, :legal(move), landed, cost))
   }
 
@@ -539,10 +442,10 @@ fn Search.branches(self, guess: Guess) -> List<Branch> {
   }
 
   match arrivals {
-    [] => branches.push(@branch(guess, :irregular(:removal(missing)), @at, irregular_cost))
+    [] => branches.push(@branch(guess, :irregular(:removal(missing)), @at, costs.irregular))
     [to] => for move in illegal_moves(@rules, guess.table.position, missing, to) {
       is_in_turn = move.piece.side == guess.table.position.to_move
-      cost = irregular_cost + if is_in_turn { 0 } else { out_of_turn_cost }
+      cost = costs.irregular + if is_in_turn { 0 } else { costs.out_of_turn }
       branches.push(@branch(guess, :irregular(:illegal_move(move)), @landing(move), cost))
     }
     else => {}
@@ -554,8 +457,8 @@ fn Search.branches(self, guess: Guess) -> List<Branch> {
 fn Search.branch(self, guess: Guess, take step: Step, landed: Int, cost: Int) -> Branch {
   board = @recording.changes[@at].board
   table = guess.table.after(step, board)
-  untidiness = table.mismatches(board).count() * untidy_move_cost
-  cut_short = if @is_mid_slide() { cut_short_cost } else { 0 }
+  untidiness = table.mismatches(board).count() * costs.untidy_move
+  cut_short = if @is_mid_slide() { costs.cut_short } else { 0 }
   ply = Ply { step, landed, seen: @at }
   trail = guess.trail.then(:played(ply, guess.table), cost + untidiness + cut_short)
   Branch { table, trail }
@@ -578,7 +481,7 @@ fn Search.landing(self, move: Move) -> Int { max(@placed_at[move.to], @lifted_at
 fn Search.is_stale_arrival(self, guess: Guess, move: Move) -> Bool {
   changes = @recording.changes
   @lifted_at[move.to] >= guess.turn_start
-    and changes[@landing(move)].time - changes[@placed_at[move.to]].time >= rest
+    and changes[@landing(move)].time - changes[@placed_at[move.to]].time >= costs.rest
 }
 
 fn Search.best_trail(self) -> Trail {
