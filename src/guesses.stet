@@ -52,7 +52,7 @@ pub fn Guess.charge(edit self, board: Squares, is_at_rest: Bool) {
 }
 
 // A reply that's capturing the piece can look the same, as it passes over the piece's old square.
-fn Guess.is_taken_back(self, board: Squares) -> Bool {
+pub fn Guess.is_taken_back(self, board: Squares) -> Bool {
   some(:legal(move)) = @trail.last_step() else return false
   shows_undone(board, move)
     and not @replies.any(reply => reply.captured.has(move.to) and not board.has(reply.from))
@@ -67,16 +67,4 @@ pub fn Guess.in_hand(self, board: Squares) -> Int {
 pub fn Guess.may_land_by(self, change: Change) -> Bool {
   @table.uncleared.has(change.square)
     or @replies.any(reply => reply.to == change.square and shows_made(change.board, reply))
-}
-
-// A way for a guess to go on. It only becomes a Guess if it's worth working out the replies.
-pub data Branch { table: Table, trail: Trail }
-
-// The guess without its last move, if the board is just as it was before that. The guess that never
-// made the move is no substitute, since it has paid for all the time that the move stood.
-pub fn Guess.retracted(self, board: Squares) -> Branch? {
-  if not @is_taken_back(board) { return none }
-  (trail, table) = try @trail.before_last_ply()
-  if not table.mismatches(board).is_empty() { return none }
-  Branch { table, trail: trail.charged(costs.taken_back) }
 }

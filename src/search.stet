@@ -13,19 +13,20 @@
 // Nor does a guess pay for straightening while a piece is held. It takes a reading to tell that
 // from a landing where a captured piece stood, so a recording that has any is then read again
 // without it.
+import ./branches { Branch, all_branches, legal_branches }
 import ./costs
-import ./evidence { Packing, Table, end_of_straightening, find_packing, is_traced, shows_made }
+import ./cursor { Cursor }
+import ./evidence { Table, end_of_straightening, shows_made }
 import ./fidgets { Fidget, idle_changes, possible_fidgets, renumbered }
-import ./guesses { Branch, Guess }
+import ./guesses { Guess }
 import ./landings { Detour, correct_landings }
-import ./moves { Move, crowned, legal_moves }
-import ./position { Position, Side }
-import ./reading { Ply, Reading }
+import ./moves { Move, legal_moves }
+import ./position { Position }
+import ./reading { Reading }
 import ./recording { Change, Recording }
 import ./rules { Rules }
 import ./slides { Touchdown, Track }
-import ./squares { Square, Squares, most_squares }
-import ./steps { Step }
+import ./squares { Square, Squares }
 import ./trail { Trail }
 
 // A guess is dropped once it's this far behind, or this many others are ahead.
@@ -33,15 +34,8 @@ const cost_margin = 300
 const most_guesses = 64
 
 type Search {
-  rules: read Rules,
-  recording: read Recording,
-  packing: Packing?,
+  cursor: Cursor,
   possible_fidgets: List<Fidget?>,
-  at: Int = 0,  // The change that's being explained.
-  placed_at: List<Int> = List.filled(most_squares + 1, -1),
-  lifted_at: List<Int> = List.filled(most_squares + 1, -1),
-  slide_end: Int = 0,          // The change that ends the latest slide.
-  settled_at: Int = -1,        // The change that ended the latest slide to be settled.
   guesses: List<Guess>,        // The cheapest is first.
   stopped: Trail? = none,      // The cheapest guess that has given up.
   fidgets: List<Fidget> = [],  // Those that came while a piece was held.
@@ -58,14 +52,12 @@ pub fn read_games(rules: Rules, recording: Recording) -> List<Reading> {
 fn read_once(rules: Rules, recording: Recording) -> (List<Reading>, List<Fidget>) {
   first = Guess.new(rules, Table.new(recording.start), Trail.new())
   var search = Search {
-    rules,
-    recording,
-    packing: find_packing(recording),
+    cursor: Cursor.new(rules, recording),
     possible_fidgets: possible_fidgets(recording),
     guesses: [first],
   }
 
-  while search.at < recording.changes.size {
+  while search.cursor.at < recording.changes.size {
     search.skip_straightening()
     search.advance()
     search.skip_fidgeting()
@@ -76,20 +68,11 @@ fn read_once(rules: Rules, recording: Recording) -> (List<Reading>, List<Fidget>
   (readings, search.fidgets)
 }
 
-fn Search.sense(edit self) {
-  change = @recording.changes[@at]
-  if change.action is :place {
-    @placed_at[change.square] = @at
-  } else {
-    @lifted_at[change.square] = @at
-  }
-}
-
 // Goes past this many changes, without looking for moves or charging for them.
 fn Search.pass(edit self, count: Int) {
   for _ in 0..count {
-    @sense()
-    @at += 1
+    @cursor.sense()
+    @cursor.at += 1
   }
 }
 
@@ -98,35 +81,40 @@ fn Search.pass(edit self, count: Int) {
 // captured piece's square looks the same, if the reply is then sensed on the square that it left.
 fn Search.skip_straightening(edit self) {
   straightened = @guesses.first()?.table else return
-  if not straightened.mismatches(@recording.board_before(@at)).is_empty() { return }
-  end = end_of_straightening(@recording, @at) else return
-  if @possible_fidgets[@at + 1] is some(fidget) { @fidgets.push(fidget) }
+  if not straightened.mismatches(@cursor.recording.board_before(@cursor.at)).is_empty() { return }
+  end = end_of_straightening(@cursor.recording, @cursor.at) else return
+  if @possible_fidgets[@cursor.at + 1] is some(fidget) { @fidgets.push(fidget) }
   var seen = Set<(Square, Squares)>()  // A sensor that flickers only repeats itself.
-  while @at < end {
-    @sense()
-    change = @recording.changes[@at]
+  while @cursor.at < end {
+    @cursor.sense()
+    change = @cursor.recording.changes[@cursor.at]
     if seen.add((change.square, change.board)) {
       pending = @guesses.flat_map(guess => {
-        @legal_branches(guess, if guess.table == straightened { costs.disguised } else { 0 })
+        legal_branches(
+          @cursor,
+          guess,
+          if guess.table == straightened { costs.disguised } else { 0 },
+        )
       })
 
       @guesses = cheapest_guesses(@merge(replace(edit @guesses, []), pending))
     }
 
-    @at += 1
+    @cursor.at += 1
   }
 }
 
 // Unless it's seen to go on, the piece that's held may land on any square that's filled again. So
 // moves are looked for the first time that each one is, and guesses pay if a landing is likely.
 fn Search.skip_fidgeting(edit self) {
-  fidget = @possible_fidgets[@at] else return
+  fidget = @possible_fidgets[@cursor.at] else return
   if not @is_piece_held_during(fidget) { return }
-  if @is_still_held_after(fidget) { @at = fidget.end }
+  if @is_still_held_after(fidget) { @cursor.at = fidget.end }
   is_set_down_next = @is_set_down_after(fidget)
   var seen = Set<(Square, Squares)>(), may_have_landed = not is_set_down_next
-  while @at < fidget.end {
-    (change, next) = (@recording.changes[@at], @recording.changes.get(@at + 1))
+  while @cursor.at < fidget.end {
+    (change, next) =
+      (@cursor.recording.changes[@cursor.at], @cursor.recording.changes.get(@cursor.at + 1))
 
     // After a landing, a piece that isn't put straight back may be making the next move.
     if may_have_landed and change.action is :lift and next?.square != change.square { break }
@@ -134,8 +122,10 @@ fn Search.skip_fidgeting(edit self) {
       @pass(1)
     } else if @guesses.first() is some(best) and best.may_land_by(change) {
       @advance()
-      while @at + 1 < fidget.end
-          and @recording.changes[@at..=@at + 1].all(again => again.square == change.square) {
+      while @cursor.at + 1 < fidget.end
+          and @cursor.recording.changes[@cursor.at..=@cursor.at + 1].all(
+            again => again.square == change.square
+          ) {
         @pass(2)
       }
 
@@ -146,12 +136,12 @@ fn Search.skip_fidgeting(edit self) {
     }
   }
 
-  @fidgets.push(Fidget { ..fidget, end: @at })
+  @fidgets.push(Fidget { ..fidget, end: @cursor.at })
 }
 
 // A piece that's set down at a stop of its capture counts as still in hand.
 fn Search.is_piece_held_during(self, fidget: Fidget) -> Bool {
-  Change { action, square, board, .. } = @recording.changes[@at - 1]
+  Change { action, square, board, .. } = @cursor.recording.changes[@cursor.at - 1]
   best = @guesses.first() else return false
   if action is :lift {
     // The best guess may have the piece as captured, or as lost.
@@ -166,7 +156,7 @@ fn Search.is_piece_held_during(self, fidget: Fidget) -> Bool {
 
 // Whether a piece is set down next, or once some of its captures have been cleared.
 fn Search.is_set_down_after(self, fidget: Fidget) -> Bool {
-  (best, later) = (@guesses[0], @recording.changes[fidget.end..])
+  (best, later) = (@guesses[0], @cursor.recording.changes[fidget.end..])
   at = later.find_where(change => change.action is :place or not best.at_risk.has(change.square))
     else return false
   later[at].action is :place
@@ -175,7 +165,7 @@ fn Search.is_set_down_after(self, fidget: Fidget) -> Bool {
 
 // Whether the only piece in hand goes on to touch a free square, and so can't have landed yet.
 fn Search.is_still_held_after(self, fidget: Fidget) -> Bool {
-  (best, later) = (@guesses[0], @recording.changes[fidget.end..].first_items(3))
+  (best, later) = (@guesses[0], @cursor.recording.changes[fidget.end..].first_items(3))
   [touch, ..] = later else return false
   best.table.strays(touch.board).has(touch.square)
     and best.in_hand(touch.board) <= 0
@@ -183,22 +173,21 @@ fn Search.is_still_held_after(self, fidget: Fidget) -> Bool {
 }
 
 fn Search.advance(edit self, is_free: Bool = false) {
-  @sense()
-  change = @recording.changes[@at]
-  if not @is_mid_slide() and @end_of_slide() is some(end) { @slide_end = end }
-  if @end_of_second_thought() is some(end) { @slide_end = max(@slide_end, end) }
-  is_at_rest =
-    @recording.changes.get(@at + 1) is some(next) and next.time - change.time >= costs.rest
+  @cursor.sense()
+  change = @cursor.recording.changes[@cursor.at]
+  if not @cursor.is_in_transit() and @end_of_slide() is some(end) { @cursor.lands_at = end }
+  if @end_of_second_thought() is some(end) { @cursor.lands_at = max(@cursor.lands_at, end) }
+  is_at_rest = @cursor.is_at_rest()
   var stopped = @cheapest_stop()
-  if @is_packing() { @charge_for_packed_stray(change.square) }
-  var pending = @guesses.flat_map(guess => @branches(guess))
-  if change.board == @rules.start.occupied() {
-    trail = stopped.then(:set_up_again(@at + 1), 0)
-    pending.push(Branch { table: Table.new(@rules.start), trail })
+  if @cursor.is_packing() { @charge_for_packed_stray(change.square) }
+  var pending = @guesses.flat_map(guess => all_branches(@cursor, guess))
+  if change.board == @cursor.rules.start.occupied() {
+    trail = stopped.then(:set_up_again(@cursor.at + 1), 0)
+    pending.push(Branch { table: Table.new(@cursor.rules.start), trail })
   }
 
   if @slide_to_settle() is some((move, start)) {
-    @settled_at = @at
+    @cursor.settled_at = @cursor.at
     pending.retain(branch => branch.trail.ends_with(move))
 
     // The piece may have landed already, and only been straightened roughly since.
@@ -208,21 +197,21 @@ fn Search.advance(edit self, is_free: Bool = false) {
   }
 
   var guesses = @merge(replace(edit @guesses, []), pending)
-  if not (is_free or @is_mid_slide()) {
+  if not (is_free or @cursor.is_in_transit()) {
     for edit guess in guesses { guess.charge(change.board, is_at_rest) }
     square_cost = costs.mismatch + if is_at_rest { costs.resting_mismatch } else { 0 }
-    if not @is_packing() { stopped.cost += costs.ignored_squares * square_cost }
+    if not @cursor.is_packing() { stopped.cost += costs.ignored_squares * square_cost }
   }
 
   guesses = cheapest_guesses(guesses)
 
   // Giving up can't lose a settled slide.
-  @stopped = if @settled_at == @at { none } else { stopped }
+  @stopped = if @cursor.settled_at == @cursor.at { none } else { stopped }
   cheapest = guesses.first()?.trail.cost else stopped.cost
   least = min(cheapest, @stopped?.cost else cheapest)
   guesses.retain(guess => guess.trail.cost <= least + cost_margin)
   @guesses = guesses
-  @at += 1
+  @cursor.at += 1
 }
 
 fn cheapest_guesses(take guesses: List<Guess>) -> List<Guess> {
@@ -231,12 +220,9 @@ fn cheapest_guesses(take guesses: List<Guess>) -> List<Guess> {
   guesses
 }
 
-fn Search.is_packing(self) -> Bool { @packing is some(packing) and @at >= packing.first }
-fn Search.is_mid_slide(self) -> Bool { @at < @slide_end }
-
 // Packing away a piece that a guess couldn't explain doesn't let the guess off.
 fn Search.charge_for_packed_stray(edit self, square: Square) {
-  board = @recording.board_before(@at)
+  board = @cursor.recording.board_before(@cursor.at)
   for edit guess in @guesses {
     if guess.table.strays(board).has(square) { guess.trail.cost += costs.packed_stray }
   }
@@ -244,26 +230,28 @@ fn Search.charge_for_packed_stray(edit self, square: Square) {
 
 // If a piece has just been set down and is then slid on, returns the change that ends the slide.
 fn Search.end_of_slide(self) -> Int? {
-  touchdown = try Touchdown.after(@recording, @at)
+  touchdown = try Touchdown.after(@cursor.recording, @cursor.at)
   var tracks = @tracks_through(touchdown)
 
   // Where no move leads, a piece can still be slid, to take a move back or to play an illegal one.
-  before = @recording.board_before(@at - 1)
+  before = @cursor.recording.board_before(@cursor.at - 1)
   if touchdown.left is some(from)
       and not tracks.any(track => track.leads(from, touchdown.square))
       and @guesses.first_where(guess => guess.table.strays(before).is_empty()) is some(best)
       and best.table.missing(before).is_empty() {
-    tracks.push(Track.straight(@rules.board, from, touchdown.square))
+    tracks.push(Track.straight(@cursor.rules.board, from, touchdown.square))
   }
 
-  tracks.filter_map(track => track.end_of_slide(@rules.board, @recording, touchdown)).max()
+  tracks
+    .filter_map(track => track.end_of_slide(@cursor.rules.board, @cursor.recording, touchdown))
+    .max()
 }
 
 // If a piece has just made a move, and then tries another, returns the change that brings it back.
 // That counts as one slide.
 fn Search.end_of_second_thought(self) -> Int? {
-  touchdown = try Touchdown.after(@recording, @at)
-  detour = try Detour.at(@recording.changes, @at + 1, touchdown.square)
+  touchdown = try Touchdown.after(@cursor.recording, @cursor.at)
+  detour = try Detour.at(@cursor.recording.changes, @cursor.at + 1, touchdown.square)
   for guess in @guesses {
     // If the piece was there already, it's only a stale guess that has it moving.
     if guess.table.position.occupied().difference(guess.at_risk).has(touchdown.square) { break }
@@ -289,7 +277,7 @@ fn Search.tracks_through(self, touchdown: Touchdown) -> List<Track> {
     if not strays.difference(@guesses[0].table.strays(touchdown.others)).is_empty() { continue }
     found = guess.replies
       .filter(move => touchdown.could_make(move))
-      .map(move => Track.of(@rules.board, move))
+      .map(move => Track.of(@cursor.rules.board, move))
       .filter(track => track.squares.has(touchdown.square))
     accounts_for_it = not found.is_empty() or guess.table.position.occupied().has(touchdown.square)
     tracks.append(found)
@@ -303,15 +291,20 @@ fn Search.tracks_through(self, touchdown: Touchdown) -> List<Track> {
 // Returns the legal move that a slide has just made, and the change that began it, if its piece
 // will still be standing there when the opponent's move lands.
 fn Search.slide_to_settle(self) -> (Move, Int)? {
-  if @is_mid_slide() { return none }
-  touchdown = try Touchdown.after(@recording, @at)
-  board = @recording.changes[@at].board
+  if @cursor.is_in_transit() { return none }
+  touchdown = try Touchdown.after(@cursor.recording, @cursor.at)
+  board = @cursor.recording.changes[@cursor.at].board
   for guess in @guesses {
     for move in guess.replies {
       if move.to != touchdown.square or not shows_made(board, move) { continue }
       after = move.applied_to(guess.table.position)
-      if not touchdown.stands_until_reply(@rules.board, @recording, move.from, after) { continue }
-      start = touchdown.start_of_slide(@rules.board, @recording, move) else continue
+      if not touchdown.stands_until_reply(
+        @cursor.rules.board, @cursor.recording, move.from, after,
+      ) {
+        continue
+      }
+
+      start = touchdown.start_of_slide(@cursor.rules.board, @cursor.recording, move) else continue
       if @is_likeliest_before(guess, move.from, start) and not @may_be_opponents(touchdown, after) {
         return (move, start)
       }
@@ -325,17 +318,17 @@ fn Search.slide_to_settle(self) -> (Move, Int)? {
 // `start`. To one that has missed a move, other hands' work can look like a slide.
 fn Search.is_likeliest_before(self, guess: Guess, from: Square, start: Int) -> Bool {
   // A piece that only got there since the last move is already partway through a slide.
-  if not @recording.board_before(guess.turn_start).has(from) { return false }
+  if not @cursor.recording.board_before(guess.turn_start).has(from) { return false }
 
   // What's sensed arriving before the piece has left may be another that was in the air.
-  if @recording.changes[start].action is :place
-      and not guess.table.missing(@recording.board_before(start)).is_empty() {
+  if @cursor.recording.changes[start].action is :place
+      and not guess.table.missing(@cursor.recording.board_before(start)).is_empty() {
     return false
   }
 
   // Another guess may need that very change for its last move.
   likeliest = @guesses.filter(other => not other.has_moved_since(start)).min_by(other => {
-    other.table.strays(@recording.board_before(max(start, other.turn_start))).count()
+    other.table.strays(@cursor.recording.board_before(max(start, other.turn_start))).count()
   })
 
   likeliest?.table == guess.table
@@ -344,7 +337,7 @@ fn Search.is_likeliest_before(self, guess: Guess, from: Square, start: Int) -> B
 // Whether the slide may have ended a step earlier, and this be an opponent's piece, which was
 // already in the air or is sensed arriving first. What looks like the reply is then something else.
 fn Search.may_be_opponents(self, touchdown: Touchdown, after: Position) -> Bool {
-  (later, to) = (@recording.changes[@at + 1..], touchdown.square)
+  (later, to) = (@cursor.recording.changes[@cursor.at + 1..], touchdown.square)
   next = later.first_where(
     change => change.action is :place and not touchdown.others.has(change.square)
   ) else return false
@@ -358,9 +351,11 @@ fn Search.may_be_opponents(self, touchdown: Touchdown, after: Position) -> Bool 
   // It may be the slid piece going back, if that was only straightened. Against a slide that kept
   // to its line, that takes a reply that isn't legal, and a rival from the next square.
   is_put_back = next.square == touchdown.left
-  if is_put_back and @at != @slide_end { return true }
-  if legal_moves(@rules, after).any(move => shows_made(next.board, move)) { return false }
-  if is_put_back and rivals.any(move => @rules.board.are_neighbors(move.from, to)) { return true }
+  if is_put_back and @cursor.at != @cursor.lands_at { return true }
+  if legal_moves(@cursor.rules, after).any(move => shows_made(next.board, move)) { return false }
+  if is_put_back and rivals.any(move => @cursor.rules.board.are_neighbors(move.from, to)) {
+    return true
+  }
 
   // Or the slid piece was captured, and another of its side is making the move after that.
   rivals.any(move => move.is_capture())
@@ -372,7 +367,7 @@ fn Search.cheapest_stop(self) -> Trail {
   var trails = List<Trail>()
   if @stopped is some(stopped) { trails.push(stopped) }
   if @guesses.min_by(guess => guess.trail.cost + @cost_of_stopping(guess)) is some(best) {
-    trails.push(best.trail.then(:stopped(@at), @cost_of_stopping(best)))
+    trails.push(best.trail.then(:stopped(@cursor.at), @cost_of_stopping(best)))
   }
 
   trails.min_by(trail => trail.cost) else panic("a search always has a guess or a stop")
@@ -380,8 +375,12 @@ fn Search.cheapest_stop(self) -> Trail {
 
 // A game that's packed away is judged as if the log had ended there.
 fn Search.cost_of_stopping(self, guess: Guess) -> Int {
-  board = @recording.board_before(@at)
-  if @is_packing() { guess.final_cost(board) } else { costs.stop + guess.uncleared_cost(board) }
+  board = @cursor.recording.board_before(@cursor.at)
+  if @cursor.is_packing() {
+    guess.final_cost(board)
+  } else {
+    costs.stop + guess.uncleared_cost(board)
+  }
 }
 
 // Adds the branches, and any that follow from them at once, keeping the cheapest for each table.
@@ -393,99 +392,16 @@ fn Search.merge(self, take guesses: List<Guess>, take pending: List<Branch>) -> 
       continue
     }
 
-    guess = Guess.new(@rules, branch.table, branch.trail)
-    pending.append(@branches(guess))
+    guess = Guess.new(@cursor.rules, branch.table, branch.trail)
+    pending.append(all_branches(@cursor, guess))
     cheapest[guess.table] = guess
   }
 
   cheapest.values()
 }
 
-fn Search.legal_branches(self, guess: Guess, extra_cost: Int = 0) -> List<Branch> {
-  board = @recording.changes[@at].board
-  var branches = List<Branch>()
-  for move in guess.replies {
-    if not shows_made(board, move) or @placed_at[move.to] < guess.turn_start { continue }
-    landed = @landing(move)
-    var cost = costs.move + extra_cost
-    if landed != @placed_at[move.to] { cost += costs.overlap }
-    if @is_stale_arrival(guess, move) { cost += costs.stale_arrival }
-    if @is_packing()
-        and @packing?.follows_a_pause == false
-        and not shows_made(@recording.board_before(@at), move) {
-      cost -= costs.unpacked_bonus * max(move.captured.count(), 1)
-    }
-
-    on_the_way = @recording.changes[guess.turn_start..landed]
-    if is_traced(@rules.board, on_the_way, move) { cost -= costs.traced_bonus }
-    branches.push(@branch(guess, :legal(move), landed, cost))
-  }
-
-  branches
-}
-
-fn Search.branches(self, guess: Guess) -> List<Branch> {
-  board = @recording.changes[@at].board
-  var branches = @legal_branches(guess)
-  is_settled = not guess.has_moved_since(@settled_at)
-  if not is_settled and guess.retracted(board) is some(branch) { branches.push(branch) }
-
-  missing = guess.table.missing(board)
-  if missing.is_empty() { return branches }
-  var arrivals = board.difference(guess.table.position.occupied())
-    .list()
-    .filter(square => @placed_at[square] >= guess.turn_start)
-
-  // A captured piece that's straightened before it's cleared mustn't hide the one that moved.
-  if arrivals.size > 1 {
-    arrivals.retain(square => not guess.table.uncleared.has(square))
-  }
-
-  match arrivals {
-    [] => branches.push(@branch(guess, :irregular(:removal(missing)), @at, costs.irregular))
-    [to] => for move in illegal_moves(@rules, guess.table.position, missing, to) {
-      is_in_turn = move.piece.side == guess.table.position.to_move
-      cost = costs.irregular + if is_in_turn { 0 } else { costs.out_of_turn }
-      branches.push(@branch(guess, :irregular(:illegal_move(move)), @landing(move), cost))
-    }
-    else => {}
-  }
-
-  branches
-}
-
-fn Search.branch(self, guess: Guess, take step: Step, landed: Int, cost: Int) -> Branch {
-  board = @recording.changes[@at].board
-  table = guess.table.after(step, board)
-  untidiness = table.mismatches(board).count() * costs.untidy_move
-  cut_short = if @is_mid_slide() { costs.cut_short } else { 0 }
-  ply = Ply { step, landed, seen: @at }
-  trail = guess.trail.then(:played(ply, guess.table), cost + untidiness + cut_short)
-  Branch { table, trail }
-}
-
-// Returns the ways that one missing piece could have gone to `to`, by any route, and taken the
-// rest.
-fn illegal_moves(rules: Rules, position: Position, missing: Squares, to: Square) -> List<Move> {
-  Side.all.filter_map(side => {
-    [from] = missing.intersection(position.pieces_of(side)).list() else return none
-    piece = position.piece_on(from) else panic("a side's pieces are on the board")
-    crowned(rules, Move { from, stops: [], to, captured: missing.removing(from), piece })
-  })
-}
-
-// A piece that slides may be sensed on its new square before it has left the old one.
-fn Search.landing(self, move: Move) -> Int { max(@placed_at[move.to], @lifted_at[move.from]) }
-
-// Whether the move's last square was emptied and filled again, well before its piece was lifted.
-fn Search.is_stale_arrival(self, guess: Guess, move: Move) -> Bool {
-  changes = @recording.changes
-  @lifted_at[move.to] >= guess.turn_start
-    and changes[@landing(move)].time - changes[@placed_at[move.to]].time >= costs.rest
-}
-
 fn Search.best_trail(self) -> Trail {
-  board = @recording.board_before(@at)
+  board = @cursor.recording.board_before(@cursor.at)
   var trails = @guesses.map(guess => guess.trail.charged(guess.final_cost(board)))
   if @stopped is some(stopped) { trails.push(stopped) }
   trails.min_by(trail => trail.cost) else panic("a search always has a guess or a stop")
