@@ -33,6 +33,13 @@ pub fn legal_branches(cursor: Cursor, guess: Guess, extra_cost: Int = 0) -> List
   branches
 }
 
+// A guess that has given up can begin again, once the pieces are set up.
+pub fn new_game(cursor: Cursor, stopped: Trail) -> Branch? {
+  start = cursor.rules.start
+  if cursor.change().board != start.occupied() { return none }
+  Branch { table: Table.new(start), trail: stopped.then(:set_up_again(cursor.at + 1), 0) }
+}
+
 fn cost_of_move(cursor: Cursor, guess: Guess, move: Move) -> Int {
   landed = cursor.landing(move)
   var cost = costs.move

@@ -1,19 +1,21 @@
 // A piece can be set down on its last square more than once. The search takes the first time that
 // the board shows the move, and this finds the moves that really landed later.
 import ./evidence { is_traced, shows_made }
+import ./guesses { Guess }
 import ./moves { Move, legal_moves }
 import ./position { Position }
 import ./reading { Ply, Reading }
 import ./recording { Change, Recording }
 import ./rules { Rules }
+import ./slides { Touchdown }
 import ./squares { Square, Squares }
 
 // A piece is set down on the `tried` squares, and then where it was, at the change `back`. No other
 // square changes meanwhile. `end` is the change after all of that.
-pub data Detour { tried: Squares, back: Int, end: Int }
+type Detour { tried: Squares, back: Int, end: Int }
 
 // Follows the piece that's on `home` before the change `first`.
-pub fn Detour.at(changes: [Change], first: Int, home: Square) -> Detour? {
+fn Detour.at(changes: [Change], first: Int, home: Square) -> Detour? {
   var standing = home, tried = Squares.empty()
 
   // Each step is a lift and a placement, which may be sensed in either order.
@@ -35,8 +37,28 @@ pub fn Detour.at(changes: [Change], first: Int, home: Square) -> Detour? {
 
 // Whether the piece that makes `move` could legally have gone to a square that it tried. Otherwise
 // it was only straightened roughly.
-pub fn Detour.is_second_thought(self, move: Move, legal: [Move]) -> Bool {
+fn Detour.is_second_thought(self, move: Move, legal: [Move]) -> Bool {
   legal.any(other => other.from == move.from and @tried.has(other.to))
+}
+
+// If a piece has just made a move, and then tries another, returns the change that brings it back.
+// The search treats that as one slide.
+pub fn second_thought_landing(
+  recording: Recording,
+  guesses: [Guess],
+  touchdown: Touchdown,
+) -> Int? {
+  detour = try Detour.at(recording.changes, touchdown.at + 1, touchdown.square)
+  for guess in guesses {
+    // If the piece was there already, it's only a stale guess that has it moving.
+    if guess.table.position.occupied().difference(guess.at_risk).has(touchdown.square) { break }
+    move = guess.replies.first_where(
+      move => move.to == touchdown.square and touchdown.could_make(move)
+    ) else continue
+    return if detour.is_second_thought(move, guess.replies) { detour.back } else { none }
+  }
+
+  none
 }
 
 // A ply's position, and the changes up to the next one's landing. Its own begin at `first`.
