@@ -51,19 +51,6 @@ fn was_put_back(grid: Grid, leg: [Change], home: Square, stop: Square, next: Squ
     )
 }
 
-// If the changes from `first` on only lift pieces and put them back, returns the one that puts back
-// the last of them.
-pub fn end_of_straightening(recording: Recording, first: Int) -> Int? {
-  before = recording.board_before(first)
-  for at in first..recording.changes.size {
-    board = recording.changes[at].board
-    if board == before { return at }
-    if not board.difference(before).is_empty() { break }
-  }
-
-  none
-}
-
 // Returns where the lifts begin that run up to the change `end`, which is `end` if there are none.
 pub fn start_of_lifts(recording: Recording, end: Int) -> Int {
   recording.changes[..end].find_last_where(change => change.action is :place).map(at => at + 1)

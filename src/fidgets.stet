@@ -1,8 +1,8 @@
 // Fidgeting is straightening other pieces while one is held. Games are read as if it hadn't
 // happened.
-import ./evidence { end_of_straightening }
 import ./reading { Reading }
 import ./recording { Recording }
+import ./straightening { end_of_straightening }
 
 // The changes in `first..end` only lift pieces and put them back.
 pub data Fidget { first: Int, end: Int }
@@ -11,8 +11,8 @@ pub data Fidget { first: Int, end: Int }
 pub fn possible_fidgets(recording: Recording) -> List<Fidget?> {
   var found: List<Fidget?> = List.filled(recording.changes.size + 1, none)
   for first in reverse 0..recording.changes.size {
-    if end_of_straightening(recording, first) is some(last) and last > first {
-      found[first] = Fidget { first, end: found[last + 1]?.end else (last + 1) }
+    if end_of_straightening(recording, first) is some(end) and end > first + 1 {
+      found[first] = Fidget { first, end: found[end]?.end else end }
     }
   }
 
@@ -35,8 +35,8 @@ pub fn idle_changes(recording: Recording, fidgets: [Fidget], readings: [Reading]
     for at in first..end {
       if landings.has(at) { break }
       if idle.has(at) { continue }
-      last = end_of_straightening(recording, at) else continue
-      straightening = List.filled_by(last + 1 - at, n => at + n)
+      after = end_of_straightening(recording, at) else continue
+      straightening = List.filled_by(after - at, n => at + n)
       if not straightening.any(change => landings.has(change) or change == step) {
         idle.extend(straightening)
       }

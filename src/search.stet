@@ -11,16 +11,16 @@
 import ./branches { Branch, all_branches, legal_branches, new_game }
 import ./costs
 import ./cursor { Cursor }
-import ./evidence { Table, end_of_straightening }
+import ./evidence { Table }
 import ./fidgets { Fidget, idle_changes, possible_fidgets, renumbered }
 import ./guesses { Guess }
 import ./landings { correct_landings, second_thought_landing }
 import ./reading { Reading }
-import ./recording { Change, Recording }
+import ./recording { Recording }
 import ./rules { Rules }
 import ./settling { Slide, slide_to_settle }
 import ./slides { Touchdown }
-import ./squares { Square, Squares }
+import ./straightening { Straightening }
 import ./trail { Trail }
 
 // A guess is dropped once it's this far behind, or this many others are ahead.
@@ -52,9 +52,10 @@ fn read_once(rules: Rules, recording: Recording) -> (List<Reading>, List<Fidget>
   }
 
   while search.cursor.at < recording.changes.size {
-    search.skip_straightening()
-    search.advance()
-    search.skip_fidgeting()
+    search.pass_over_straightening()
+    search.explain()
+    search.cursor.at += 1
+    search.pass_over_fidget()
   }
 
   var readings = search.best_trail().readings(rules, recording)
@@ -62,122 +63,61 @@ fn read_once(rules: Rules, recording: Recording) -> (List<Reading>, List<Fidget>
   (readings, search.fidgets)
 }
 
-// Goes past this many changes, without looking for moves or charging for them.
-fn Search.pass(edit self, count: Int) {
-  for _ in 0..count {
-    @cursor.sense()
-    @cursor.at += 1
-  }
-}
+fn Search.pass_over_straightening(edit self) {
+  straightening = Straightening.between_moves(@cursor, @guesses) else return
 
-// If the board matches the best guess, no guess pays for pieces that are only lifted and put back,
-// however many they are and however long they're held. Moves are still looked for, since one to a
-// captured piece's square looks the same, if the reply is then sensed on the square that it left.
-fn Search.skip_straightening(edit self) {
-  straightened = @guesses.first()?.table else return
-  if not straightened.mismatches(@cursor.recording.board_before(@cursor.at)).is_empty() { return }
-  end = end_of_straightening(@cursor.recording, @cursor.at) else return
+  // The first piece that's lifted is in hand until it's put back. So straightening others just then
+  // is a fidget, and `pass_over_fidget` will be called too late to see it.
   if @possible_fidgets[@cursor.at + 1] is some(fidget) { @fidgets.push(fidget) }
-  var seen = Set<(Square, Squares)>()  // A sensor that flickers only repeats itself.
-  while @cursor.at < end {
-    @cursor.sense()
-    change = @cursor.recording.changes[@cursor.at]
-    if seen.add((change.square, change.board)) {
-      pending = @guesses.flat_map(guess => {
-        legal_branches(
-          @cursor,
-          guess,
-          if guess.table == straightened { costs.disguised } else { 0 },
-        )
-      })
-
-      @merge(pending)
-      @keep_cheapest()
-    }
-
-    @cursor.at += 1
-  }
+  @pass_over(straightening)
 }
 
-// Unless it's seen to go on, the piece that's held may land on any square that's filled again. So
-// moves are looked for the first time that each one is, and guesses pay if a landing is likely.
-fn Search.skip_fidgeting(edit self) {
+fn Search.pass_over_fidget(edit self) {
   fidget = @possible_fidgets[@cursor.at] else return
-  if not @is_piece_held_during(fidget) { return }
-  if @is_still_held_after(fidget) { @cursor.at = fidget.end }
-  is_set_down_next = @is_set_down_after(fidget)
-  var seen = Set<(Square, Squares)>(), may_have_landed = not is_set_down_next
-  while @cursor.at < fidget.end {
-    (change, next) =
-      (@cursor.recording.changes[@cursor.at], @cursor.recording.changes.get(@cursor.at + 1))
+  straightening = Straightening.while_held(@cursor, @guesses, fidget.end) else return
+  @pass_over(straightening)
 
-    // After a landing, a piece that isn't put straight back may be making the next move.
-    if may_have_landed and change.action is :lift and next?.square != change.square { break }
-    if change.action is :lift or not seen.add((change.square, change.board)) {
-      @pass(1)
-    } else if @guesses.first() is some(best) and best.may_land_by(change) {
-      @advance()
-      while @cursor.at + 1 < fidget.end
-          and @cursor.recording.changes[@cursor.at..=@cursor.at + 1].all(
-            again => again.square == change.square
-          ) {
-        @pass(2)
-      }
-
-      if not is_set_down_next { break }
-      may_have_landed = true
-    } else {
-      @advance(is_free: true)
-    }
-  }
-
+  // It ends early if the piece may have landed.
   @fidgets.push(Fidget { ..fidget, end: @cursor.at })
 }
 
-// A piece that's set down at a stop of its capture counts as still in hand.
-fn Search.is_piece_held_during(self, fidget: Fidget) -> Bool {
-  Change { action, square, board, .. } = @cursor.recording.changes[@cursor.at - 1]
-  best = @guesses.first() else return false
-  if action is :lift {
-    // The best guess may have the piece as captured, or as lost.
-    is_lost = best.trail.last_step() is some(:irregular(:removal(_)))
-    is_lifted = best.table.missing(board).has(square) and best.table.strays(board).is_empty()
-    if is_lifted or is_lost or @is_set_down_after(fidget) { return true }
+fn Search.pass_over(edit self, take straightening: Straightening) {
+  while straightening.judge(@cursor, @guesses) is some(verdict) {
+    match verdict {
+      :ignored => {}
+      :nothing_new => @cursor.sense()
+      :possible_disguise(table) => @look_for_disguised_moves(table)
+      :unlikely_landing => {
+        @branch_out()
+        @prune()
+      }
+      :likely_landing => @explain()
+    }
+
+    @cursor.at += 1
   }
-
-  best.in_hand(board) > 0
-    or best.replies.any(move => move.stops.has(square) and not board.has(move.from))
 }
 
-// Whether a piece is set down next, or once some of its captures have been cleared.
-fn Search.is_set_down_after(self, fidget: Fidget) -> Bool {
-  (best, later) = (@guesses[0], @cursor.recording.changes[fidget.end..])
-  at = later.find_where(change => change.action is :place or not best.at_risk.has(change.square))
-    else return false
-  later[at].action is :place
-    and (at == 0 or best.table.strays(later[at].board).has(later[at].square))
-}
-
-// Whether the only piece in hand goes on to touch a free square, and so can't have landed yet.
-fn Search.is_still_held_after(self, fidget: Fidget) -> Bool {
-  (best, later) = (@guesses[0], @cursor.recording.changes[fidget.end..].first_items(3))
-  [touch, ..] = later else return false
-  best.table.strays(touch.board).has(touch.square)
-    and best.in_hand(touch.board) <= 0
-    and later.first_where(change => change.action is :lift)?.square == touch.square
-}
-
-// Explains the current change, and goes on to the next.
-fn Search.advance(edit self, is_free: Bool = false) {
+fn Search.look_for_disguised_moves(edit self, straightened: Table) {
   @cursor.sense()
+  pending = @guesses.flat_map(guess => {
+    legal_branches(@cursor, guess, if guess.table == straightened { costs.disguised } else { 0 })
+  })
+
+  @merge(pending)
+  @keep_cheapest()
+}
+
+// What's done at any change that isn't passed over.
+fn Search.explain(edit self) {
   @branch_out()
-  if not is_free { @charge() }
+  @charge()
   @prune()
-  @cursor.at += 1
 }
 
 // Adds a guess for each way that the game could have gone on at this change.
 fn Search.branch_out(edit self) {
+  @cursor.sense()
   touchdown = Touchdown.after(@cursor.recording, @cursor.at)
   if touchdown is some(piece) { @follow(piece) }
   stopped = @cheapest_stop()

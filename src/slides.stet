@@ -1,11 +1,11 @@
 // Follows a piece that's sensed on the squares that it crosses.
-import ./evidence { end_of_straightening }
 import ./grid { Grid }
 import ./guesses { Guess }
 import ./moves { Move }
 import ./recording { Recording }
 import ./squares { Square, Squares }
 import ./costs
+import ./straightening { end_of_straightening }
 
 // A piece that has just been set down on `square`, and stands there after the change `at`.
 pub data Touchdown {
@@ -110,10 +110,10 @@ fn Track.leads(self, from: Square, to: Square) -> Bool {
 // No other square may change meanwhile, except that its captures are cleared as it reaches them, or
 // at one of its stops, and that other pieces are straightened while it's held.
 fn Track.landing(self, grid: Grid, recording: Recording, touchdown: Touchdown) -> Int? {
-  var reached = try @squares.find(touchdown.square), others = touchdown.others, end: Int? = none
-  var straightened = touchdown.at
+  var reached = try @squares.find(touchdown.square), others = touchdown.others, landing: Int? = none
+  var straightening_end = 0
   for at in touchdown.at + 1..recording.changes.size {
-    if at <= straightened { continue }
+    if at < straightening_end { continue }
     (change, standing) = (recording.changes[at], @squares[reached])
     ahead = @squares[reached + 1..]
     if ahead.is_empty() or change.board == recording.board_before(at) { break }
@@ -121,8 +121,8 @@ fn Track.landing(self, grid: Grid, recording: Recording, touchdown: Touchdown) -
       is_held = recording.board_before(at) == others
       if is_held
           and change.square != ahead[0]
-          and end_of_straightening(recording, at) is some(last) {
-        straightened = last
+          and end_of_straightening(recording, at) is some(end) {
+        straightening_end = end
         continue
       }
 
@@ -139,7 +139,7 @@ fn Track.landing(self, grid: Grid, recording: Recording, touchdown: Touchdown) -
         reached += 1 + (ahead.find(square) else break)
 
         // On the square of a piece that it takes, this may be that piece going back.
-        if not @captured.has(square) or reached == @squares.size - 1 { end = at }
+        if not @captured.has(square) or reached == @squares.size - 1 { landing = at }
       }
       // It may be sensed on the next free square just before it leaves this one.
       [_, _]
@@ -149,5 +149,5 @@ fn Track.landing(self, grid: Grid, recording: Recording, touchdown: Touchdown) -
     }
   }
 
-  end
+  landing
 }
