@@ -1,4 +1,5 @@
 import random
+import ./notation { move_text }
 import ./position { Piece }
 import ./rulebook { Route, Rulebook, Setup }
 import ./samples { Variant, games_of, log_of }
@@ -47,7 +48,7 @@ test "earlier straightening changes neither the routes nor the time of a circuit
       landed = 1s * (words.size * (wait + 1) + words.count(word => word == "[]"))
       log = ([start.fen()] + words + uncleared.map(square => "-{square}")).join(" {wait}s ")
       turn = first_turn(rules, log.replace("[]", "-{home} +{home}"))
-      expect turn.ended == landed and turn.routes.any(move => move.notation() == route.notation())
+      expect turn.ended == landed and turn.routes.any(move => move_text(move) == route.notation())
       expect turn.routes == first_turn(rules, log.replace("[]", "2s")).routes
     }
   }

@@ -15,12 +15,6 @@ pub data Move {
 pub fn Move.is_capture(self) -> Bool { not @captured.is_empty() }
 pub fn Move.has_same_ends(self, other: Move) -> Bool { @from == other.from and @to == other.to }
 
-// As in "32-28", or "28x19x10" with every square that a capture lands on.
-pub fn Move.notation(self) -> Text {
-  path = [@from] + @stops + [@to]
-  path.map(square => "{square}").join(if @is_capture() { "x" } else { "-" })
-}
-
 pub fn Move.applied_to(self, before: Position) -> Position {
   // The piece arrives, its old square and its captures are emptied, and nothing else changes.
   claim every square: Square {

@@ -1,5 +1,6 @@
 import random
 import ./grid { Grid }
+import ./notation { move_text }
 import ./position { Side }
 import ./rulebook { Route, Rulebook }
 import ./rules { Capturing, Crowning, Powers, Removal }
@@ -42,7 +43,7 @@ test "the published move counts from two positions that are full of captures" {
 
 fn moves_in(variant: Variant, fen: Str) -> Text {
   rules = variant.rules()
-  legal_moves(rules, position_of(rules, fen)).map(move => move.notation()).sorted().join(" ")
+  legal_moves(rules, position_of(rules, fen)).map(move => move_text(move)).sorted().join(" ")
 }
 
 test "which captures have to be made" {

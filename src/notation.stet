@@ -1,7 +1,8 @@
-// Writes moves, in full or short as in books.
+// Writes moves, in full or short as in books, and their numbers and times.
 import ./moves { Move, legal_moves }
 import ./position { Position }
 import ./rules { Rules }
+import ./scoresheet { Scoresheet }
 
 pub type Style =
   | full   // 19x28x37x26
@@ -39,9 +40,12 @@ pub fn move_texts(
   moves.map(move => move_text(shortened(move, legal, detail), detail))
 }
 
-fn move_text(move: Move, detail: Detail) -> Text {
-  if detail is :squares_only or not move.is_capture() { return move.notation() }
-  "{move.notation()} takes {move.captured}"
+// As in "32-28", or "28x19x10" with each of the move's stops.
+pub fn move_text(move: Move, detail: Detail = :squares_only) -> Text {
+  path = [move.from] + move.stops + [move.to]
+  squares = path.map(square => "{square}").join(if move.is_capture() { "x" } else { "-" })
+  if detail is :squares_only or not move.is_capture() { return squares }
+  "{squares} takes {move.captured}"
 }
 
 // Leaves out a capture's stops, unless a reader needs them to tell it from another legal one.
@@ -74,3 +78,36 @@ pub proof fn shortening_hides_no_route(legal: [Move], a: Move, b: Move, detail: 
     a.stops == b.stops or (detail is :with_captured and short_a.captured != short_b.captured)
   }
 }
+
+// Returns the number of each turn, and then of the one that would come next.
+pub fn move_numbers(sheet: Scoresheet) -> List<Int> {
+  first_mover = sheet.rules.start.to_move
+  var numbers: List<Int> = [1], number = 1
+  for turn in sheet.turns {
+    if turn.side != first_mover and turn.after.to_move == first_mover { number += 1 }
+    numbers.push(number)
+  }
+
+  numbers
+}
+
+fn nearest_tenths(time: Duration) -> Int { (time.ms() + 50) / 100 }
+
+// Minutes and seconds, to the nearest tenth.
+pub fn clock_text(time: Duration) -> Text {
+  tenths = nearest_tenths(time)
+  "{tenths / 600}:{(tenths / 10 % 60).zero_pad(2)}.{tenths % 10}"
+}
+
+expect [0s, 4.24s, 59.96s, 2h].map(time => clock_text(time))
+  == ["0:00.0", "0:04.2", "1:00.0", "120:00.0"]
+
+// Hours, minutes and seconds, to the nearest tenth.
+pub fn elapsed_text(time: Duration) -> Text {
+  tenths = nearest_tenths(time)
+  (minutes, seconds) = (tenths / 600 % 60, tenths / 10 % 60)
+  "{tenths / 36_000}:{minutes.zero_pad(2)}:{seconds.zero_pad(2)}.{tenths % 10}"
+}
+
+expect [0s, 4.25s, 59.96s, 3599.95s, 101h].map(time => elapsed_text(time))
+  == ["0:00:00.0", "0:00:04.3", "0:01:00.0", "1:00:00.0", "101:00:00.0"]

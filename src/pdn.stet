@@ -1,11 +1,10 @@
-// Writes the recovered games as PDN, which draughts databases read. The moves' numbers and times
-// and the notes' sentences are the report's.
+// Writes the recovered games as PDN, which draughts databases read.
 import printf
 import ./attention { Note }
 import ./games { Game }
-import ./notation { Style, move_texts }
-import ./report { move_numbers, nearest_tenths, note_sentences }
+import ./notation { Style, elapsed_text, move_numbers, move_texts }
 import ./scoresheet { Scoresheet, Turn }
+import ./sentences { note_sentences }
 
 // A name, and its value.
 type Tag = (Text, Text)
@@ -99,13 +98,3 @@ fn turn_line(sheet: Scoresheet, number: Int, turn: Turn, style: Style) -> Text {
   for route in routes[1..] { line += " ({label} {route})" }
   line
 }
-
-// Hours, minutes and seconds, to the nearest tenth.
-fn elapsed_text(time: Duration) -> Text {
-  tenths = nearest_tenths(time)
-  (minutes, seconds) = (tenths / 600 % 60, tenths / 10 % 60)
-  "{tenths / 36_000}:{minutes.zero_pad(2)}:{seconds.zero_pad(2)}.{tenths % 10}"
-}
-
-expect [0s, 4.25s, 59.96s, 3599.95s, 101h].map(time => elapsed_text(time))
-  == ["0:00:00.0", "0:00:04.3", "0:01:00.0", "1:00:00.0", "101:00:00.0"]

@@ -9,6 +9,7 @@ import ./pdn { pdn }
 import ./printout { PrintedNote, Printout, Row, read_diagram, read_fen, read_report }
 import ./replay { replay_pdn }
 import ./rulebook { Rulebook, Setup }
+import ./rules { Rules }
 import ./samples { Variant, games_of, log_of, small_world, squares_in_reach }
 import ./scoresheet { Turn }
 

@@ -1,7 +1,8 @@
 import ./forks { Fork, Touches }
-import ./report { note_sentences }
+import ./notation { move_text }
 import ./samples { Variant, games_of, log_of, recording_of }
 import ./search { read_games }
+import ./sentences { note_sentences }
 
 // Returns the routes that fit the first move.
 fn routes(shorthand: Str, variant: Variant = :international) -> Text {
@@ -10,7 +11,7 @@ fn routes(shorthand: Str, variant: Variant = :international) -> Text {
   reading = read_games(rules, recording)[0]
   :legal(move) = reading.plies[0].step else return "irregular"
   choice = Choice { rules, recording, reading, index: 0, before: recording.start, move }
-  choice.fitting_routes().map(route => route.notation()).sorted().join(" ")
+  choice.fitting_routes().map(route => move_text(route)).sorted().join(" ")
 }
 
 // White's man can take four pieces by going around in either direction.
@@ -103,7 +104,7 @@ test "a square that was touched before the last move isn't a stop" {
   tried = each("-22 +31 -31 +20 -20 +11 -11 +22", "-22 +11 -11 +20 -20 +31 -31 +22")
   log = log_of("W:W15,16,25,26,27,32:BK22 {tried} -32 +28 9s -22 +29 -15 -16 -25 -26 -27")
   turns = games_of(rules, log)[0].sheet.turns
-  expect turns[1].routes.map(route => route.notation()).sorted()
+  expect turns[1].routes.map(route => move_text(route)).sorted()
     == ["22x11x20x31x22x29", "22x31x20x11x18x29", "22x31x20x11x22x29"]
 }
 
@@ -125,11 +126,11 @@ fn expect_the_models_routes(rules: Rules, played: Fork) {
 
   // The capture that play really went on from may head the list, whatever the stops say.
   if played.miscleared is some(route)
-      and route.notation() == game.sheet.turns[0].routes[0].notation() {
+      and route.notation() == move_text(game.sheet.turns[0].routes[0]) {
     fitting.push_unique(route)
   }
 
-  expect game.sheet.turns[0].routes.map(route => route.notation()).sorted()
+  expect game.sheet.turns[0].routes.map(route => move_text(route)).sorted()
     == fitting.map(route => route.notation()).sorted()
   expect game.notes.any(note => note.turn == 0 and note.concern is :unsure_capture)
     == fitting.any(route => route.after != fitting[0].after)
@@ -174,6 +175,6 @@ test "no route is hidden by a last reply that could be taken for no move" {
   var played = Fork.play(rules, each(0..100), :nowhere, must_differ: true)
   played.reply_in_disguise()
   game = games_of(rules, log_of(played.shorthand))[0]
-  shown = game.sheet.turns[0].routes.map(route => route.notation())
+  shown = game.sheet.turns[0].routes.map(route => move_text(route))
   for route in played.fitting_routes() { expect shown.has(route.notation()) }
 }

@@ -1,3 +1,4 @@
+import ./notation { move_text }
 import ./reading { Ply }
 import ./samples { Variant, international, log_of, recording_of }
 
@@ -7,8 +8,8 @@ fn reading_of(shorthand: Str, rules: Rules = international()) -> Reading {
 
 fn text_of(ply: Ply) -> Text {
   match ply.step {
-    :legal(move) => move.notation()
-    :irregular(:illegal_move(move)) => "({move.notation()})"
+    :legal(move) => move_text(move)
+    :irregular(:illegal_move(move)) => "({move_text(move)})"
     :irregular(:removal(squares)) => "({squares})"
   }
 }

@@ -1,10 +1,10 @@
 // Follows a piece that's sensed on the squares that it crosses.
+import ./costs
 import ./grid { Grid }
 import ./guesses { Guess }
 import ./moves { Move }
 import ./recording { Recording }
 import ./squares { Square, Squares }
-import ./costs
 import ./straightening { end_of_straightening }
 
 // A piece that has just been set down on `square`, and stands there after the change `at`.
