@@ -175,13 +175,13 @@ test "an illegal move in a random game is reported, and costs no other move" {
   (rules, seed) = (international(), each(6..36))
   var hands = Hands.new(rules, seed, 0.3)
   hands.play_game(seed)
-  cheat = hands.cheat() else panic("a man can go sideways this early")
+  expect hands.commit(:man_sideways)
   hands.play_game(12)
 
   games = games_of(rules, hands.log)
   expect games.size == 1 and games[0].sheet.turns.size == hands.played.size
   expect games[0].notes.map(note => (note.turn, note.concern))
-    == [(seed, :irregular(:illegal_move(cheat)))]
+    == [(seed, :irregular(:illegal_move(hands.played[seed].move)))]
   for at, turn in games[0].sheet.turns {
     expect if at == seed { turn.routes.is_empty() } else { turn.routes.has(hands.played[at].move) }
   }

@@ -42,29 +42,15 @@ pub fn Hands.play_game(edit self, most_plies: Int) {
   @clear(@board)
 }
 
-// Carries a man sideways to an empty square, which no variant with dark squares allows.
-pub fn Hands.cheat(edit self) -> Move? {
-  var choices = List<Move>()
-  for from in @position.pieces_of(@position.to_move).list() {
-    piece = try @position.piece_on(from)
-    to = @rules.board.neighbor(from, Offset { rows: 0, columns: 2 }) else continue
-    if piece.is_king or @board.has(to) { continue }
-    choices.push(Move { from, stops: [], to, captured: Squares.empty(), piece })
-  }
-
-  move = try @rng.choice(choices)
-  @play(move)
-  move
-}
-
-// Something that the rules don't allow, under any settings.
-pub type Foul = wrong_square | out_of_turn | shirked_capture | lost_piece
+// Something that the rules don't allow.
+pub type Foul = wrong_square | man_sideways | out_of_turn | shirked_capture | lost_piece
 
 // Returns false if this position gives no chance to commit it.
 pub fn Hands.commit(edit self, foul: Foul) -> Bool {
   var choices = List<Move>()
   match foul {
     :wrong_square => choices = @leaps()
+    :man_sideways => choices = @leaps().filter(move => @takes_a_man_sideways(move))
     :shirked_capture => choices = legal_moves(Rules { ..@rules, capturing: :optional }, @position)
     :out_of_turn => {
       var passed = copy @position
@@ -99,6 +85,12 @@ fn Hands.leaps(self) -> List<Move> {
   }
 
   leaps
+}
+
+// It goes two columns, so that it keeps to the dark squares.
+fn Hands.takes_a_man_sideways(self, move: Move) -> Bool {
+  not move.piece.is_king
+    and @rules.board.neighbor(move.from, Offset { rows: 0, columns: 2 }) == move.to
 }
 
 // Lifts the pieces that a move would, and a few others, and slowly puts them back in any order.
@@ -212,7 +204,7 @@ fn Hands.clear(edit self, squares: Squares) {
 }
 
 // What the other hands do meanwhile, away from the squares that the move needs.
-fn Hands.fidget(edit self, in_use: Squares) {
+fn Hands.use_other_hands(edit self, in_use: Squares) {
   if @rng.chance(0.7) { @put_back() }
   if not @feels_like_it() and @to_clear.pop() is some(square) { @toggle(square) }
   if @straightening is none and @feels_like_it() {
@@ -263,7 +255,7 @@ fn Hands.play(edit self, move: Move) {
   @clear(overdue)
   @to_clear.append(captured)
   if move.from == move.to { @clear(@board) }
-  while @feels_like_it() { @fidget(Squares.empty()) }
+  while @feels_like_it() { @use_other_hands(Squares.empty()) }
 }
 
 // The move's piece has just landed.
@@ -276,7 +268,7 @@ fn Hands.record(edit self, move: Move) {
 // Takes the piece from its square to its destination, clearing some of its captures on the way.
 fn Hands.carry(edit self, move: Move, edit captured: List<Square>, path: Squares) {
   in_use = path.union(move.captured)
-  @fidget(in_use)
+  @use_other_hands(in_use)
 
   // On a square that's just been cleared, this could be the captured piece going back.
   if not move.is_capture() and not @just_captured.has(move.to) and @feels_like_it() {
@@ -303,6 +295,6 @@ fn Hands.carry(edit self, move: Move, edit captured: List<Square>, path: Squares
 
   // A brush could pass for a stop on another route, which nobody could see through.
   while move.stops.is_empty() and @feels_like_it() { @brush_near(move.to, in_use) }
-  @fidget(in_use)
+  @use_other_hands(in_use)
   @toggle(move.to)
 }
