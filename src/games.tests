@@ -1,7 +1,7 @@
 import random
 import ./hands { Foul, Hands, Played }
 import ./moves { Move, legal_moves }
-import ./one_hand { OneHand, Pace }
+import ./one_hand { Habit, OneHand, Pace }
 import ./samples {
   Variant, change_at, games_of, international, log_of, position_of, recording_of, small_world,
   squares_in_reach,
@@ -50,7 +50,7 @@ test "slid or carried, at any pace, the moves and thinking times are those that 
 test "a piece that tries other legal squares lands when it comes back" {
   set_time_limit(120s)
   (rules, pace, seed) = (each(Variant.all).rules(), each(Pace.all), each(0..10))
-  var hand = OneHand.new(rules, seed, pace, may_waver: true)
+  var hand = OneHand.new(rules, seed, pace, [:wavering])
   hand.play_game(1 + seed)
   expect_recovered(rules, hand.carried, hand.played)
   expect_recovered(rules, hand.slid, hand.played)
@@ -59,7 +59,8 @@ test "a piece that tries other legal squares lands when it comes back" {
 test "straightening other pieces while one is held changes no move and no time" {
   set_time_limit(120s)
   (rules, pace, seed) = (each(Variant.all).rules(), each(Pace.all), each(0..8))
-  var hand = OneHand.new(rules, seed, pace, may_waver: seed % 2 == 1, may_fidget: true)
+  habits: List<Habit> = if seed % 2 == 0 { [:fidgeting] } else { [:fidgeting, :wavering] }
+  var hand = OneHand.new(rules, seed, pace, habits)
   hand.play_game(1 + seed)
   expect_recovered(rules, hand.slid, hand.played)
 
@@ -105,7 +106,8 @@ test "pieces that are lifted and put back between the moves change no move and n
 test "each pause partway through a slide, or on a square that's tried, gets a note and ends no move" {
   set_time_limit(120s)
   (rules, seed) = (each(Variant.all).rules(), each(0..25))
-  var hand = OneHand.new(rules, seed, :calm, may_pause: true, may_waver: each(false, true))
+  habits: List<Habit> = each([:pausing], [:pausing, :wavering])
+  var hand = OneHand.new(rules, seed, :calm, habits)
   hand.play_game(16)
   recording = recording_of(rules, hand.slid)
   game = recover_games(rules, recording)[0]

@@ -1,9 +1,11 @@
 // Plays random games among kings, in which one piece moves at a time. It writes down what a board
 // would sense, and also what it would have sensed if no piece had been slid.
 import random
+import ./grid { Grid }
 import ./hands { Played }
 import ./moves { Move, crowned, legal_moves }
 import ./position { Piece, Position, Side }
+import ./recording { Action }
 import ./rules { Rules }
 import ./squares { Square, Squares }
 
@@ -19,13 +21,19 @@ pub table Pace | least_gap: Int | most_gap: Int | most_thought: Int {
 // When a capture's pieces are taken off the board.
 type Clearing = before_it | as_it_reaches_them | once_it_is_past | after_it
 
+pub type Habit =
+  | pausing    // Leaves a piece for 5 seconds on its way.
+  | wavering   // Tries a piece on other squares, once it has landed.
+  | fidgeting  // Straightens other pieces while one is in hand.
+
+// A move that's under way. Its piece is passing if it stands where only a slide would take it.
+type Trip { move: Move, uncleared: List<Square>, standing: Square, is_passing: Bool = false }
+
 pub type OneHand {
   rules: Rules,
   rng: random.Rng,
   pace: Pace,
-  may_pause: Bool,
-  may_waver: Bool,
-  may_fidget: Bool,
+  habits: List<Habit>,
   position: Position,
   pub readonly slid: Text,
   pub readonly carried: Text,
@@ -39,20 +47,15 @@ pub type OneHand {
   last_landing: Duration = 0s,
 }
 
-fn squares_of(rules: Rules) -> List<Square> {
-  List.filled_by(256, n => "{n + 1}").filter_map(n => rules.board.parse_square(n))
+fn squares_of(grid: Grid) -> List<Square> {
+  List
+    .filled_by(grid.rows * grid.columns, cell => cell)
+    .filter_map(cell => grid.square_at(cell / grid.columns, cell % grid.columns))
 }
 
-pub fn OneHand.new(
-  rules: Rules,
-  seed: Int,
-  pace: Pace,
-  may_pause: Bool = false,
-  may_waver: Bool = false,
-  may_fidget: Bool = false,
-) -> OneHand {
+pub fn OneHand.new(rules: Rules, seed: Int, pace: Pace, habits: [Habit] = []) -> OneHand {
   var rng = random.new(seed), position = Position.empty(:white)
-  var squares = squares_of(rules)
+  var squares = squares_of(rules.board)
   rng.shuffle(edit squares)
   for at, square in squares[..10] {
     side = Side.all[at % 2]
@@ -61,7 +64,7 @@ pub fn OneHand.new(
   }
 
   log = "0 position {position.fen()}\n"
-  OneHand { rules, rng, pace, may_pause, may_waver, may_fidget, position, slid: log, carried: log }
+  OneHand { rules, rng, pace, habits, position, slid: log, carried: log }
 }
 
 pub fn OneHand.play_game(edit self, most_plies: Int) {
@@ -86,8 +89,8 @@ pub fn OneHand.commit_foul(edit self) -> Bool {
     else @rng.choice(own)
     else return false
   piece = @position.piece_on(from) else panic("a side's pieces are on the board")
-  wrong =
-    squares_of(@rules).filter(to => not @position.occupied().has(to) and not legal.has((from, to)))
+  wrong = squares_of(@rules.board)
+    .filter(to => not @position.occupied().has(to) and not legal.has((from, to)))
   to = @rng.choice(wrong) else return false
   @play(crowned(@rules, Move { from, stops: [], to, captured: Squares.empty(), piece }), [to])
   true
@@ -96,91 +99,112 @@ pub fn OneHand.commit_foul(edit self) -> Bool {
 pub fn OneHand.pack_away(edit self) {
   var squares = @position.occupied().list()
   @rng.shuffle(edit squares)
-  @now += Duration.from_ms(@rng.below(@pace.most_thought))
-  for square in squares { @sense("lift", square) }
+  @think()
+  for square in squares { @sense(:lift, square) }
 }
 
-fn OneHand.sense(edit self, verb: Str, square: Square, is_passing: Bool = false) {
+fn OneHand.think(edit self) { @now += Duration.from_ms(@rng.below(@pace.most_thought)) }
+
+fn OneHand.sense(edit self, action: Action, square: Square, is_passing: Bool = false) {
   @now += Duration.from_ms(@rng.between(@pace.least_gap, @pace.most_gap))
-  line = "{@now.float_seconds().to_fixed(3)} {verb} {square}\n"
+  line = "{@now.float_seconds().to_fixed(3)} {action.name} {square}\n"
   @slid += line
   if not is_passing { @carried += line }
 }
 
-fn OneHand.clear(edit self, edit uncleared: List<Square>, squares: [Square]) {
-  for square in uncleared.filter(square => squares.has(square)) { @sense("lift", square) }
-  uncleared.retain(square => not squares.has(square))
-}
-
 // `way` is the squares that the piece goes over, up to its last.
 fn OneHand.play(edit self, move: Move, way: [Square]) {
-  @now += Duration.from_ms(@rng.below(@pace.most_thought))
-  captured = move.captured.list()
+  @think()
+  var trip = Trip { move, uncleared: move.captured.list(), standing: move.from }
+  steps = @travel(edit trip, way)
+  @waver(edit trip)
+  @record(trip, was_slid: steps > 1)
+  @clear(edit trip, move.captured.list())
+}
+
+// Slides or carries the piece to its last square. Returns how many times it was set down.
+fn OneHand.travel(edit self, edit trip: Trip, way: [Square]) -> Int {
   clearing = Clearing.all[@rng.below(Clearing.all.size)]
   is_slid = @rng.chance(0.7)
-  var uncleared = copy captured, standing = move.from, is_passing = false, steps = 0
-  @clear(edit uncleared, if clearing is :before_it { captured[..] } else { [move.to] })
+  @clear(edit trip, if clearing is :before_it { trip.move.captured.list() } else { [trip.move.to] })
+  var steps = 0
   for at, square in way {
-    is_last = at == way.size - 1
-    if clearing is :as_it_reaches_them { @clear(edit uncleared, [square]) }
-    if not is_last and (uncleared.has(square) or not is_slid) { continue }
-    @sense("lift", standing, is_passing)
-    @fidget(move, uncleared, is_passing)
-    (standing, is_passing) = (square, not is_last)
-    @sense("place", standing, is_passing)
+    is_passing = at < way.size - 1
+    if clearing is :as_it_reaches_them { @clear(edit trip, [square]) }
+    if is_passing and (trip.uncleared.has(square) or not is_slid) { continue }
+    @pick_up(trip)
+    @set_down(edit trip, square, is_passing)
     steps += 1
-    if is_passing { @pause_on(square) }
-    if clearing is :once_it_is_past and is_passing {
-      @clear(edit uncleared, way[max(at - 1, 0)..at])
-    }
+    if clearing is :once_it_is_past and is_passing { @clear(edit trip, way[max(at - 1, 0)..at]) }
   }
 
-  if @may_waver and @rng.chance(0.5) { @waver(move, uncleared) }
-  if @just_slid_to is some(square) and (uncleared.has(square) or not captured.has(square)) {
+  steps
+}
+
+fn OneHand.pick_up(edit self, trip: Trip) {
+  @sense(:lift, trip.standing, trip.is_passing)
+  @fidget(trip)
+}
+
+fn OneHand.set_down(edit self, edit trip: Trip, square: Square, is_passing: Bool = false) {
+  (trip.standing, trip.is_passing) = (square, is_passing)
+  @sense(:place, square, is_passing)
+  if is_passing { @pause(trip) }
+}
+
+// Clears those of the captured pieces that are on these squares.
+fn OneHand.clear(edit self, edit trip: Trip, squares: [Square]) {
+  for square in trip.uncleared.filter(square => squares.has(square)) { @sense(:lift, square) }
+  trip.uncleared.retain(square => not squares.has(square))
+}
+
+// The move's piece has just landed.
+fn OneHand.record(edit self, trip: Trip, was_slid: Bool) {
+  move = trip.move
+  if @just_slid_to is some(square)
+      and (trip.uncleared.has(square) or not move.captured.has(square)) {
     @standing_slides.push(@played.size - 1)
   }
 
-  @just_slid_to = if steps > 1 { move.to } else { none }
+  @just_slid_to = if was_slid { move.to } else { none }
   @played.push(Played { move, thinking: @now - @last_landing })
   @last_landing = @now
-  @clear(edit uncleared, captured)
   @position = move.applied_to(@position)
 }
 
-fn OneHand.pause_on(edit self, square: Square) {
-  if @may_pause and @rng.chance(0.3) {
-    @now += 5s
-    @pauses.push((@played.size, square))
-  }
+fn OneHand.pause(edit self, trip: Trip) {
+  if not (@habits.has(:pausing) and @rng.chance(0.3)) { return }
+  @now += 5s
+  @pauses.push((@played.size, trip.standing))
 }
 
 // Tries the piece that has just landed on other squares that it could go to, and brings it back.
-fn OneHand.waver(edit self, move: Move, uncleared: [Square]) {
+fn OneHand.waver(edit self, edit trip: Trip) {
+  if not (@habits.has(:wavering) and @rng.chance(0.5)) { return }
   ends = legal_moves(@rules, @position)
-    .filter(other => other.from == move.from and not @position.occupied().has(other.to))
+    .filter(other => other.from == trip.move.from and not @position.occupied().has(other.to))
     .map(other => other.to)
-  var tried: List<Square> = [move.to]
+  var tried = List<Square>()
   for _ in 0..@rng.between(1, 8) { tried.push(@rng.choice(ends) else return) }
-  tried.push(move.to)
-  tried.dedup()
-  for at in 1..tried.size {
-    @pause_on(tried[at - 1])
-    @sense("lift", tried[at - 1])
-    @fidget(move, uncleared)
-    @now += Duration.from_ms(@rng.below(@pace.most_thought))
-    @sense("place", tried[at])
+  tried.push(trip.move.to)
+  for square in tried {
+    if square == trip.standing { continue }
+    @pause(trip)
+    @pick_up(trip)
+    @think()
+    @set_down(edit trip, square)
   }
 }
 
 // Straightens any of the other pieces, a few times or many, while the move's own is in hand.
-fn OneHand.fidget(edit self, move: Move, uncleared: [Square], is_passing: Bool = false) {
-  if not @may_fidget { return }
-  var others = @position.occupied().difference(move.captured).removing(move.from).list()
-  others.extend(uncleared)
+fn OneHand.fidget(edit self, trip: Trip) {
+  if not @habits.has(:fidgeting) { return }
+  var others = @position.occupied().difference(trip.move.captured).removing(trip.move.from).list()
+  others.extend(trip.uncleared)
   for _ in 0..[0, 1, 2, 9, 60][@rng.below(5)] {
     square = @rng.choice(others) else return
-    @sense("lift", square, is_passing)
-    @sense("place", square, is_passing)
+    @sense(:lift, square, trip.is_passing)
+    @sense(:place, square, trip.is_passing)
   }
 }
 
