@@ -28,22 +28,16 @@
 ## Other rules that a user would notice
 
 ### Moves
-- The federation plays the international game, and the settings may describe others.
 - A capture that's begun has to be finished. A flying piece has to land where it can capture on, if it
   can, and no piece turns straight back between jumps.
 - Crowning isn't sensed. A man is a king when the rules say so.
 - An illegal move that the players let stand is never printed as a move. The list resumes from a
   position that's printed in full.
-- A close call gets no note. Where a foul or a quick exchange leaves the same log as another legal game
-  with untidy hands, the likelier reading is printed.
-- A move that's taken back isn't listed, and if it's made again, it lands the second time. If it stood
-  through a great many other changes, it may be listed, with a note.
-- Touching a piece and then moving another gets no note, as it can't be told from straightening.
+- A move that's taken back isn't listed, and if it's made again, it lands the second time.
 - A captured piece that's cleared and then put back counts as not cleared.
-- A capture that ends where it began only counts once all its pieces are off the board. Until then,
-  straightening its piece after it has landed can move its landing, and wipe out the stops that were seen. If it's
-  set down at every stop, earlier straightening changes neither its routes nor its time, whenever its captures are
-  cleared.
+- Until all the pieces of a capture that ends where it began are cleared, straightening its piece after it has landed
+  can move its landing, and wipe out the stops that were seen. If it's set down at every stop, it lands where that
+  trace ends, whenever its captures are cleared.
 
 ### Times
 - A move's thinking time runs from the last move's landing to its own. Clearing captures and
@@ -52,7 +46,6 @@
 - If a piece lands, is set down on another square that it could legally have moved to, and comes back, with no
   other square changing meanwhile, the move lands when it comes back. Standing 5 seconds on either square before
   that gets its note.
-- A long gap forward gets no note, so a mistyped hour that goes forward, or passes for midnight, is believed.
 
 ### Slides
 - A piece may be sensed on its new square before it leaves the old one. But a square that's emptied and
