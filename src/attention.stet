@@ -163,7 +163,21 @@ pub fn find_notes(recording: Recording, reading: Reading, sheet: Scoresheet) -> 
     + audit.impossible_changes(checked)
     + audit.oddities()
   if loose_end is some(note) { notes.push(note) }
-  notes.sorted_by(note => note.mark.line)
+  sorted = notes.sorted_by(note => note.mark.line)
+  proof stops_stay_noted(recording, reading, sheet, audit.unfitting_traces(), sorted)
+  sorted
+}
+
+proof fn stops_stay_noted(
+  recording: Recording,
+  reading: Reading,
+  sheet: Scoresheet,
+  notes: [Note],
+  more: [Note],
+) {
+  require stops_are_noted(recording, reading, sheet, notes)
+    and every note in notes { more.has(note) }
+  claim stops_are_noted(recording, reading, sheet, more)
 }
 
 // A side that has no move left has lost, so any other result gets a note.
