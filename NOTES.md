@@ -36,8 +36,8 @@
 - A move that's taken back isn't listed, and if it's made again, it lands the second time.
 - A captured piece that's cleared and then put back counts as not cleared.
 - Until all the pieces of a capture that ends where it began are cleared, straightening its piece after it has landed
-  can move its landing, and wipe out the stops that were seen. If it's set down at every stop, it lands where that
-  trace ends, whenever its captures are cleared.
+  can move its landing, and wipe out the stops that were seen. If it's set down at every stop, earlier straightening
+  changes neither its routes nor its time, whenever its captures are cleared.
 
 ### Times
 - A move's thinking time runs from the last move's landing to its own. Clearing captures and
